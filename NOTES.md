@@ -1,0 +1,14 @@
+# Notes
+
+## Open questions
+- **Is a signal that never goes away a detection or clutter?** SPEC.md asks for persistent clutter to be remembered, and the readings alone can't tell the two apart. So a peak that stays in one cell is reported for a while and then becomes clutter. The user sets how long that takes, or turns the memory off.
+- **Which count of alarms is meant, if a frame is confirmed late?** The multiplier may have moved since. It's never lowered if the frame had too many alarms when it was reported, or would have too many now.
+
+## Rules that must always hold
+1. A cell never contributes to its own neighborhood estimate, not even by rounding, and nor do the guard cells right beside it.
+2. Every cell above its threshold belongs to exactly one detection, and no other cell does.
+3. A confirmed empty frame with too many alarms never lowers the multiplier.
+4. Only a frame that I confirm moves the multiplier, and no single frame can blind the detector by moving it far.
+5. A passing peak isn't remembered as clutter, so it doesn't hide the next one.
+6. A frame that's refused changes nothing.
+7. If I keep confirming empty frames, the false alarm rate approaches the one that I chose.
