@@ -1,0 +1,39 @@
+// The shape of a frame, and which cells surround each of its cells.
+//
+// A cell's window is a rectangle around it, cut off at the frame's edges. The middle of the window
+// is the guard area, which is skipped. The rest are the cell's training cells.
+
+// One direction of a frame. Going outward from a cell either way, `guard` cells are skipped, and
+// the next `training` cells are used to estimate its background.
+pub data Axis { cells: Size, guard: Size, training: Size }
+
+// The positions from `start` up to, but not including, `end`.
+pub data Span { start: Int, end: Int }
+
+pub fn Span.size(self) -> Int { @end - @start }
+
+pub fn Span.has(self, at: Int) -> Bool { @start <= at < @end }
+
+// The positions within `distance` of `at`.
+pub fn Axis.around(self, at: Int, distance: Int) -> Span {
+  Span { start: max(at - distance, 0), end: min(at + distance + 1, @cells) }
+}
+
+pub fn Axis.guarded(self, at: Int) -> Span { @around(at, @guard) }
+
+pub fn Axis.window(self, at: Int) -> Span { @around(at, @guard + @training) }
+
+// A frame is stored a row at a time. A line is a grid with one row.
+pub data Layout { rows: Axis, columns: Axis }
+
+pub fn Layout.cell_count(self) -> Int { @rows.cells * @columns.cells }
+
+// Returns one row of a frame.
+pub fn Layout.row_of<T: Any>(self, frame: [T], row: Int) -> [T] {
+  frame[row * @columns.cells..(row + 1) * @columns.cells]
+}
+
+pub fn Layout.training_count(self, row: Int, column: Int) -> Int {
+  @rows.window(row).size() * @columns.window(column).size()
+    - @rows.guarded(row).size() * @columns.guarded(column).size()
+}
