@@ -15,13 +15,13 @@ pub fn Span.size(self) -> Int { @end - @start }
 pub fn Span.has(self, at: Int) -> Bool { @start <= at < @end }
 
 // The positions within `distance` of `at`.
-pub fn Axis.around(self, at: Int, distance: Int) -> Span {
+internal fn Axis.around(self, at: Int, distance: Int) -> Span {
   Span { start: max(at - distance, 0), end: min(at + distance + 1, @cells) }
 }
 
-pub fn Axis.guarded(self, at: Int) -> Span { @around(at, @guard) }
+internal fn Axis.guarded(self, at: Int) -> Span { @around(at, @guard) }
 
-pub fn Axis.window(self, at: Int) -> Span { @around(at, @guard + @training) }
+internal fn Axis.window(self, at: Int) -> Span { @around(at, @guard + @training) }
 
 // A frame is stored a row at a time. A line is a grid with one row.
 pub data Layout { rows: Axis, columns: Axis }

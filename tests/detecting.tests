@@ -1,0 +1,93 @@
+import cfar { Axis, Detector, Peak, Settings }
+import random
+import ./frames { flat_with, found, noise }
+
+test "touching alarms on a line are one detection, with the highest as its peak" {
+  var detector = Detector.new(Settings.line(100, 1e-3))
+  report = detector.detect(flat_with(100, [(20, 30.0), (21, 50.0), (22, 50.0), (70, 12.0)]))
+  expect found(report) == [[20, 21, 22], [70]]
+  expect report.alarm_count() == 4
+  expect report.detections[0].peak
+    == Peak { cell: 21, row: 0, column: 21, reading: 50.0, threshold: detector.multiplier }
+}
+
+test "a peak on a grid has a row and a column" {
+  var detector = Detector.new(Settings.grid(20, 30, 1e-3))
+  report = detector.detect(flat_with(600, [(4 * 30 + 7, 20.0), (5 * 30 + 8, 25.0)]))
+  expect found(report) == [[127, 158]]
+  expect report.detections[0].peak is Peak { row: 5, column: 8, .. }
+}
+
+test "the same reading is a peak on a quiet background, and not on a loud one" {
+  var frame = List.filled(100, 1.0) + List.filled(100, 5.0)
+  frame[50] = 20.0
+  frame[150] = 20.0
+  var detector = Detector.new(Settings.line(200, 1e-3))
+  expect found(detector.detect(frame)) == [[50]]
+}
+
+test "a reading has to be above its threshold, and not just at it" {
+  var detector = Detector.new(Settings.line(100, 1e-3))
+  at = detector.multiplier
+  expect found(detector.detect(flat_with(100, [(30, at), (70, at.nextafter(99.0))]))) == [[70]]
+}
+
+test "a flat frame raises no alarm" {
+  var detector = Detector.new(Settings.grid(15, 15, each(1e-9, 0.5, 0.999)))
+  level = each(0.0, -0.0, 5e-324, 0.1, cfar.max_reading)
+  expect detector.detect(List.filled(225, level)).detections.is_empty()
+}
+
+test "a noise floor keeps a single count from being an alarm" {
+  var counts = List.filled(100, 0.0)
+  counts[20] = 1.0
+  counts[70] = 9.0
+  var bare = Detector.new(Settings.line(100, 1e-3))
+  var floored = Detector.new(Settings { ..bare.settings, noise_floor: 1.0 })
+  expect found(bare.detect(counts)) == [[20], [70]]
+  expect found(floored.detect(counts)) == [[70]]
+}
+
+test "textbook noise raises alarms at the chosen rate, even at the edges" {
+  columns = Axis { cells: 12, guard: 1, training: 3 }
+  var detector = Detector.new(Settings { ..Settings.line(12, 0.02), columns })
+  var rng = random.new(1), alarms = List.filled(12, 0)
+  for _ in 0..20_000 {
+    for cells in found(detector.detect(noise(edit rng, 12))) {
+      for cell in cells { alarms[cell] += 1 }
+    }
+  }
+
+  // Each cell should have 400, with a standard deviation of 20.
+  for count in alarms { expect 330 <= count <= 470 }
+}
+
+test "a bad frame is refused" {
+  var detector = Detector.new(Settings.line(10, 1e-3))
+  expect detector.detect(flat_with(each(0, 9, 11), [])) fails :wrong_size(10)
+
+  bad = each(-1.0, F64.nan(), F64.infinity(), 1e291)
+  expect detector.detect(flat_with(10, [(4, bad)])) fails :bad_reading(4)
+}
+
+test "bad settings are refused" {
+  line = Settings.line(100, 1e-3)
+  expect Detector.new(Settings.line(0, 1e-3)) fails :no_cells
+  expect Detector.new(Settings.grid(0, 9, 1e-3)) fails :no_cells
+  expect Detector.new(Settings.grid(1 << 40, 1 << 40, 1e-3)) fails :too_many_cells
+  expect Detector.new(Settings.line(5, 1e-3)) fails :no_training_cells(2)
+  expect Detector.new(Settings.line(6, 1e-60)) fails :rate_too_low
+  for rate in [0.0, 1.0, -0.5, F64.nan()] {
+    expect Detector.new(Settings.line(100, rate)) fails :rate_out_of_range
+  }
+
+  for noise_floor in [-1.0, F64.nan(), F64.infinity()] {
+    expect Detector.new(Settings { ..line, noise_floor }) fails :bad_noise_floor
+  }
+}
+
+test "a window may be far larger than the frame" {
+  axis = Axis { cells: 3, guard: 0, training: 1 << 56 }
+  var detector = Detector.new(Settings { rows: axis, columns: axis, false_alarm_rate: 1e-3 })
+  expect found(detector.detect(flat_with(9, [(5, 100.0)]))) == [[5]]
+}

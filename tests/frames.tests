@@ -1,0 +1,19 @@
+// Frames for the tests in this folder.
+import cfar { Report }
+import random
+
+// A frame of ones, but for the given cells.
+pub fn flat_with(cells: Size, peaks: [(Int, F64)]) -> List<F64> {
+  var frame = List.filled(cells, 1.0)
+  for (cell, reading) in peaks { frame[cell] = reading }
+  frame
+}
+
+// Textbook noise, whose power is exponentially distributed with a mean of 1.
+pub fn noise(edit rng: random.Rng, cells: Size) -> List<F64> {
+  List.filled_by(cells, _ => -(1.0 - rng.float()).ln())
+}
+
+pub fn found(report: Report) -> List<List<Size>> {
+  report.detections.map(detection => detection.cells)
+}
