@@ -10,10 +10,12 @@ import ./inner/average
 import ./inner/groups
 import ./inner/layout
 import ./inner/multiplier
+import ./inner/rank
 import ./inner/settings
 
 pub type Axis = layout.Axis
 pub type BadSettings = settings.BadSettings
+pub type Method = settings.Method
 pub type Multiplier = multiplier.Multiplier
 pub type Settings = settings.Settings
 
@@ -77,7 +79,11 @@ pub fn Detector.detect(self, frame: [F64]) -> Report fails BadFrame {
   }
 
   shape = settings.layout_of(@settings)
-  neighborhoods = average.estimates(shape, frame)
+  neighborhoods = match @settings.method {
+    :average => average.estimates(shape, frame)
+    :ranked(quantile) => rank.estimates(shape, frame, quantile)
+  }
+
   backgrounds = neighborhoods.map(neighborhood => max(neighborhood, @settings.noise_floor))
   thresholds = List.filled_by(cell_count, cell => @threshold(cell, backgrounds[cell]))
   detections = detections_in(shape, frame, thresholds)

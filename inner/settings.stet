@@ -1,7 +1,13 @@
 // What a user chooses for a detector, and what follows from it before any frame is seen.
 import ./layout { Axis, Layout }
 import ./multiplier { Multiplier }
+import ./rank
 import ./theory
+
+// How a cell's training cells become an estimate. Their `average` is the most sensitive in even
+// noise. `ranked` takes a quantile of them, such as 0.75, so that a strong peak or two among them
+// don't hide a weak one.
+pub type Method = average | ranked(F64)
 
 // Start from `Settings.line` or `Settings.grid`.
 pub data Settings {
@@ -10,6 +16,7 @@ pub data Settings {
 
   // The share of cells that may raise an alarm when there's nothing there.
   false_alarm_rate: F64,
+  method: Method = :average,
 
   // The least that a background is taken to be. Without one, any reading at all raises an alarm
   // where the background is 0, so set it to 1 for counts.
@@ -38,6 +45,7 @@ pub type BadSettings =
   | no_training_cells(Int)
   | rate_out_of_range
   | rate_too_low
+  | bad_quantile
   | bad_noise_floor
 
 pub BadSettings is Shown {
@@ -48,6 +56,7 @@ pub BadSettings is Shown {
       :no_training_cells(cell) => "cell {cell} has no training cells outside its guard area"
       :rate_out_of_range => "the false alarm rate has to be above 0 and below 1"
       :rate_too_low => "the false alarm rate needs a multiplier above {multiplier.greatest}"
+      :bad_quantile => "the quantile has to be above 0, and at most 1"
       :bad_noise_floor => "the noise floor has to be finite, and not negative"
     }
   }
@@ -62,10 +71,11 @@ pub data Start { multiplier: Multiplier, edge_factors: List<F64> }
 
 // Checks the settings, and works out the thresholds that would suit textbook noise.
 pub fn start(settings: Settings) -> Start fails BadSettings {
-  Settings { rows, columns, false_alarm_rate, noise_floor, .. } = settings
+  Settings { rows, columns, false_alarm_rate, method, noise_floor, .. } = settings
   if rows.cells == 0 or columns.cells == 0 { fail :no_cells }
   if rows.cells > (1 << 48) / columns.cells { fail :too_many_cells }
   if not (0.0 < false_alarm_rate < 1.0) { fail :rate_out_of_range }
+  if method is :ranked(quantile) and not (0.0 < quantile <= 1.0) { fail :bad_quantile }
   if not (noise_floor >= 0.0 and noise_floor.is_finite()) { fail :bad_noise_floor }
 
   counts = training_counts(layout_of(settings))
@@ -89,7 +99,11 @@ fn training_counts(layout: Layout) -> List<Int> {
 }
 
 fn Settings.textbook_multiplier(self, count: Int) -> Multiplier fails BadSettings {
-  exact = theory.average_multiplier(count, @false_alarm_rate)
+  rate = @false_alarm_rate
+  exact = match @method {
+    :average => theory.average_multiplier(count, rate)
+    :ranked(quantile) => theory.ranked_multiplier(count, rank.rank_of(quantile, count), rate)
+  }
 
   // A very high rate would put the threshold under the background. A lower rate is tolerable too.
   Multiplier.of(max(exact, multiplier.least)) else fail :rate_too_low

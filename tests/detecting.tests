@@ -1,4 +1,4 @@
-import cfar { Axis, Detector, Peak, Settings }
+import cfar { Axis, Detector, Method, Peak, Settings }
 import random
 import ./frames { flat_with, found, noise }
 
@@ -26,6 +26,14 @@ test "the same reading is a peak on a quiet background, and not on a loud one" {
   expect found(detector.detect(frame)) == [[50]]
 }
 
+test "ranking finds a weak peak near a strong one, which averaging hides" {
+  frame = flat_with(100, [(40, 1000.0), (50, 15.0)])
+  var averaging = Detector.new(Settings.line(100, 1e-3))
+  var ranking = Detector.new(Settings { ..averaging.settings, method: :ranked(0.75) })
+  expect found(averaging.detect(frame)) == [[40]]
+  expect found(ranking.detect(frame)) == [[40], [50]]
+}
+
 test "a reading has to be above its threshold, and not just at it" {
   var detector = Detector.new(Settings.line(100, 1e-3))
   at = detector.multiplier
@@ -33,7 +41,8 @@ test "a reading has to be above its threshold, and not just at it" {
 }
 
 test "a flat frame raises no alarm" {
-  var detector = Detector.new(Settings.grid(15, 15, each(1e-9, 0.5, 0.999)))
+  method = each(Method.average, Method.ranked(0.75))
+  var detector = Detector.new(Settings { ..Settings.grid(15, 15, each(1e-9, 0.5, 0.999)), method })
   level = each(0.0, -0.0, 5e-324, 0.1, cfar.max_reading)
   expect detector.detect(List.filled(225, level)).detections.is_empty()
 }
@@ -50,7 +59,8 @@ test "a noise floor keeps a single count from being an alarm" {
 
 test "textbook noise raises alarms at the chosen rate, even at the edges" {
   columns = Axis { cells: 12, guard: 1, training: 3 }
-  var detector = Detector.new(Settings { ..Settings.line(12, 0.02), columns })
+  method = each(Method.average, Method.ranked(0.75))
+  var detector = Detector.new(Settings { ..Settings.line(12, 0.02), columns, method })
   var rng = random.new(1), alarms = List.filled(12, 0)
   for _ in 0..20_000 {
     for cells in found(detector.detect(noise(edit rng, 12))) {
@@ -79,6 +89,10 @@ test "bad settings are refused" {
   expect Detector.new(Settings.line(6, 1e-60)) fails :rate_too_low
   for rate in [0.0, 1.0, -0.5, F64.nan()] {
     expect Detector.new(Settings.line(100, rate)) fails :rate_out_of_range
+  }
+
+  for quantile in [0.0, 1.5, F64.nan()] {
+    expect Detector.new(Settings { ..line, method: :ranked(quantile) }) fails :bad_quantile
   }
 
   for noise_floor in [-1.0, F64.nan(), F64.infinity()] {
