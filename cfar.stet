@@ -7,6 +7,7 @@
 pub module
 
 import ./inner/average
+import ./inner/clutter { Past }
 import ./inner/groups
 import ./inner/layout
 import ./inner/multiplier
@@ -15,6 +16,7 @@ import ./inner/settings
 
 pub type Axis = layout.Axis
 pub type BadSettings = settings.BadSettings
+pub type Clutter = clutter.Clutter
 pub type Method = settings.Method
 pub type Multiplier = multiplier.Multiplier
 pub type Settings = settings.Settings
@@ -49,7 +51,7 @@ pub type Report {
   // The estimate from the cell's training cells alone.
   pub readonly neighborhoods: List<F64>,
 
-  // The greater of the neighborhood and the noise floor.
+  // The greatest of the neighborhood, the cell's clutter level and the noise floor.
   pub readonly backgrounds: List<F64>,
   pub readonly thresholds: List<F64>,
 }
@@ -63,15 +65,22 @@ pub type Detector {
   // A threshold is this many times its cell's background, or somewhat more near an edge.
   pub readonly multiplier: Multiplier,
   edge_factors: List<F64>,
+  pasts: List<Past>,
 }
 
 pub fn Detector.new(chosen: Settings) -> Detector fails BadSettings {
   start = settings.start(chosen)
-  Detector { settings: chosen, multiplier: start.multiplier, edge_factors: start.edge_factors }
+  pasts = List.filled(start.edge_factors.size, Past {})
+  Detector {
+    settings: chosen,
+    multiplier: start.multiplier,
+    edge_factors: start.edge_factors,
+    pasts,
+  }
 }
 
-// Finds the peaks in a frame. A grid's readings go a row at a time.
-pub fn Detector.detect(self, frame: [F64]) -> Report fails BadFrame {
+// Finds the peaks in the next frame, and learns its clutter. A grid's readings go a row at a time.
+pub fn Detector.detect(edit self, frame: [F64]) -> Report fails BadFrame {
   cell_count = @edge_factors.size
   if frame.size != cell_count { fail :wrong_size(cell_count) }
   if frame.find_where(reading => not (0.0 <= reading <= max_reading)) is some(cell) {
@@ -84,14 +93,29 @@ pub fn Detector.detect(self, frame: [F64]) -> Report fails BadFrame {
     :ranked(quantile) => rank.estimates(shape, frame, quantile)
   }
 
-  backgrounds = neighborhoods.map(neighborhood => max(neighborhood, @settings.noise_floor))
+  backgrounds = List.filled_by(cell_count, cell => @background(cell, neighborhoods[cell]))
   thresholds = List.filled_by(cell_count, cell => @threshold(cell, backgrounds[cell]))
   detections = detections_in(shape, frame, thresholds)
+  @remember(frame, thresholds)
   Report { detections, readings: frame, neighborhoods, backgrounds, thresholds }
+}
+
+// Forgets every cell's past, as after the sensor has been moved or retuned. The multiplier stays.
+pub fn Detector.forget_clutter(edit self) { @pasts.fill(Past {}) }
+
+fn Detector.background(self, cell: Size, neighborhood: F64) -> F64 {
+  max(max(neighborhood, @pasts[cell].level), @settings.noise_floor)
 }
 
 fn Detector.threshold(self, cell: Size, background: F64) -> F64 {
   multiplier.threshold(background, @multiplier, @edge_factors[cell])
+}
+
+fn Detector.remember(edit self, frame: [F64], thresholds: [F64]) {
+  rule = @settings.clutter else return
+  for cell, reading in frame {
+    @pasts[cell] = clutter.after_frame(@pasts[cell], rule, reading, reading > thresholds[cell])
+  }
 }
 
 fn detections_in(shape: layout.Layout, frame: [F64], thresholds: [F64]) -> List<Detection> {

@@ -1,4 +1,5 @@
 // What a user chooses for a detector, and what follows from it before any frame is seen.
+import ./clutter { Clutter }
 import ./layout { Axis, Layout }
 import ./multiplier { Multiplier }
 import ./rank
@@ -17,6 +18,9 @@ pub data Settings {
   // The share of cells that may raise an alarm when there's nothing there.
   false_alarm_rate: F64,
   method: Method = :average,
+
+  // With none, a cell's threshold doesn't depend on its past readings.
+  clutter: Clutter? = Clutter {},
 
   // The least that a background is taken to be. Without one, any reading at all raises an alarm
   // where the background is 0, so set it to 1 for counts.
@@ -46,6 +50,7 @@ pub type BadSettings =
   | rate_out_of_range
   | rate_too_low
   | bad_quantile
+  | bad_clutter
   | bad_noise_floor
 
 pub BadSettings is Shown {
@@ -57,6 +62,7 @@ pub BadSettings is Shown {
       :rate_out_of_range => "the false alarm rate has to be above 0 and below 1"
       :rate_too_low => "the false alarm rate needs a multiplier above {multiplier.greatest}"
       :bad_quantile => "the quantile has to be above 0, and at most 1"
+      :bad_clutter => "the clutter's persistence and memory have to be at least 1 frame"
       :bad_noise_floor => "the noise floor has to be finite, and not negative"
     }
   }
@@ -71,11 +77,12 @@ pub data Start { multiplier: Multiplier, edge_factors: List<F64> }
 
 // Checks the settings, and works out the thresholds that would suit textbook noise.
 pub fn start(settings: Settings) -> Start fails BadSettings {
-  Settings { rows, columns, false_alarm_rate, method, noise_floor, .. } = settings
+  Settings { rows, columns, false_alarm_rate, method, clutter, noise_floor, .. } = settings
   if rows.cells == 0 or columns.cells == 0 { fail :no_cells }
   if rows.cells > (1 << 48) / columns.cells { fail :too_many_cells }
   if not (0.0 < false_alarm_rate < 1.0) { fail :rate_out_of_range }
   if method is :ranked(quantile) and not (0.0 < quantile <= 1.0) { fail :bad_quantile }
+  if clutter is some(rule) and (rule.persistence == 0 or rule.memory == 0) { fail :bad_clutter }
   if not (noise_floor >= 0.0 and noise_floor.is_finite()) { fail :bad_noise_floor }
 
   counts = training_counts(layout_of(settings))

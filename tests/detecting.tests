@@ -60,7 +60,8 @@ test "a noise floor keeps a single count from being an alarm" {
 test "textbook noise raises alarms at the chosen rate, even at the edges" {
   columns = Axis { cells: 12, guard: 1, training: 3 }
   method = each(Method.average, Method.ranked(0.75))
-  var detector = Detector.new(Settings { ..Settings.line(12, 0.02), columns, method })
+  var detector =
+    Detector.new(Settings { ..Settings.line(12, 0.02), columns, method, clutter: none })
   var rng = random.new(1), alarms = List.filled(12, 0)
   for _ in 0..20_000 {
     for cells in found(detector.detect(noise(edit rng, 12))) {

@@ -1,0 +1,83 @@
+import cfar { Clutter, Detector, Settings }
+import random
+import ./frames { flat_with, found, noise }
+
+fn detector_with(clutter: Clutter?) -> Detector {
+  Detector.new(Settings { ..Settings.line(100, 1e-3), clutter })
+}
+
+// Shows the detector one peak in frame after frame, and counts how many report it.
+fn times_reported(edit detector: Detector, reading: F64, frames: Int) -> Int {
+  var count = 0
+  for _ in 0..frames {
+    count += detector.detect(flat_with(100, [(50, reading)])).alarm_count()
+  }
+
+  count
+}
+
+test "a peak that stays becomes clutter, and a stronger one there is still found" {
+  var detector = detector_with(Clutter {})
+  expect times_reported(edit detector, 100.0, 12) == 12
+  expect times_reported(edit detector, 100.0, 200) == 0
+  expect times_reported(edit detector, 2000.0, 1) == 1
+}
+
+test "a peak is first remembered when it has lasted for the persistence" {
+  persistence = each(1, 2, 5)
+  var detector = detector_with(Clutter { persistence, memory: 1 })
+  expect times_reported(edit detector, 100.0, 20) == persistence
+}
+
+test "passing peaks leave no trace, however strong they are" {
+  var detector = detector_with(Clutter {})
+  for _ in 0..10 {
+    expect times_reported(edit detector, 1e200, 7) == 7
+    expect detector.detect(flat_with(100, [])).backgrounds[50] == 1.0
+  }
+}
+
+test "clutter fades when it's gone" {
+  var detector = detector_with(Clutter {})
+  _ = times_reported(edit detector, 100.0, 200)
+  expect times_reported(edit detector, 20.0, 1) == 0
+  _ = times_reported(edit detector, 1.0, 200)
+  expect times_reported(edit detector, 20.0, 1) == 1
+}
+
+test "clutter can be forgotten at once" {
+  var detector = detector_with(Clutter {})
+  _ = times_reported(edit detector, 100.0, 200)
+  detector.forget_clutter()
+  expect times_reported(edit detector, 100.0, 200) == 12
+}
+
+test "with the memory off, a steady peak is always reported" {
+  var detector = detector_with(none)
+  expect times_reported(edit detector, 100.0, 200) == 200
+}
+
+test "clutter that fluctuates is learned too, and the memory adds no false alarms" {
+  strength = each(5.0, 30.0, 1e4)
+  var detector = detector_with(Clutter {}), rng = random.new(2), in_clutter = 0, in_all = 0
+  for frame_number in 0..1200 {
+    var frame = noise(edit rng, 100)
+    frame[50] *= strength
+    report = detector.detect(frame)
+    if frame_number >= 200 {
+      in_clutter += found(report).count(cells => cells.has(50))
+      in_all += report.alarm_count()
+    }
+  }
+
+  expect in_clutter <= 5 and in_all <= 100
+}
+
+test "a refused frame isn't remembered" {
+  var detector = detector_with(Clutter { persistence: 1, memory: 1 })
+  expect detector.detect(flat_with(100, [(50, 100.0), (99, -1.0)])) fails :bad_reading(99)
+  expect times_reported(edit detector, 100.0, 1) == 1
+}
+
+expect detector_with(Clutter { persistence: 0 }) fails :bad_clutter
+expect detector_with(Clutter { memory: 0 }) fails :bad_clutter
