@@ -57,7 +57,7 @@ pub type Report {
 }
 
 // The number of cells that are above their thresholds.
-pub fn Report.alarm_count(self) -> Int { @detections.sum(detection => detection.cells.size) }
+pub fn Report.alarm_count(self) -> Int { count_above(@readings, @thresholds) }
 
 pub type Detector {
   pub readonly settings: Settings,
@@ -94,11 +94,34 @@ pub fn Detector.detect(edit self, frame: [F64]) -> Report fails BadFrame {
   }
 
   backgrounds = List.filled_by(cell_count, cell => @background(cell, neighborhoods[cell]))
-  thresholds = List.filled_by(cell_count, cell => @threshold(cell, backgrounds[cell]))
+  thresholds = @thresholds(backgrounds)
   detections = detections_in(shape, frame, thresholds)
   @remember(frame, thresholds)
   Report { detections, readings: frame, neighborhoods, backgrounds, thresholds }
 }
+
+// Says that there was nothing to find in the frame of an earlier report. The multiplier takes a
+// step toward the chosen false alarm rate, and the frame's alarms are learned as clutter.
+//
+// Confirm empty frames whether or not they had alarms, or the multiplier will only ever rise.
+pub fn Detector.confirm_empty(edit self, report: Report) fails BadFrame {
+  if report.readings.size != @edge_factors.size { fail :wrong_size(@edge_factors.size) }
+
+  // The alarms are counted again, so that a batch of old reports doesn't correct one error many
+  // times over.
+  thresholds = @thresholds(report.backgrounds)
+  allowed = @allowed_alarms()
+  alarms = curable_alarms(report.readings, thresholds)
+  next = multiplier.corrected(@multiplier, alarms, allowed, @settings.false_alarm_rate)
+
+  had_too_many = F64(report.alarm_count()) > allowed
+  has_too_many = F64(count_above(report.readings, thresholds)) > allowed
+  @multiplier = if had_too_many or has_too_many { max(next, @multiplier) } else { next }
+  @remember_alarms(report)
+}
+
+// How many cells of an empty frame may raise an alarm, on average. Any more are too many.
+pub fn Detector.allowed_alarms(self) -> F64 { @settings.false_alarm_rate * F64(@edge_factors.size) }
 
 // Forgets every cell's past, as after the sensor has been moved or retuned. The multiplier stays.
 pub fn Detector.forget_clutter(edit self) { @pasts.fill(Past {}) }
@@ -107,8 +130,11 @@ fn Detector.background(self, cell: Size, neighborhood: F64) -> F64 {
   max(max(neighborhood, @pasts[cell].level), @settings.noise_floor)
 }
 
-fn Detector.threshold(self, cell: Size, background: F64) -> F64 {
-  multiplier.threshold(background, @multiplier, @edge_factors[cell])
+fn Detector.thresholds(self, backgrounds: [F64]) -> List<F64> {
+  List.filled_by(
+    backgrounds.size,
+    cell => multiplier.threshold(backgrounds[cell], @multiplier, @edge_factors[cell]),
+  )
 }
 
 fn Detector.remember(edit self, frame: [F64], thresholds: [F64]) {
@@ -116,6 +142,31 @@ fn Detector.remember(edit self, frame: [F64], thresholds: [F64]) {
   for cell, reading in frame {
     @pasts[cell] = clutter.after_frame(@pasts[cell], rule, reading, reading > thresholds[cell])
   }
+}
+
+// Without this, clutter that comes and goes would never be learned, and would drive the multiplier
+// up for every cell.
+fn Detector.remember_alarms(edit self, report: Report) {
+  rule = @settings.clutter else return
+  for cell, reading in report.readings {
+    if reading > report.thresholds[cell] {
+      @pasts[cell].level = clutter.blended(@pasts[cell].level, rule, reading)
+    }
+  }
+}
+
+fn count_above(readings: [F64], thresholds: [F64]) -> Size {
+  var count = 0
+  for cell, reading in readings { count += Int(reading > thresholds[cell]) }
+  count
+}
+
+// Counts the alarms that a higher multiplier could stop. It can't lift a threshold of 0, and
+// chasing those alarms would blind every other cell.
+fn curable_alarms(readings: [F64], thresholds: [F64]) -> Size {
+  var count = 0
+  for cell, reading in readings { count += Int(reading > thresholds[cell] > 0.0) }
+  count
 }
 
 fn detections_in(shape: layout.Layout, frame: [F64], thresholds: [F64]) -> List<Detection> {

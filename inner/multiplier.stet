@@ -18,3 +18,16 @@ pub fn edge_factor(at_edge: Multiplier, in_middle: Multiplier) -> F64 {
 pub fn threshold(background: F64, multiplier: Multiplier, edge_factor: F64) -> F64 {
   background * (1.0 + (multiplier - 1.0) * edge_factor)
 }
+
+// Returns the multiplier after an empty frame that had `alarms`, where `allowed` was the goal.
+//
+// What's corrected is the margin above 1. That's about 7 for textbook noise, and 0.03 for a counter
+// whose readings vary by a percent, but in both, raising it by 1% cuts the alarms by one or two
+// times -ln(rate) percent. So one step size suits them all.
+pub fn corrected(current: Multiplier, alarms: Size, allowed: F64, rate: F64) -> Multiplier {
+  // This is linear in the alarms, so the steps cancel out when their mean is on target. The 10
+  // keeps the steps small in frames that should hardly ever have an alarm.
+  error = (F64(alarms) - allowed) / (2.0 * allowed + 10.0)
+  step = min(error / max(-rate.ln(), 1.0), 1.0)
+  (current + (current - 1.0) * step).clamp(least, greatest)
+}

@@ -25,6 +25,10 @@ pub data Settings {
   // The least that a background is taken to be. Without one, any reading at all raises an alarm
   // where the background is 0, so set it to 1 for counts.
   noise_floor: F64 = 0.0,
+
+  // A multiplier to carry on from, such as an earlier detector's. With none, it starts at the one
+  // that suits noise whose power is exponentially distributed.
+  first_multiplier: Multiplier? = none,
 }
 
 pub fn Settings.line(cells: Size, false_alarm_rate: F64) -> Settings {
@@ -97,7 +101,7 @@ pub fn start(settings: Settings) -> Start fails BadSettings {
     multiplier.edge_factor(at_edge, in_middle)
   })
 
-  Start { multiplier: in_middle, edge_factors }
+  Start { multiplier: settings.first_multiplier else in_middle, edge_factors }
 }
 
 fn training_counts(layout: Layout) -> List<Int> {
