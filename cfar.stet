@@ -55,6 +55,17 @@ pub type Report {
   pub readonly backgrounds: List<F64>,
   pub readonly thresholds: List<F64>,
 }
+  claim @thresholds.size == @readings.size and @backgrounds.size == @readings.size
+  claim covers_alarms(@detections, @readings, @thresholds)
+
+// Every cell above its threshold is listed exactly once, and nothing else is listed.
+pub spec fn covers_alarms(detections: [Detection], readings: [F64], thresholds: [F64]) -> Bool {
+  thresholds.size == readings.size and every cell: Int {
+    is_above = 0 <= cell < readings.size and readings[cell] > thresholds[cell]
+    detections.sum(detection => groups.times_in(detection.cells, cell))
+      == if is_above { 1 } else { 0 }
+  }
+}
 
 // The number of cells that are above their thresholds.
 pub fn Report.alarm_count(self) -> Int { count_above(@readings, @thresholds) }
@@ -170,6 +181,9 @@ fn curable_alarms(readings: [F64], thresholds: [F64]) -> Size {
 }
 
 fn detections_in(shape: layout.Layout, frame: [F64], thresholds: [F64]) -> List<Detection> {
+  require thresholds.size == frame.size
+  claim covers_alarms(result, frame, thresholds)
+
   alarms = List.filled_by(frame.size, cell => frame[cell] > thresholds[cell])
   groups.touching(shape, alarms).map(cells => {
     cell = cells.max_by(each => frame[each]) else panic("a group has cells")

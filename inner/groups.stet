@@ -5,9 +5,21 @@ import ./layout { Layout }
 // group's cells are in ascending order.
 pub fn touching(layout: Layout, alarms: [Bool]) -> List<List<Size>> {
   require alarms.size == layout.cell_count()
+  claim every cell: Int {
+    result.sum(group => times_in(group, cell)) == flag(alarms, cell)
+  }
+
+  claim every group in result { group.size > 0 }
 
   var ungrouped = copy alarms, groups = List<List<Size>>()
   for cell in 0..alarms.size {
+    invariant ungrouped.size == alarms.size
+    invariant every earlier in 0..cell { not ungrouped[earlier] }
+    invariant every group in groups { group.size > 0 }
+    invariant every other: Int {
+      groups.sum(group => times_in(group, other)) + flag(ungrouped, other) == flag(alarms, other)
+    }
+
     if ungrouped[cell] { groups.push(take_group(layout, edit ungrouped, cell)) }
   }
 
@@ -16,9 +28,22 @@ pub fn touching(layout: Layout, alarms: [Bool]) -> List<List<Size>> {
 
 // Removes `first` from the ungrouped cells, with all that are connected to it, and returns them.
 fn take_group(layout: Layout, edit ungrouped: [Bool], first: Size) -> List<Size> {
+  require first < ungrouped.size and ungrouped[first]
+  claim ungrouped.size == old ungrouped.size and not ungrouped[first] and result.size > 0
+  claim every cell: Int {
+    times_in(result, cell) + flag(ungrouped, cell) == flag(old ungrouped, cell)
+  }
+
   var group: List<Size> = [first], visited = 0
   ungrouped[first] = false
   while visited < group.size {
+    invariant ungrouped.size == old ungrouped.size and times_in(group, first) > 0
+    invariant every cell: Int {
+      times_in(group, cell) + flag(ungrouped, cell) == flag(old ungrouped, cell)
+    }
+
+    decreases group.size - visited + ungrouped.count(is_left => is_left)
+
     take_adjacent(layout, edit ungrouped, edit group, group[visited])
     visited += 1
   }
@@ -29,10 +54,16 @@ fn take_group(layout: Layout, edit ungrouped: [Bool], first: Size) -> List<Size>
 
 // Moves the ungrouped cells that touch `cell` into the group.
 fn take_adjacent(layout: Layout, edit ungrouped: [Bool], edit group: List<Size>, cell: Size) {
+  claim only_moved(old ungrouped, old group, ungrouped, group)
+
   rows = layout.rows.around(cell / layout.columns.cells, 1)
   columns = layout.columns.around(cell % layout.columns.cells, 1)
   for row in rows.start..rows.end {
+    invariant only_moved(old ungrouped, old group, ungrouped, group)
+
     for column in columns.start..columns.end {
+      invariant only_moved(old ungrouped, old group, ungrouped, group)
+
       other = row * layout.columns.cells + column
       if ungrouped[other] {
         ungrouped[other] = false
@@ -40,4 +71,22 @@ fn take_adjacent(layout: Layout, edit ungrouped: [Bool], edit group: List<Size>,
       }
     }
   }
+}
+
+pub spec fn times_in(group: [Size], cell: Int) -> Int { group.count(member => member == cell) }
+
+// 1 for a cell that's marked, and 0 for any other number.
+pub spec fn flag(marks: [Bool], cell: Int) -> Int {
+  if 0 <= cell < marks.size and marks[cell] { 1 } else { 0 }
+}
+
+// Cells have gone from the ungrouped ones into the group, and none was lost or made up.
+spec fn only_moved(was_left: [Bool], was_in: [Size], left: [Bool], group: [Size]) -> Bool {
+  left.size == was_left.size
+    and group.size + left.count(is_left => is_left)
+      == was_in.size + was_left.count(is_left => is_left)
+    and (every cell: Int { flag(left, cell) <= flag(was_left, cell) })
+    and every cell: Int {
+      times_in(group, cell) + flag(left, cell) == times_in(was_in, cell) + flag(was_left, cell)
+    }
 }
