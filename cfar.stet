@@ -78,6 +78,7 @@ pub type Detector {
   edge_factors: List<F64>,
   pasts: List<Past>,
 }
+  claim 0.0 < @settings.false_alarm_rate < 1.0
 
 pub fn Detector.new(chosen: Settings) -> Detector fails BadSettings {
   start = settings.start(chosen)
@@ -92,6 +93,11 @@ pub fn Detector.new(chosen: Settings) -> Detector fails BadSettings {
 
 // Finds the peaks in the next frame, and learns its clutter. A grid's readings go a row at a time.
 pub fn Detector.detect(edit self, frame: [F64]) -> Report fails BadFrame {
+  claim fails == (frame.size != old @edge_factors.size or not frame.all(x => 0.0 <= x <= 1e290))
+  claim if fails { identical(self, old self) }
+  claim identical(self, Detector { ..old self, pasts: @pasts })
+  claim if succeeds { identical(result.readings, frame) }
+
   cell_count = @edge_factors.size
   if frame.size != cell_count { fail :wrong_size(cell_count) }
   if frame.find_where(reading => not (0.0 <= reading <= max_reading)) is some(cell) {
@@ -116,6 +122,21 @@ pub fn Detector.detect(edit self, frame: [F64]) -> Report fails BadFrame {
 //
 // Confirm empty frames whether or not they had alarms, or the multiplier will only ever rise.
 pub fn Detector.confirm_empty(edit self, report: Report) fails BadFrame {
+  spec tolerable = old @settings.false_alarm_rate * F64(report.readings.size)
+  spec alarms_then = cells_above(report.readings, report.thresholds)
+  spec alarms_now = cells_above(report.readings, (old self).thresholds(report.backgrounds))
+
+  claim fails == (report.readings.size != old @edge_factors.size)
+  claim if fails { identical(self, old self) }
+
+  // Too many alarms never lower the multiplier, and only too many can raise it.
+  claim if F64(alarms_then) > tolerable { @multiplier >= old @multiplier }
+  claim if succeeds and F64(alarms_now) > tolerable { @multiplier >= old @multiplier }
+  claim if succeeds and F64(alarms_now) <= tolerable { @multiplier <= old @multiplier }
+
+  // No frame can blind the detector, or flood it with alarms, by moving the multiplier far.
+  claim 0.49 * old @multiplier <= @multiplier <= 2.01 * old @multiplier
+
   if report.readings.size != @edge_factors.size { fail :wrong_size(@edge_factors.size) }
 
   // The alarms are counted again, so that a batch of old reports doesn't correct one error many
@@ -135,7 +156,11 @@ pub fn Detector.confirm_empty(edit self, report: Report) fails BadFrame {
 pub fn Detector.allowed_alarms(self) -> F64 { @settings.false_alarm_rate * F64(@edge_factors.size) }
 
 // Forgets every cell's past, as after the sensor has been moved or retuned. The multiplier stays.
-pub fn Detector.forget_clutter(edit self) { @pasts.fill(Past {}) }
+pub fn Detector.forget_clutter(edit self) {
+  claim identical(@multiplier, old @multiplier)
+
+  @pasts.fill(Past {})
+}
 
 fn Detector.background(self, cell: Size, neighborhood: F64) -> F64 {
   max(max(neighborhood, @pasts[cell].level), @settings.noise_floor)
@@ -166,7 +191,15 @@ fn Detector.remember_alarms(edit self, report: Report) {
   }
 }
 
+spec fn cells_above(readings: [F64], thresholds: [F64]) -> Int {
+  range_list(0, min(readings.size, thresholds.size))
+    .count(cell => readings[cell] > thresholds[cell])
+}
+
 fn count_above(readings: [F64], thresholds: [F64]) -> Size {
+  require thresholds.size == readings.size
+  claim result == cells_above(readings, thresholds)
+
   var count = 0
   for cell, reading in readings { count += Int(reading > thresholds[cell]) }
   count
@@ -175,6 +208,9 @@ fn count_above(readings: [F64], thresholds: [F64]) -> Size {
 // Counts the alarms that a higher multiplier could stop. It can't lift a threshold of 0, and
 // chasing those alarms would blind every other cell.
 fn curable_alarms(readings: [F64], thresholds: [F64]) -> Size {
+  require thresholds.size == readings.size
+  claim result <= cells_above(readings, thresholds)
+
   var count = 0
   for cell, reading in readings { count += Int(reading > thresholds[cell] > 0.0) }
   count

@@ -8,6 +8,10 @@ pub data Clutter { persistence: Size = 8, memory: Size = 32 }
 pub data Past { level: F64 = 0.0, streak: Size = 0 }
 
 pub fn after_frame(past: Past, rule: Clutter, reading: F64, is_alarm: Bool) -> Past {
+  // A passing peak leaves the level alone, and a frame without an alarm starts the count again.
+  claim if is_alarm and past.streak + 1 < rule.persistence { identical(result.level, past.level) }
+  claim result.streak <= if is_alarm { past.streak + 1 } else { 0 }
+
   streak = if is_alarm { min(past.streak + 1, rule.persistence) } else { 0 }
   is_passing = is_alarm and streak < rule.persistence
   Past { level: if is_passing { past.level } else { blended(past.level, rule, reading) }, streak }

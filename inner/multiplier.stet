@@ -25,9 +25,24 @@ pub fn threshold(background: F64, multiplier: Multiplier, edge_factor: F64) -> F
 // whose readings vary by a percent, but in both, raising it by 1% cuts the alarms by one or two
 // times -ln(rate) percent. So one step size suits them all.
 pub fn corrected(current: Multiplier, alarms: Size, allowed: F64, rate: F64) -> Multiplier {
+  require 0.0 <= allowed <= 1e20
+  claim if F64(alarms) <= allowed { result <= current }
+  claim if F64(alarms) >= allowed { result >= current }
+  claim 0.49 * current <= result <= 2.01 * current
+
   // This is linear in the alarms, so the steps cancel out when their mean is on target. The 10
   // keeps the steps small in frames that should hardly ever have an alarm.
   error = (F64(alarms) - allowed) / (2.0 * allowed + 10.0)
-  step = min(error / max(-rate.ln(), 1.0), 1.0)
+  step = min(error / (-rate.ln()).max_ignoring_nan(1.0), 1.0)
+  prove -0.501 <= error
+  stepped(current, step)
+}
+
+// Grows the margin by the fraction `step`.
+fn stepped(current: Multiplier, step: F64) -> Multiplier {
+  require -0.501 <= step <= 1.0
+  claim 0.49 * current <= result <= 2.01 * current
+
+  prove 1.0 <= current <= 1e50
   (current + (current - 1.0) * step).clamp(least, greatest)
 }
