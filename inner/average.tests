@@ -1,3 +1,4 @@
+import ./layout { Axis }
 import ./samples { SmallAxis, small_layout, training_readings, whole_readings }
 
 fn line(cells: Size) -> Layout {

@@ -37,3 +37,20 @@ pub fn Layout.training_count(self, row: Int, column: Int) -> Int {
   @rows.window(row).size() * @columns.window(column).size()
     - @rows.guarded(row).size() * @columns.guarded(column).size()
 }
+
+// Two frames are the same, apart from one cell and its guard area.
+pub spec fn differ_only_near(layout: Layout, a: [F64], b: [F64], row: Int, column: Int) -> Bool {
+  width = layout.columns.cells
+  a.size == b.size and every r in 0..layout.rows.cells {
+    every c in 0..width {
+      if (r - row).abs() > layout.rows.guard or (c - column).abs() > layout.columns.guard {
+        identical(reading_at(width, a, r, c), reading_at(width, b, r, c))
+      }
+    }
+  }
+}
+
+pub spec fn reading_at(width: Int, frame: [F64], row: Int, column: Int) -> F64 {
+  at = row * width + column
+  if 0 <= at < frame.size { frame[at] } else { 0.0 }
+}
