@@ -3,7 +3,9 @@
 // Neighboring cells share most of their training cells, so one's estimate is nearly the next one's.
 // The search starts there, and usually ends after a few passes, which have no branches. It compares
 // keys, which are integers in the same order as the readings.
-import ./layout { Layout }
+part proofs/rank
+
+import ./layout { Axis, Layout, differ_only_near, reading_at }
 
 // The position in ascending order, from 1, that has `quantile` of `count` readings at or below it.
 pub fn rank_of(quantile: F64, count: Int) -> Int {
@@ -17,26 +19,62 @@ pub fn rank_of(quantile: F64, count: Int) -> Int {
 pub fn estimates(layout: Layout, frame: [F64], quantile: F64) -> List<F64> {
   require frame.size == layout.cell_count()
 
+  ranked_keys(layout, frame, quantile).map(key => F64.from_ordered_bits(key))
+}
+
+pub fn ranked_keys(layout: Layout, frame: [F64], quantile: F64) -> List<u64> {
+  require frame.size == layout.cell_count()
+  spec width = layout.columns.cells
+  claim result.size == frame.size
+  claim every cell, key in result {
+    around = training_keys(layout, frame, cell / width, cell % width)
+    1 <= around.size <= 1 << 48 and has_rank(around, rank_of(quantile, around.size), key)
+  }
+
   keys = frame.map(reading => reading.ordered_bits())
-  var levels = List<F64>(), training = List<u64>(), level: u64 = 0
+  var levels = List<u64>(), training = List<u64>(), level: u64 = 0
   for cell in 0..frame.size {
-    gather(layout, keys, cell, edit training)
+    invariant levels.size == cell
+    invariant every done, key in levels {
+      around = training_keys(layout, frame, done / width, done % width)
+      1 <= around.size <= 1 << 48 and has_rank(around, rank_of(quantile, around.size), key)
+    }
+
+    gather(
+      layout,
+      keys,
+      cell / layout.columns.cells,
+      cell % layout.columns.cells,
+      edit training,
+      proof_only(frame),
+    )
     level = key_of_rank(training, rank_of(quantile, training.size), level)
-    levels.push(F64.from_ordered_bits(level))
+    levels.push(level)
   }
 
   levels
 }
 
 // Replaces `training` with the keys of a cell's training cells.
-fn gather(layout: Layout, keys: [u64], cell: Int, edit training: List<u64>) {
-  row = cell / layout.columns.cells
-  column = cell % layout.columns.cells
+fn gather(
+  layout: Layout,
+  keys: [u64],
+  row: Int,
+  column: Int,
+  edit training: List<u64>,
+  frame: ProofOnly<List<F64>>,
+) {
+  require 0 <= row < layout.rows.cells, 0 <= column < layout.columns.cells
+  proved require keys == frame.map(reading => reading.ordered_bits())
+  claim training == training_keys(layout, frame, row, column)
+
   rows = layout.rows.window(row)
   window = layout.columns.window(column)
   guarded = layout.columns.guarded(column)
   training.clear()
   for other in rows.start..rows.end {
+    invariant training == keys_in_rows(layout, frame, row, column, rows.start, other)
+
     line = layout.row_of(keys, other)
     if layout.rows.guarded(row).has(other) {
       training.extend(line[window.start..guarded.start])
@@ -50,26 +88,46 @@ fn gather(layout: Layout, keys: [u64], cell: Int, edit training: List<u64>) {
 // Returns the key that a sort would put at `rank`, by stepping from a guess through the keys.
 simd fn key_of_rank(keys: [u64], rank: Int, guess: u64) -> u64 {
   require 1 <= rank <= keys.size
+  claim has_rank(keys, rank, result)
 
   var level = guess
-  while count_below(keys, level) >= rank { level = next_below(keys, level) }
-  while count_up_to(keys, level) < rank { level = next_above(keys, level) }
+  while count_below(keys, level) >= rank {
+    decreases level
+
+    level = next_below(keys, level)
+  }
+
+  while count_up_to(keys, level) < rank {
+    invariant keys.count(key => key < level) < rank
+    decreases u64.max_value() - level
+
+    next = next_above(keys, level)
+    prove keys.count(key => key < next) <= keys.count(key => key <= level)
+    level = next
+  }
+
   level
 }
 
 inline fn count_below(keys: [u64], level: u64) -> Int {
+  claim result == keys.count(key => key < level)
+
   var count = 0
   for key in keys { count += Int(key < level) }
   count
 }
 
 inline fn count_up_to(keys: [u64], level: u64) -> Int {
+  claim result == keys.count(key => key <= level)
+
   var count = 0
   for key in keys { count += Int(key <= level) }
   count
 }
 
 inline fn next_below(keys: [u64], level: u64) -> u64 {
+  claim level == 0 or result < level
+
   var next: u64 = 0
   for key in keys {
     next = max(next, if key < level { key } else { 0 })
@@ -79,6 +137,9 @@ inline fn next_below(keys: [u64], level: u64) -> u64 {
 }
 
 inline fn next_above(keys: [u64], level: u64) -> u64 {
+  claim level == u64.max_value() or result > level
+  claim every key in keys { key <= level or key >= result }
+
   var next = u64.max_value()
   for key in keys {
     next = min(next, if key > level { key } else { u64.max_value() })
