@@ -6,18 +6,17 @@
 
 pub module
 
-import ./inner/average
 import ./inner/clutter { Past }
 import ./inner/groups
 import ./inner/layout
 import ./inner/multiplier
-import ./inner/rank
+import ./inner/neighborhood
 import ./inner/settings
 
 pub type Axis = layout.Axis
 pub type BadSettings = settings.BadSettings
 pub type Clutter = clutter.Clutter
-pub type Method = settings.Method
+pub type Method = neighborhood.Method
 pub type Multiplier = multiplier.Multiplier
 pub type Settings = settings.Settings
 
@@ -98,6 +97,14 @@ pub fn Detector.detect(edit self, frame: [F64]) -> Report fails BadFrame {
   claim identical(self, Detector { ..old self, pasts: @pasts })
   claim if succeeds { identical(result.readings, frame) }
 
+  // proved.stet builds on this to show that a cell has no part in its own estimate.
+  claim if succeeds {
+    identical(
+      result.neighborhoods,
+      neighborhood.estimates(settings.layout_of(@settings), @settings.method, frame),
+    )
+  }
+
   cell_count = @edge_factors.size
   if frame.size != cell_count { fail :wrong_size(cell_count) }
   if frame.find_where(reading => not (0.0 <= reading <= max_reading)) is some(cell) {
@@ -105,11 +112,7 @@ pub fn Detector.detect(edit self, frame: [F64]) -> Report fails BadFrame {
   }
 
   shape = settings.layout_of(@settings)
-  neighborhoods = match @settings.method {
-    :average => average.estimates(shape, frame)
-    :ranked(quantile) => rank.estimates(shape, frame, quantile)
-  }
-
+  neighborhoods = neighborhood.estimates(shape, @settings.method, frame)
   backgrounds = List.filled_by(cell_count, cell => @background(cell, neighborhoods[cell]))
   thresholds = @thresholds(backgrounds)
   detections = detections_in(shape, frame, thresholds)
@@ -162,8 +165,8 @@ pub fn Detector.forget_clutter(edit self) {
   @pasts.fill(Past {})
 }
 
-fn Detector.background(self, cell: Size, neighborhood: F64) -> F64 {
-  max(max(neighborhood, @pasts[cell].level), @settings.noise_floor)
+fn Detector.background(self, cell: Size, estimate: F64) -> F64 {
+  max(max(estimate, @pasts[cell].level), @settings.noise_floor)
 }
 
 fn Detector.thresholds(self, backgrounds: [F64]) -> List<F64> {

@@ -2,13 +2,9 @@
 import ./clutter { Clutter }
 import ./layout { Axis, Layout }
 import ./multiplier { Multiplier }
+import ./neighborhood { Method }
 import ./rank
 import ./theory
-
-// How a cell's training cells become an estimate. Their `average` is the most sensitive in even
-// noise. `ranked` takes a quantile of them, such as 0.75, so that a strong peak or two among them
-// don't hide a weak one.
-pub type Method = average | ranked(F64)
 
 // Start from `Settings.line` or `Settings.grid`.
 pub data Settings {

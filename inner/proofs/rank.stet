@@ -68,6 +68,7 @@ proof fn same_keys(layout: Layout, a: [F64], b: [F64], row: Int, column: Int, fr
 }
 
 pub proof fn one_key_has_rank(keys: [u64], rank: Int, a: u64, b: u64) {
+  about has_rank(keys, rank, a), has_rank(keys, rank, b)
   claim if has_rank(keys, rank, a) and has_rank(keys, rank, b) { a == b }
 
   prove if a < b { keys.count(key => key <= a) <= keys.count(key => key < b) }

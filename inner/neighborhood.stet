@@ -1,0 +1,16 @@
+// Estimates each cell's background from the cells around it.
+import ./average
+import ./layout { Layout }
+import ./rank
+
+// How a cell's training cells become an estimate. Their `average` is the most sensitive in even
+// noise. `ranked` takes a quantile of them, such as 0.75, so that a strong peak or two among them
+// don't hide a weak one.
+pub type Method = average | ranked(F64)
+
+pub fn estimates(layout: Layout, method: Method, frame: [F64]) -> List<F64> {
+  match method {
+    :average => average.estimates(layout, frame)
+    :ranked(quantile) => rank.estimates(layout, frame, quantile)
+  }
+}
