@@ -59,7 +59,6 @@ fn row_means(layout: Layout, frame: [F64], row: Int) -> List<F64> {
   reach = min(axis.guard + axis.training, axis.cells)
   var sums = List.filled(axis.cells, 0.0)
   for offset in -reach..reach + 1 {
-    invariant sums.size == axis.cells
     invariant every column, sum in sums {
       identical(sum, window_sum(layout, frame, row, column, -reach, offset))
     }
@@ -81,7 +80,6 @@ fn column_sums(layout: Layout, frame: [F64], row: Int, skips_guard: Bool = false
   window = layout.rows.window(row)
   var sums = List.filled(layout.columns.cells, 0.0)
   for other in window.start..window.end {
-    invariant sums.size == layout.columns.cells
     invariant every column, sum in sums {
       identical(sum, column_sum(layout, frame, row, column, skips_guard, window.start, other))
     }

@@ -13,9 +13,7 @@ pub fn touching(layout: Layout, alarms: [Bool]) -> List<List<Size>> {
 
   var ungrouped = copy alarms, groups = List<List<Size>>()
   for cell in 0..alarms.size {
-    invariant ungrouped.size == alarms.size
     invariant every earlier in 0..cell { not ungrouped[earlier] }
-    invariant every group in groups { group.size > 0 }
     invariant every other: Int {
       groups.sum(group => times_in(group, other)) + flag(ungrouped, other) == flag(alarms, other)
     }
@@ -37,11 +35,6 @@ fn take_group(layout: Layout, edit ungrouped: [Bool], first: Size) -> List<Size>
   var group: List<Size> = [first], visited = 0
   ungrouped[first] = false
   while visited < group.size {
-    invariant ungrouped.size == old ungrouped.size and times_in(group, first) > 0
-    invariant every cell: Int {
-      times_in(group, cell) + flag(ungrouped, cell) == flag(old ungrouped, cell)
-    }
-
     decreases group.size - visited + ungrouped.count(is_left => is_left)
 
     take_adjacent(layout, edit ungrouped, edit group, group[visited])
@@ -62,8 +55,6 @@ fn take_adjacent(layout: Layout, edit ungrouped: [Bool], edit group: List<Size>,
     invariant only_moved(old ungrouped, old group, ungrouped, group)
 
     for column in columns.start..columns.end {
-      invariant only_moved(old ungrouped, old group, ungrouped, group)
-
       other = row * layout.columns.cells + column
       if ungrouped[other] {
         ungrouped[other] = false

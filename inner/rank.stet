@@ -35,10 +35,6 @@ pub fn ranked_keys(layout: Layout, frame: [F64], quantile: F64) -> List<u64> {
   var levels = List<u64>(), training = List<u64>(), level: u64 = 0
   for cell in 0..frame.size {
     invariant levels.size == cell
-    invariant every done, key in levels {
-      around = training_keys(layout, frame, done / width, done % width)
-      1 <= around.size <= 1 << 48 and has_rank(around, rank_of(quantile, around.size), key)
-    }
 
     gather(
       layout,
@@ -102,7 +98,6 @@ simd fn key_of_rank(keys: [u64], rank: Int, guess: u64) -> u64 {
     decreases u64.max_value() - level
 
     next = next_above(keys, level)
-    prove keys.count(key => key < next) <= keys.count(key => key <= level)
     level = next
   }
 

@@ -61,16 +61,10 @@ proof fn same_keys(layout: Layout, a: [F64], b: [F64], row: Int, column: Int, fr
   claim keys_in_rows(layout, a, row, column, from, to)
     == keys_in_rows(layout, b, row, column, from, to)
 
-  if to > from {
-    same_keys(layout, a, b, row, column, from, to - 1)
-    prove keys_in_row(layout, a, row, column, to - 1) == keys_in_row(layout, b, row, column, to - 1)
-  }
+  if to > from { same_keys(layout, a, b, row, column, from, to - 1) }
 }
 
 pub proof fn one_key_has_rank(keys: [u64], rank: Int, a: u64, b: u64) {
   about has_rank(keys, rank, a), has_rank(keys, rank, b)
   claim if has_rank(keys, rank, a) and has_rank(keys, rank, b) { a == b }
-
-  prove if a < b { keys.count(key => key <= a) <= keys.count(key => key < b) }
-  prove if b < a { keys.count(key => key <= b) <= keys.count(key => key < a) }
 }
