@@ -72,12 +72,13 @@ pub fn Report.alarm_count(self) -> Int { count_above(@readings, @thresholds) }
 pub type Detector {
   pub readonly settings: Settings,
 
-  // A threshold is this many times its cell's background, or somewhat more near an edge.
+  // A threshold is this many times its cell's background, with an adjustment near an edge.
   pub readonly multiplier: Multiplier,
   edge_factors: List<F64>,
   pasts: List<Past>,
 }
   claim 0.0 < @settings.false_alarm_rate < 1.0
+  claim @edge_factors.size == @settings.rows.cells * @settings.columns.cells
 
 pub fn Detector.new(chosen: Settings) -> Detector fails BadSettings {
   start = settings.start(chosen)
