@@ -9,6 +9,15 @@
 2. Every cell above its threshold belongs to exactly one detection, and no other cell does.
 3. A confirmed empty frame with too many alarms never lowers the multiplier.
 4. Only a frame that I confirm moves the multiplier, and no single frame can blind the detector by moving it far.
-5. A passing peak isn't remembered as clutter, so it doesn't hide the next one.
+5. A passing peak isn't remembered as clutter, unless I confirm that its frame was empty, so it doesn't hide the next one.
 6. A frame that's refused changes nothing.
 7. If I keep confirming empty frames, the false alarm rate approaches the one that I chose.
+
+## Other rules
+- A reading that equals its threshold isn't an alarm.
+- The multiplier stays from 1.000001 to 1e50, so a reading at or below its background is never an alarm. A rate so high that it would need a lower multiplier is undershot, and one so low that it would need a higher one is refused.
+- Windows stop at the frame's edges, and don't wrap around. Settings that leave any cell without a training cell are refused.
+- A ranked estimate is one of the readings: the one whose rank is the quantile times their number, rounded up.
+- Clutter starts at 0, and can only raise a background. So with the memory on, the rate in textbook noise starts somewhat under the chosen one.
+- A report may be confirmed late or out of order. Its alarms are counted again at the current multiplier. One that's confirmed twice counts twice, and one of another size is refused.
+- An alarm on a background of 0 counts toward a frame's having too many, but doesn't raise the multiplier, since no multiplier would stop it.

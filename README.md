@@ -1,2 +1,64 @@
 # cfar
-Constant false alarm rate detection: a separate threshold for every cell of a noisy line or grid, from its neighbors and its past.
+Finds small peaks on a background that varies from place to place, at a constant false alarm rate (CFAR). It's for spectrum monitors, depth sounders, particle counters and the like. Every cell of a line or a grid gets its own threshold, from its neighbors and its past.
+
+Add it with `stet add PATH/TO/THIS/FOLDER signal/cfar`, and then:
+
+```stet
+import signal/cfar { Detector, Settings }
+
+fn main() {
+  // In a line of 200 cells, one cell in 1000 may raise an alarm when there's nothing there.
+  var detector = Detector.new(Settings.line(200, 0.001))
+
+  var frame = List.filled(200, 1.0)
+  frame[80] = 20.0
+  frame[81] = 35.0
+  for detection in detector.detect(frame).detections {
+    Console.print("cells {detection.cells}, with a peak at {detection.peak.cell}")
+  }
+
+  // When you know that a frame held nothing, say so, and the multiplier is corrected.
+  quiet = detector.detect(List.filled(200, 1.0))
+  detector.confirm_empty(quiet)
+}
+```
+That prints `cells [80, 81], with a peak at 81`. demo/main.stet is a small spectrum monitor to start from.
+
+Readings are on a linear scale, such as power or counts, so convert decibels first. A grid's frame is one list, a row at a time. `detect` fails on a frame of the wrong size, or with a reading that isn't from 0 to 1e290.
+
+## How it works
+1. **Neighborhood.** The *guard* cells right beside a cell are skipped, and the *training* cells beyond them are averaged or ranked.
+2. **Clutter.** Each cell keeps a moving average of its own readings. A reading that raised an alarm is left out, unless the cell has raised one in `persistence` frames in a row, or you confirm that the frame was empty. **So a signal that stays in one cell stops being reported,** after 8 frames or more. To keep seeing it, set `clutter: none`.
+3. **Threshold.** A cell's background is the greatest of its neighborhood, its clutter and the noise floor, and its threshold is that times the multiplier. Near an edge there are fewer training cells, and the threshold is adjusted to make up for that.
+4. **Detections.** Cells above their thresholds that touch, even at a corner, are one detection. The report also has every cell's neighborhood, background and threshold.
+5. **Correction.** The multiplier starts at the textbook value for exponentially distributed power. `confirm_empty` raises it if the frame had more alarms than the rate times its cells, and lowers it if there were fewer. Confirm empty frames whether or not they had alarms, or it will only ever rise.
+
+Correction learns by counting alarms, so if your noise is far from the textbook's, it needs enough empty frames to be allowed a thousand alarms or so, and a few hundred frames at least. Save `detector.multiplier`, and pass it as `first_multiplier` to carry on from there. `forget_clutter()` clears the cells' pasts, as after retuning.
+
+## Settings
+Start from `Settings.line(cells, rate)` or `Settings.grid(rows, columns, rate)`, and change what you need, as in `Settings { ..Settings.grid(64, 256, 1e-4), method: :ranked(0.75) }`.
+
+| Field | Default | Meaning |
+|-|-|-|
+| `rows`, `columns` | 2 guard cells, and 16 training cells on a line or 4 on a grid | An `Axis { cells, guard, training }`. The last two are counted on each side of a cell. |
+| `method` | `:average` | `:ranked(0.75)` takes that quantile. It's slower, but a strong peak doesn't hide a weak one near it. |
+| `clutter` | `Clutter { persistence: 8, memory: 32 }` | How many frames a peak lasts before it's learned, and about how many are averaged. |
+| `noise_floor` | 0 | The least background. Set it to 1 for counts, or a single count among zeros is an alarm. |
+| `first_multiplier` | none | The multiplier to start with, from 1.000001 to 1e50. |
+
+With the default windows, a frame of a million cells takes under 0.1 s, or about 0.5 s for a ranked grid (bench/main.stet). Ranking slows down with the window's area, most of all on a steep, smooth slope.
+
+## What's proved
+These hold for every call that returns.
+- Whatever a cell and its guard cells read, its neighborhood estimate is the same, to the last bit.
+- Every cell above its threshold is in exactly one detection, and no other cell is in any.
+- A confirmed empty frame with too many alarms never lowers the multiplier, whether they're counted as they were reported or at the current multiplier. One that doesn't have too many at the current multiplier never raises it.
+- One confirmation leaves the multiplier between 0.49 and 2.01 times what it was, and `detect` and `forget_clutter` don't change it.
+- `detect` refuses exactly the frames that are described above, and a refused frame or report changes nothing.
+- The rule that updates a cell's clutter leaves its level alone for an alarm that hasn't lasted for the persistence. That the detector applies it to each cell is only tested.
+
+## What's only tested
+- That the rate is the chosen one in textbook noise with the clutter memory off, even at the edges, and that correction approaches it in textbook, spiky and very steady noise.
+- That an estimate is the mean or the chosen quantile, that a detection's cells are the ones that touch, and how clutter is learned. Each is compared with a plain version on generated inputs.
+- How a threshold follows from the background and the multiplier, which cell is a detection's peak, and which settings are refused.
+- That no call panics. Some indexes and sums are checked at run time.
