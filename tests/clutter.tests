@@ -23,6 +23,11 @@ test "a peak that stays becomes clutter, and a stronger one there is still found
   expect times_reported(edit detector, 2000.0, 1) == 1
 }
 
+test "a counter with a noise floor still learns its clutter" {
+  var detector = Detector.new(Settings { ..Settings.line(100, 1e-3), noise_floor: 1.0 })
+  expect times_reported(edit detector, 100.0, 200) == 12
+}
+
 test "a peak is first remembered when it has lasted for the persistence" {
   persistence = each(1, 2, 5)
   var detector = detector_with(Clutter { persistence, memory: 1 })

@@ -119,6 +119,19 @@ test "clutter that comes and goes is learned from confirmed frames" {
   expect found(detector.detect(flat_with(100, [(10, 20.0), (50, 1000.0)]))) == [[10]]
 }
 
+test "a detector that carries on from a saved multiplier has the same thresholds, even at edges" {
+  shape = each(Settings.line(100, 1e-3), Settings.grid(10, 10, 1e-3))
+  settings = Settings { ..shape, method: each(Method.average, Method.ranked(0.75)), clutter: none }
+  var saved = Detector.new(settings), rng = random.new(6)
+  first = saved.multiplier
+  for _ in 0..20 { confirm(edit saved, flat_with(100, crowded)) }
+  expect saved.multiplier > 1.2 * first
+
+  var resumed = Detector.new(Settings { ..settings, first_multiplier: saved.multiplier })
+  frame = noise(edit rng, 100)
+  expect resumed.detect(frame).thresholds == saved.detect(frame).thresholds
+}
+
 test "a report of another size is refused" {
   var detector = Detector.new(Settings.line(100, 1e-3))
   var other = Detector.new(Settings.line(90, 1e-3))

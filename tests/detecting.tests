@@ -1,4 +1,4 @@
-import cfar { Axis, Detector, Method, Peak, Settings }
+import cfar { Axis, Clutter, Detector, Method, Peak, Settings }
 import random
 import ./frames { flat_with, found, noise }
 
@@ -16,6 +16,15 @@ test "a peak on a grid has a row and a column" {
   report = detector.detect(flat_with(600, [(4 * 30 + 7, 20.0), (5 * 30 + 8, 25.0)]))
   expect found(report) == [[127, 158]]
   expect report.detections[0].peak is Peak { row: 5, column: 8, .. }
+}
+
+test "a peak is the highest reading, with its own threshold, even if another stands out more" {
+  // Cell 39 trains cell 21 and not cell 20, so it doubles only 21's threshold.
+  var detector = Detector.new(Settings { ..Settings.line(100, 1e-3), first_multiplier: 40.0 })
+  report = detector.detect(flat_with(100, [(20, 89.0), (21, 90.0), (39, 33.0)]))
+  expect found(report) == [[20, 21]] and report.thresholds[20] == 40.0
+  expect report.detections[0].peak
+    == Peak { cell: 21, row: 0, column: 21, reading: 90.0, threshold: 80.0 }
 }
 
 test "the same reading is a peak on a quiet background, and not on a loud one" {
@@ -71,6 +80,44 @@ test "textbook noise raises alarms at the chosen rate, even at the edges" {
 
   // Each cell should have 400, with a standard deviation of 20.
   for count in alarms { expect 330 <= count <= 470 }
+}
+
+test "textbook noise raises alarms at the chosen rate all over a grid, even in its corners" {
+  set_time_limit(120s)
+  var detector = Detector.new(Settings {
+    rows: Axis { cells: 5, guard: 0, training: 2 },
+    columns: Axis { cells: 6, guard: 1, training: 1 },
+    false_alarm_rate: 0.02,
+    method: each(Method.average, Method.ranked(0.75)),
+    clutter: none,
+  })
+
+  var rng = random.new(1), alarms = List.filled(30, 0)
+  for _ in 0..20_000 {
+    for cell in found(detector.detect(noise(edit rng, 30))).join([]) { alarms[cell] += 1 }
+  }
+
+  // Each cell should have 400, with a standard deviation of 20, and so 110 for all of them.
+  for count in alarms { expect 330 <= count <= 470 }
+  expect 11_600 <= alarms.sum() <= 12_400
+}
+
+test "the default settings are those in README.md" {
+  expect Settings.grid(20, 30, 1e-3) == Settings {
+    rows: Axis { cells: 20, guard: 2, training: 4 },
+    columns: Axis { cells: 30, guard: 2, training: 4 },
+    false_alarm_rate: 1e-3,
+    method: :average,
+    clutter: Clutter { persistence: 8, memory: 32 },
+    noise_floor: 0.0,
+    first_multiplier: none,
+  }
+
+  expect Settings.line(30, 1e-3) == Settings {
+    ..Settings.grid(20, 30, 1e-3),
+    rows: Axis { cells: 1, guard: 0, training: 0 },
+    columns: Axis { cells: 30, guard: 2, training: 16 },
+  }
 }
 
 test "a bad frame is refused" {
