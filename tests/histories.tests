@@ -1,10 +1,10 @@
 // Runs small detectors through generated histories, and checks each report against the rules.
-import cfar { Axis, Clutter, Detector, Method, Report, Settings }
+import cfar { Axis, Clutter, Detector, Method, Peak, Report, Settings }
 import random
 import ./frames { found }
 
 type Few = Int where 1 <= it <= 4
-type Step = detect(Int) | repeat | confirm(u8) | forget
+type Step = detect(Int) | repeat | confirm(u8) | forget | refused(u8)
 
 // Readings of very different sizes, with many ties and zeros.
 fn rough_frame(seed: Int, cells: Size) -> List<F64> {
@@ -21,6 +21,22 @@ fn PlainCell.learn(edit self, memory: Int, reading: F64) {
   @level = @level * (1.0 - 1.0 / F64(memory)) + reading * (1.0 / F64(memory))
 }
 
+// The detections are in order, and each one's peak is the first of its highest readings.
+fn expect_peaks(report: Report, width: Int) {
+  expect found(report).is_sorted()
+  for detection in report.detections {
+    var cell = detection.cells[0]
+    for other in detection.cells {
+      if report.readings[other] > report.readings[cell] { cell = other }
+    }
+
+    (reading, threshold) = (report.readings[cell], report.thresholds[cell])
+    expect detection.cells.is_sorted()
+    expect detection.peak
+      == Peak { cell, row: cell / width, column: cell % width, reading, threshold }
+  }
+}
+
 test "every report follows the rules, whatever came before" (
   rows: Few,
   persistence: Few,
@@ -33,6 +49,7 @@ test "every report follows the rules, whatever came before" (
     false_alarm_rate: each(1e-3, 0.1),
     method: each(Method.average, Method.ranked(0.5)),
     clutter: Clutter { persistence, memory },
+    noise_floor: each(0.0, 1.5),
   }
 
   var detector = Detector.new(settings), reports = List<Report>(), seed = 0
@@ -45,13 +62,15 @@ test "every report follows the rules, whatever came before" (
         for cell, reading in report.readings {
           edit past = plain[cell]
           is_alarm = reading > report.thresholds[cell]
-          expect report.backgrounds[cell] == max(report.neighborhoods[cell], past.level)
+          expect report.backgrounds[cell]
+            == [report.neighborhoods[cell], past.level, settings.noise_floor].max()
           expect report.thresholds[cell] >= report.backgrounds[cell]
           expect found(report).count(cells => cells.has(cell)) == Int(is_alarm)
           past.alarms_in_a_row = if is_alarm { past.alarms_in_a_row + 1 } else { 0 }
           if not is_alarm or past.alarms_in_a_row >= persistence { past.learn(memory, reading) }
         }
 
+        expect_peaks(report, settings.columns.cells)
         reports.push(report)
       }
       :confirm(pick) => if not reports.is_empty() {
@@ -66,6 +85,33 @@ test "every report follows the rules, whatever came before" (
         detector.forget_clutter()
         plain.fill(PlainCell {})
       }
+      :refused(pick) => {
+        var frame = rough_frame(seed, plain.size)
+        frame[Int(pick) % plain.size] = F64.nan()
+        expect detector.detect(frame) fails :bad_reading(_)
+      }
+    }
+  }
+}
+
+// A threshold that isn't a number would silence its cell, and no call would fail.
+test "the most extreme settings and readings leave every background and threshold a number" (
+  seeds: [Int; 6],
+) {
+  var detector = Detector.new(Settings {
+    rows: Axis { cells: 2, guard: 1 << 56, training: 1 << 56 },
+    columns: Axis { cells: 4, guard: 0, training: 2 },
+    false_alarm_rate: each(1e-45, 0.9999999999999999),
+    method: each(Method.average, Method.ranked(5e-324), Method.ranked(1.0)),
+    clutter: Clutter { persistence: 1, memory: each(1, 3, 1 << 56) },
+    first_multiplier: each(1.000001, 1e50),
+  })
+
+  for seed in seeds {
+    report = detector.detect(rough_frame(seed, 8))
+    detector.confirm_empty(report)
+    for cell, background in report.backgrounds {
+      expect background.is_finite() and 0.0 <= background <= report.thresholds[cell]
     }
   }
 }

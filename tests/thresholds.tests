@@ -1,0 +1,54 @@
+// Checks detectors of generated shapes against a plain version of how README.md sets a threshold.
+import cfar { Detector, Method, Settings }
+import ../inner/samples { SmallAxis, small_layout, training_readings, whole_readings }
+
+// The quantile in these tests is 3/4.
+fn plain_estimate(method: Method, training: [F64]) -> F64 {
+  match method {
+    :average => training.sum() / F64(training.size)
+    :ranked(_) => training.sorted()[(3 * training.size).ceil_div(4) - 1]
+  }
+}
+
+// The chance of an alarm in textbook noise, for a cell with `count` training cells.
+fn plain_rate(method: Method, count: Int, multiplier: F64) -> F64 {
+  if method is :average { return (1.0 + multiplier / F64(count)).pow(-F64(count)) }
+  var rate = 1.0
+  for i in 0..(3 * count).ceil_div(4) { rate *= F64(count - i) / (F64(count - i) + multiplier) }
+  rate
+}
+
+test "every cell's threshold gives the chosen rate, and its margin follows the multiplier's" (
+  rows: SmallAxis,
+  columns: SmallAxis,
+  seed: Int,
+) {
+  method = each(Method.average, Method.ranked(0.75))
+  rate = each(1e-9, 0.05)
+  settings = Settings { rows: rows.axis(), columns: columns.axis(), false_alarm_rate: rate, method }
+  layout = small_layout(rows, columns)
+  frame = whole_readings(rows.cells * columns.cells, seed).map(reading => reading + 1.0)
+  trainings = List.filled_by(frame.size, cell => training_readings(layout, frame, cell))
+  if trainings.find_where(training => training.is_empty()) is some(cell) {
+    expect Detector.new(settings) fails :no_training_cells(untrained) and untrained == cell
+    return
+  }
+
+  var detector = Detector.new(settings)
+  var stricter =
+    Detector.new(Settings { ..settings, first_multiplier: 3.0 * detector.multiplier - 2.0 })
+  report = detector.detect(frame)
+  tripled = stricter.detect(frame).thresholds
+  for cell, training in trainings {
+    estimate = plain_estimate(method, training)
+    expect report.neighborhoods[cell] == estimate
+
+    multiplier = report.thresholds[cell] / estimate
+    expect (plain_rate(method, training.size, multiplier) / rate).is_near(1.0, 1e-8)
+    expect ((tripled[cell] / estimate - 1.0) / (multiplier - 1.0)).is_near(3.0, 1e-8)
+  }
+
+  // The detector's own multiplier is that of the cells with the most training cells.
+  most = trainings.map(training => training.size).max() else panic("a frame has cells")
+  expect (plain_rate(method, most, detector.multiplier) / rate).is_near(1.0, 1e-8)
+}
