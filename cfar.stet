@@ -6,6 +6,10 @@
 
 pub module
 
+// A monitor runs unattended, so no settings and no frame may stop it.
+must not panic
+must terminate
+
 import ./inner/clutter { Past }
 import ./inner/groups
 import ./inner/layout
@@ -74,11 +78,15 @@ pub type Detector {
 
   // A threshold is this many times its cell's background, with an adjustment near an edge.
   pub readonly multiplier: Multiplier,
+  internal readonly shape: layout.Layout,
   edge_factors: List<F64>,
   pasts: List<Past>,
 }
   claim 0.0 < @settings.false_alarm_rate < 1.0
   claim @edge_factors.size == @settings.rows.cells * @settings.columns.cells
+  claim @pasts.size == @edge_factors.size
+  claim @shape.rows == @settings.rows and @shape.columns == @settings.columns
+  claim @shape.trains_every_cell()
 
 pub fn Detector.new(chosen: Settings) -> Detector fails BadSettings {
   start = settings.start(chosen)
@@ -86,6 +94,7 @@ pub fn Detector.new(chosen: Settings) -> Detector fails BadSettings {
   Detector {
     settings: chosen,
     multiplier: start.multiplier,
+    shape: start.layout,
     edge_factors: start.edge_factors,
     pasts,
   }
@@ -100,10 +109,7 @@ pub fn Detector.detect(edit self, frame: [F64]) -> Report fails BadFrame {
 
   // proved.stet builds on this to show that a cell has no part in its own estimate.
   claim if succeeds {
-    identical(
-      result.neighborhoods,
-      neighborhood.estimates(settings.layout_of(@settings), @settings.method, frame),
-    )
+    identical(result.neighborhoods, neighborhood.estimates(@shape, @settings.method, frame))
   }
 
   cell_count = @edge_factors.size
@@ -112,11 +118,10 @@ pub fn Detector.detect(edit self, frame: [F64]) -> Report fails BadFrame {
     fail :bad_reading(cell)
   }
 
-  shape = settings.layout_of(@settings)
-  neighborhoods = neighborhood.estimates(shape, @settings.method, frame)
+  neighborhoods = neighborhood.estimates(@shape, @settings.method, frame)
   backgrounds = List.filled_by(cell_count, cell => @background(cell, neighborhoods[cell]))
   thresholds = @thresholds(backgrounds)
-  detections = detections_in(shape, frame, thresholds)
+  detections = detections_in(@shape, frame, thresholds)
   @remember(frame, thresholds)
   Report { detections, readings: frame, neighborhoods, backgrounds, thresholds }
 }
@@ -167,10 +172,14 @@ pub fn Detector.forget_clutter(edit self) {
 }
 
 fn Detector.background(self, cell: Size, estimate: F64) -> F64 {
+  require cell < @pasts.size
+
   max(max(estimate, @pasts[cell].level), @settings.noise_floor)
 }
 
 fn Detector.thresholds(self, backgrounds: [F64]) -> List<F64> {
+  require backgrounds.size == @edge_factors.size
+
   List.filled_by(
     backgrounds.size,
     cell => multiplier.threshold(backgrounds[cell], @multiplier, @edge_factors[cell]),
@@ -178,6 +187,8 @@ fn Detector.thresholds(self, backgrounds: [F64]) -> List<F64> {
 }
 
 fn Detector.remember(edit self, frame: [F64], thresholds: [F64]) {
+  require frame.size == @pasts.size, thresholds.size == @pasts.size
+
   rule = @settings.clutter else return
   for cell, reading in frame {
     @pasts[cell] = clutter.after_frame(@pasts[cell], rule, reading, reading > thresholds[cell])
@@ -187,6 +198,8 @@ fn Detector.remember(edit self, frame: [F64], thresholds: [F64]) {
 // Without this, clutter that comes and goes would never be learned, and would drive the multiplier
 // up for every cell.
 fn Detector.remember_alarms(edit self, report: Report) {
+  require report.readings.size == @pasts.size
+
   rule = @settings.clutter else return
   for cell, reading in report.readings {
     if reading > report.thresholds[cell] {
@@ -221,12 +234,12 @@ fn curable_alarms(readings: [F64], thresholds: [F64]) -> Size {
 }
 
 fn detections_in(shape: layout.Layout, frame: [F64], thresholds: [F64]) -> List<Detection> {
-  require thresholds.size == frame.size
+  require frame.size == shape.cell_count(), thresholds.size == frame.size
   claim covers_alarms(result, frame, thresholds)
 
   alarms = List.filled_by(frame.size, cell => frame[cell] > thresholds[cell])
   groups.touching(shape, alarms).map(cells => {
-    cell = cells.max_by(each => frame[each]) else panic("a group has cells")
+    cell = cells.max_by(each => frame[each]) else never
     row = cell / shape.columns.cells
     column = cell % shape.columns.cells
     peak = Peak { cell, row, column, reading: frame[cell], threshold: thresholds[cell] }

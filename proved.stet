@@ -3,13 +3,12 @@ import ./cfar { Detector }
 import ./inner/average
 import ./inner/layout { differ_only_near }
 import ./inner/rank
-import ./inner/settings
 
 // A cell never contributes to its own neighborhood estimate. Whatever it and its guard cells read,
 // in this frame or the next, the estimate is the same to the last bit.
 pub fn estimate_twice(edit detector: Detector, a: [F64], b: [F64], cell: Size) -> (F64, F64) {
-  require cell < a.size, detector.settings.columns.cells > 0
-  spec shape = settings.layout_of(old detector.settings)
+  require cell < a.size
+  spec shape = old detector.shape
   spec row = cell / shape.columns.cells
   spec column = cell % shape.columns.cells
   claim if succeeds and differ_only_near(shape, a, b, row, column) { identical(result.0, result.1) }

@@ -42,7 +42,7 @@ pub fn estimates(layout: Layout, frame: [F64]) -> List<F64> {
 }
 
 fn row_means(layout: Layout, frame: [F64], row: Int) -> List<F64> {
-  require 0 <= row < layout.rows.cells
+  require frame.size == layout.cell_count(), 0 <= row < layout.rows.cells
   claim result.size == layout.columns.cells
   claim every column, mean in result {
     identical(
@@ -71,7 +71,7 @@ fn row_means(layout: Layout, frame: [F64], row: Int) -> List<F64> {
 
 // Adds up each column, over the rows that are in this row's window.
 fn column_sums(layout: Layout, frame: [F64], row: Int, skips_guard: Bool = false) -> List<F64> {
-  require 0 <= row < layout.rows.cells
+  require frame.size == layout.cell_count(), 0 <= row < layout.rows.cells
   claim result.size == layout.columns.cells
   claim every column, sum in result {
     identical(sum, column_total(layout, frame, row, column, skips_guard))

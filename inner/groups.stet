@@ -10,6 +10,9 @@ pub fn touching(layout: Layout, alarms: [Bool]) -> List<List<Size>> {
   }
 
   claim every group in result { group.size > 0 }
+  claim every group in result {
+    every cell in group { cell < alarms.size }
+  }
 
   var ungrouped = copy alarms, groups = List<List<Size>>()
   for cell in 0..alarms.size {
@@ -26,19 +29,22 @@ pub fn touching(layout: Layout, alarms: [Bool]) -> List<List<Size>> {
 
 // Removes `first` from the ungrouped cells, with all that are connected to it, and returns them.
 fn take_group(layout: Layout, edit ungrouped: [Bool], first: Size) -> List<Size> {
-  require first < ungrouped.size and ungrouped[first]
+  require ungrouped.size == layout.cell_count(), first < ungrouped.size and ungrouped[first]
   claim ungrouped.size == old ungrouped.size and not ungrouped[first] and result.size > 0
+  claim every cell in result { cell < ungrouped.size }
   claim every cell: Int {
     times_in(result, cell) + flag(ungrouped, cell) == flag(old ungrouped, cell)
   }
 
-  var group: List<Size> = [first], visited = 0
+  var group: List<Size> = [first]
   ungrouped[first] = false
-  while visited < group.size {
-    decreases group.size - visited + ungrouped.count(is_left => is_left)
 
+  // Each member is visited once, and a group can't have more of them than the frame has cells.
+  for visited in 0..ungrouped.size {
+    invariant every cell in group { cell < ungrouped.size }
+
+    if visited >= group.size { break }
     take_adjacent(layout, edit ungrouped, edit group, group[visited])
-    visited += 1
   }
 
   group.sort()
@@ -47,7 +53,10 @@ fn take_group(layout: Layout, edit ungrouped: [Bool], first: Size) -> List<Size>
 
 // Moves the ungrouped cells that touch `cell` into the group.
 fn take_adjacent(layout: Layout, edit ungrouped: [Bool], edit group: List<Size>, cell: Size) {
+  require ungrouped.size == layout.cell_count()
   claim only_moved(old ungrouped, old group, ungrouped, group)
+  claim (old group).is_prefix_of(group)
+  claim every at in old group.size..group.size { group[at] < ungrouped.size }
 
   rows = layout.rows.around(cell / layout.columns.cells, 1)
   columns = layout.columns.around(cell % layout.columns.cells, 1)

@@ -15,6 +15,7 @@ fn groups_in(picture: [Str]) -> List<List<Size>> {
 
 expect groups_in(["...."]).is_empty()
 expect groups_in(["##.#"]) == [[0, 1], [3]]
+expect groups_in(["####"]) == [[0, 1, 2, 3]]
 
 test "cells that meet at a corner are one group" { expect groups_in(["#.#", ".#."]) == [[0, 2, 4]] }
 

@@ -8,34 +8,71 @@
 pub data Axis { cells: Size, guard: Size, training: Size }
 
 // The positions from `start` up to, but not including, `end`.
-pub data Span { start: Int, end: Int }
+pub data Span { start: Size, end: Size }
 
 pub fn Span.size(self) -> Int { @end - @start }
 
 pub fn Span.has(self, at: Int) -> Bool { @start <= at < @end }
 
 // The positions within `distance` of `at`.
-internal fn Axis.around(self, at: Int, distance: Int) -> Span {
+internal fn Axis.around(self, at: Size, distance: Int) -> Span {
+  require 0 <= distance <= 1 << 57  // That's any two Sizes added together.
+  claim result.size() == @count_near(at, distance)
+
   Span { start: max(at - distance, 0), end: min(at + distance + 1, @cells) }
 }
 
-internal fn Axis.guarded(self, at: Int) -> Span { @around(at, @guard) }
+internal fn Axis.guarded(self, at: Size) -> Span { @around(at, @guard) }
 
-internal fn Axis.window(self, at: Int) -> Span { @around(at, @guard + @training) }
+internal fn Axis.window(self, at: Size) -> Span { @around(at, @guard + @training) }
+
+// The most items that a list can hold.
+pub const max_cells = 1 << 48
 
 // A frame is stored a row at a time. A line is a grid with one row.
 pub data Layout { rows: Axis, columns: Axis }
+  where rows.cells > 0 and columns.cells > 0 and rows.cells * columns.cells <= max_cells
 
 pub fn Layout.cell_count(self) -> Int { @rows.cells * @columns.cells }
 
 // Returns one row of a frame.
 pub fn Layout.row_of<T: Any>(self, frame: [T], row: Int) -> [T] {
+  require frame.size == @cell_count(), 0 <= row < @rows.cells
+
   frame[row * @columns.cells..(row + 1) * @columns.cells]
 }
 
-pub fn Layout.training_count(self, row: Int, column: Int) -> Int {
-  @rows.window(row).size() * @columns.window(column).size()
-    - @rows.guarded(row).size() * @columns.guarded(column).size()
+pub fn Layout.training_count(self, row: Int, column: Int) -> Size {
+  require 0 <= row < @rows.cells, 0 <= column < @columns.cells
+  claim result == @training_area(row, column) and result < @cell_count()
+
+  (height, width) = (@rows.window(row).size(), @columns.window(column).size())
+  prove height * width <= @rows.cells * @columns.cells by {
+    mul_monotonic(height, @rows.cells, width)
+    mul_monotonic(width, @columns.cells, @rows.cells)
+  }
+
+  height * width - @rows.guarded(row).size() * @columns.guarded(column).size()
+}
+
+// The number of cells that are in a cell's window, and outside its guard area.
+pub spec fn Layout.training_area(self, row: Int, column: Int) -> Int {
+  Layout { rows, columns } = self
+  rows.count_near(row, rows.guard + rows.training) * columns.count_near(
+    column,
+    columns.guard + columns.training,
+  ) - rows.count_near(row, rows.guard) * columns.count_near(column, columns.guard)
+}
+
+// Counts a position, and those up to `distance` before it and after it.
+spec fn Axis.count_near(self, at: Int, distance: Int) -> Int {
+  min(distance, at) + 1 + min(distance, @cells - 1 - at)
+}
+
+// Every cell has a training cell.
+pub spec fn Layout.trains_every_cell(self) -> Bool {
+  width = @columns.cells
+  every cell in 0..@rows.cells * width { @training_area(cell / width, cell % width) > 0 }
 }
 
 // Two frames are the same, apart from one cell and its guard area.

@@ -33,9 +33,12 @@ pub fn corrected(current: Multiplier, alarms: Size, allowed: F64, rate: F64) -> 
   // This is linear in the alarms, so the steps cancel out when their mean is on target. The 10
   // keeps the steps small in frames that should hardly ever have an alarm.
   error = (F64(alarms) - allowed) / (2.0 * allowed + 10.0)
-  step = min(error / (-rate.ln()).max_ignoring_nan(1.0), 1.0)
-  prove -0.501 <= error
-  stepped(current, step)
+  steepness = (-rate.ln()).max_ignoring_nan(1.0)
+  prove -0.501 <= error <= 1e20
+  prove steepness >= 1.0
+  prove if error >= 0.0 { error / steepness >= 0.0 }
+  prove if error < 0.0 { error / steepness >= error }
+  stepped(current, min(error / steepness, 1.0))
 }
 
 // Grows the margin by the fraction `step`.

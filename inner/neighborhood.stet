@@ -9,6 +9,10 @@ import ./rank
 pub type Method = average | ranked(F64)
 
 pub fn estimates(layout: Layout, method: Method, frame: [F64]) -> List<F64> {
+  require frame.size == layout.cell_count()
+  proved require layout.trains_every_cell()
+  claim result.size == frame.size
+
   match method {
     :average => average.estimates(layout, frame)
     :ranked(quantile) => rank.estimates(layout, frame, quantile)

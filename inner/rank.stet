@@ -15,15 +15,16 @@ pub fn rank_of(quantile: F64, count: Int) -> Int {
   (quantile * F64(count) * (1.0 - 1e-15)).ceil().to_int_clamped(1, count)
 }
 
-// Every cell must have a training cell.
 pub fn estimates(layout: Layout, frame: [F64], quantile: F64) -> List<F64> {
   require frame.size == layout.cell_count()
+  proved require layout.trains_every_cell()
 
   ranked_keys(layout, frame, quantile).map(key => F64.from_ordered_bits(key))
 }
 
 pub fn ranked_keys(layout: Layout, frame: [F64], quantile: F64) -> List<u64> {
   require frame.size == layout.cell_count()
+  proved require layout.trains_every_cell()
   spec width = layout.columns.cells
   claim result.size == frame.size
   claim every cell, key in result {
@@ -61,18 +62,24 @@ fn gather(
   frame: ProofOnly<List<F64>>,
 ) {
   require 0 <= row < layout.rows.cells, 0 <= column < layout.columns.cells
+  require keys.size == layout.cell_count()
   proved require keys == frame.map(reading => reading.ordered_bits())
   claim training == training_keys(layout, frame, row, column)
+  claim training.size == layout.training_area(row, column)
 
   rows = layout.rows.window(row)
+  guarded_rows = layout.rows.guarded(row)
   window = layout.columns.window(column)
   guarded = layout.columns.guarded(column)
   training.clear()
   for other in rows.start..rows.end {
     invariant training == keys_in_rows(layout, frame, row, column, rows.start, other)
+    invariant training.size
+      == (other - rows.start) * window.size()
+        - (other.clamp(guarded_rows.start, guarded_rows.end) - guarded_rows.start) * guarded.size()
 
     line = layout.row_of(keys, other)
-    if layout.rows.guarded(row).has(other) {
+    if guarded_rows.has(other) {
       training.extend(line[window.start..guarded.start])
       training.extend(line[guarded.end..window.end])
     } else {
@@ -106,17 +113,30 @@ simd fn key_of_rank(keys: [u64], rank: Int, guess: u64) -> u64 {
 
 inline fn count_below(keys: [u64], level: u64) -> Int {
   claim result == keys.count(key => key < level)
+  claim level > 0 or result == 0  // So a search downward ends.
 
   var count = 0
-  for key in keys { count += Int(key < level) }
+  for key in keys {
+    // Without this, `stet add` warns users that the search may not end.
+    invariant level > 0 or count == 0
+
+    count += Int(key < level)
+  }
+
   count
 }
 
 inline fn count_up_to(keys: [u64], level: u64) -> Int {
   claim result == keys.count(key => key <= level)
+  claim level < u64.max_value() or result == keys.size  // So a search upward ends.
 
   var count = 0
-  for key in keys { count += Int(key <= level) }
+  for at, key in keys {
+    invariant level < u64.max_value() or count == at  // This is for `stet add` too.
+
+    count += Int(key <= level)
+  }
+
   count
 }
 

@@ -1,6 +1,6 @@
 // What a user chooses for a detector, and what follows from it before any frame is seen.
 import ./clutter { Clutter }
-import ./layout { Axis, Layout }
+import ./layout { Axis, Layout, max_cells }
 import ./multiplier { Multiplier }
 import ./neighborhood { Method }
 import ./rank
@@ -68,46 +68,72 @@ pub BadSettings is Shown {
   }
 }
 
-pub fn layout_of(settings: Settings) -> Layout {
-  Layout { rows: settings.rows, columns: settings.columns }
-}
-
-// The multiplier that a detector starts with, and each cell's edge factor.
-pub data Start { multiplier: Multiplier, edge_factors: List<F64> }
+// The frame's layout, the multiplier that a detector starts with, and each cell's edge factor.
+pub data Start { layout: Layout, multiplier: Multiplier, edge_factors: List<F64> }
 
 // Checks the settings, and works out the thresholds that would suit textbook noise.
 pub fn start(settings: Settings) -> Start fails BadSettings {
+  claim if succeeds {
+    result.layout.rows == settings.rows
+      and result.layout.columns == settings.columns
+      and result.layout.trains_every_cell()
+      and result.edge_factors.size == result.layout.cell_count()
+      and 0.0 < settings.false_alarm_rate < 1.0
+  }
+
   Settings { rows, columns, false_alarm_rate, method, clutter, noise_floor, .. } = settings
   if rows.cells == 0 or columns.cells == 0 { fail :no_cells }
-  if rows.cells > (1 << 48) / columns.cells { fail :too_many_cells }
+  if rows.cells > max_cells / columns.cells { fail :too_many_cells }
   if not (0.0 < false_alarm_rate < 1.0) { fail :rate_out_of_range }
   if method is :ranked(quantile) and not (0.0 < quantile <= 1.0) { fail :bad_quantile }
   if clutter is some(rule) and (rule.persistence == 0 or rule.memory == 0) { fail :bad_clutter }
   if not (noise_floor >= 0.0 and noise_floor.is_finite()) { fail :bad_noise_floor }
 
-  counts = training_counts(layout_of(settings))
-  if counts.find(0) is some(cell) { fail :no_training_cells(cell) }
-
-  var by_count = Map<Int, Multiplier>()
-  for count in Set.of(counts) { by_count[count] = settings.textbook_multiplier(count) }
-
-  in_middle = settings.textbook_multiplier(counts.max() else panic("a frame has cells"))
-  edge_factors = counts.map(count => {
-    at_edge = by_count.get(count) else panic("every count has a multiplier")
-    multiplier.edge_factor(at_edge, in_middle)
-  })
-
-  Start { multiplier: settings.first_multiplier else in_middle, edge_factors }
+  layout = Layout { rows, columns }
+  (in_middle, edge_factors) = textbook_thresholds(layout, method, false_alarm_rate)
+  Start { layout, multiplier: settings.first_multiplier else in_middle, edge_factors }
 }
 
-fn training_counts(layout: Layout) -> List<Int> {
+// Returns the multiplier for the cells that have the most training cells, and each cell's edge
+// factor.
+fn textbook_thresholds(layout: Layout, method: Method, rate: F64) -> (Multiplier, List<F64>)
+    fails BadSettings {
+  claim if succeeds {
+    layout.trains_every_cell() and result.1.size == layout.cell_count()
+  }
+
+  counts = training_counts(layout)
+  if counts.find(0) is some(cell) { fail :no_training_cells(cell) }
+  most = counts.max() else never
+  in_middle = textbook_multiplier(method, rate, most)
+
+  // Many cells have the same count, and a ranked multiplier is slow to work out.
+  var by_count = List<F64?>.filled(most + 1, none), edge_factors = List<F64>()
+  for count in counts {
+    factor = by_count[count]
+      else multiplier.edge_factor(textbook_multiplier(method, rate, count), in_middle)
+    by_count[count] = factor
+    edge_factors.push(factor)
+  }
+
+  (in_middle, edge_factors)
+}
+
+fn training_counts(layout: Layout) -> List<Size> {
+  claim result.size == layout.cell_count()
+  claim every cell, count in result {
+    count == layout.training_area(cell / layout.columns.cells, cell % layout.columns.cells)
+      and count < result.size
+  }
+
   width = layout.columns.cells
   List.filled_by(layout.cell_count(), cell => layout.training_count(cell / width, cell % width))
 }
 
-fn Settings.textbook_multiplier(self, count: Int) -> Multiplier fails BadSettings {
-  rate = @false_alarm_rate
-  exact = match @method {
+fn textbook_multiplier(method: Method, rate: F64, count: Size) -> Multiplier fails BadSettings {
+  require count > 0
+
+  exact = match method {
     :average => theory.average_multiplier(count, rate)
     :ranked(quantile) => theory.ranked_multiplier(count, rank.rank_of(quantile, count), rate)
   }
