@@ -13,7 +13,7 @@ must terminate
 import ./inner/clutter { Past }
 import ./inner/groups
 import ./inner/layout
-import ./inner/multiplier
+import ./inner/multiplier { EdgeFactor }
 import ./inner/neighborhood
 import ./inner/settings
 
@@ -60,6 +60,10 @@ pub type Report {
 }
   claim @thresholds.size == @readings.size and @backgrounds.size == @readings.size
   claim covers_alarms(@detections, @readings, @thresholds)
+  // A reading at or below its background is never an alarm.
+  claim every cell, reading in @readings {
+    if reading > @thresholds[cell] { reading > @backgrounds[cell] }
+  }
 
 // Every cell above its threshold is listed exactly once, and nothing else is listed.
 pub spec fn covers_alarms(detections: [Detection], readings: [F64], thresholds: [F64]) -> Bool {
@@ -79,10 +83,10 @@ pub type Detector {
   // A threshold is this many times its cell's background, with an adjustment near an edge.
   pub readonly multiplier: Multiplier,
   internal readonly shape: layout.Layout,
-  edge_factors: List<F64>,
+  edge_factors: List<EdgeFactor>,
   pasts: List<Past>,
 }
-  claim 0.0 < @settings.false_alarm_rate < 1.0
+  claim 0.0 < @settings.false_alarm_rate < 1.0 and @settings.noise_floor >= 0.0
   claim @edge_factors.size == @settings.rows.cells * @settings.columns.cells
   claim @pasts.size == @edge_factors.size
   claim @shape.rows == @settings.rows and @shape.columns == @settings.columns
@@ -112,6 +116,18 @@ pub fn Detector.detect(edit self, frame: [F64]) -> Report fails BadFrame {
     identical(result.neighborhoods, neighborhood.estimates(@shape, @settings.method, frame))
   }
 
+  // A background is the greatest of three, and the clutter is as it was before this frame.
+  claim if succeeds {
+    every cell, background in result.backgrounds {
+      estimate = result.neighborhoods[cell]
+      identical(background, max(max(estimate, (old @pasts)[cell].level), @settings.noise_floor))
+    }
+  }
+
+  claim if succeeds {
+    identical(result.thresholds, @thresholds_by_rule(result.backgrounds))
+  }
+
   cell_count = @edge_factors.size
   if frame.size != cell_count { fail :wrong_size(cell_count) }
   if frame.find_where(reading => not (0.0 <= reading <= max_reading)) is some(cell) {
@@ -133,7 +149,7 @@ pub fn Detector.detect(edit self, frame: [F64]) -> Report fails BadFrame {
 pub fn Detector.confirm_empty(edit self, report: Report) fails BadFrame {
   spec tolerable = old @settings.false_alarm_rate * F64(report.readings.size)
   spec alarms_then = cells_above(report.readings, report.thresholds)
-  spec alarms_now = cells_above(report.readings, (old self).thresholds(report.backgrounds))
+  spec alarms_now = cells_above(report.readings, (old self).thresholds_by_rule(report.backgrounds))
 
   claim fails == (report.readings.size != old @edge_factors.size)
   claim if fails { identical(self, old self) }
@@ -177,8 +193,15 @@ fn Detector.background(self, cell: Size, estimate: F64) -> F64 {
   max(max(estimate, @pasts[cell].level), @settings.noise_floor)
 }
 
+// A threshold is its background times the multiplier, whose margin above 1 is scaled near an edge.
+spec fn Detector.thresholds_by_rule(self, backgrounds: [F64]) -> [F64] {
+  range_list(0, min(backgrounds.size, @edge_factors.size))
+    .map(cell => backgrounds[cell] * (1.0 + (@multiplier - 1.0) * @edge_factors[cell]))
+}
+
 fn Detector.thresholds(self, backgrounds: [F64]) -> List<F64> {
   require backgrounds.size == @edge_factors.size
+  claim identical(result, @thresholds_by_rule(backgrounds))
 
   List.filled_by(
     backgrounds.size,

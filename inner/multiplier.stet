@@ -6,17 +6,31 @@ pub const least = 1.000001
 pub const greatest = 1e50
 
 pub type Multiplier = F64 where least <= it <= greatest
+pub type EdgeFactor = F64 where 0.0 < it <= 2.0 * greatest
 
 // A cell near an edge has fewer training cells, so its estimate is noisier, and it needs a wider
 // margin above its background for the same false alarm rate. Returns how many times wider, given
 // the multipliers that textbook noise needs there and in the middle of the frame.
-pub fn edge_factor(at_edge: Multiplier, in_middle: Multiplier) -> F64 {
+pub fn edge_factor(at_edge: Multiplier, in_middle: Multiplier) -> EdgeFactor {
+  claim if identical(at_edge, in_middle) { result == 1.0 }
+
   // Margins under 1 only come from very high rates, and their ratio could be anything.
   max(at_edge - 1.0, 1.0) / max(in_middle - 1.0, 1.0)
 }
 
-pub fn threshold(background: F64, multiplier: Multiplier, edge_factor: F64) -> F64 {
-  background * (1.0 + (multiplier - 1.0) * edge_factor)
+pub fn threshold(background: F64, multiplier: Multiplier, edge_factor: EdgeFactor) -> F64 {
+  claim if background >= 0.0 { result >= background }
+  claim if background.is_nan() { result.is_nan() }
+
+  margin = (multiplier - 1.0) * edge_factor
+  prove 0.0 < multiplier - 1.0 <= 1e50
+  prove margin >= 0.0
+  prove margin <= 1e50 * edge_factor
+  prove 1e50 * edge_factor <= 1e50 * 2e50
+  prove margin <= 3e100
+  prove 1.0 + margin <= 1.0 + 3e100
+  prove 1.0 + margin >= 1.0
+  background * (1.0 + margin)
 }
 
 // Returns the multiplier after an empty frame that had `alarms`, where `allowed` was the goal.

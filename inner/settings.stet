@@ -1,7 +1,7 @@
 // What a user chooses for a detector, and what follows from it before any frame is seen.
 import ./clutter { Clutter }
 import ./layout { Axis, Layout, max_cells }
-import ./multiplier { Multiplier }
+import ./multiplier { EdgeFactor, Multiplier }
 import ./neighborhood { Method }
 import ./rank
 import ./theory
@@ -69,7 +69,7 @@ pub BadSettings is Shown {
 }
 
 // The frame's layout, the multiplier that a detector starts with, and each cell's edge factor.
-pub data Start { layout: Layout, multiplier: Multiplier, edge_factors: List<F64> }
+pub data Start { layout: Layout, multiplier: Multiplier, edge_factors: List<EdgeFactor> }
 
 // Checks the settings, and works out the thresholds that would suit textbook noise.
 pub fn start(settings: Settings) -> Start fails BadSettings {
@@ -79,6 +79,7 @@ pub fn start(settings: Settings) -> Start fails BadSettings {
       and result.layout.trains_every_cell()
       and result.edge_factors.size == result.layout.cell_count()
       and 0.0 < settings.false_alarm_rate < 1.0
+      and settings.noise_floor >= 0.0
   }
 
   Settings { rows, columns, false_alarm_rate, method, clutter, noise_floor, .. } = settings
@@ -96,7 +97,7 @@ pub fn start(settings: Settings) -> Start fails BadSettings {
 
 // Returns the multiplier for the cells that have the most training cells, and each cell's edge
 // factor.
-fn textbook_thresholds(layout: Layout, method: Method, rate: F64) -> (Multiplier, List<F64>)
+fn textbook_thresholds(layout: Layout, method: Method, rate: F64) -> (Multiplier, List<EdgeFactor>)
     fails BadSettings {
   claim if succeeds {
     layout.trains_every_cell() and result.1.size == layout.cell_count()
@@ -108,7 +109,7 @@ fn textbook_thresholds(layout: Layout, method: Method, rate: F64) -> (Multiplier
   in_middle = textbook_multiplier(method, rate, most)
 
   // Many cells have the same count, and a ranked multiplier is slow to work out.
-  var by_count = List<F64?>.filled(most + 1, none), edge_factors = List<F64>()
+  var by_count = List<EdgeFactor?>.filled(most + 1, none), edge_factors = List<EdgeFactor>()
   for count in counts {
     factor = by_count[count]
       else multiplier.edge_factor(textbook_multiplier(method, rate, count), in_middle)
