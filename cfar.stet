@@ -91,8 +91,21 @@ pub type Detector {
   claim @pasts.size == @edge_factors.size
   claim @shape.rows == @settings.rows and @shape.columns == @settings.columns
   claim @shape.trains_every_cell()
+  claim settings.are_edge_factors(
+    @edge_factors, @shape, @settings.method, @settings.false_alarm_rate,
+  )
+  // Only a confirmed frame moves the multiplier, and nothing changes the settings.
+  claim every method except [confirm_empty] { identical(@multiplier, old @multiplier) }
+  claim every method {
+    identical(self, Detector { ..old self, multiplier: @multiplier, pasts: @pasts })
+  }
 
 pub fn Detector.new(chosen: Settings) -> Detector fails BadSettings {
+  claim if succeeds { identical(result.settings, chosen) }
+  claim if succeeds and chosen.first_multiplier is some(first) {
+    identical(result.multiplier, first)
+  }
+
   start = settings.start(chosen)
   pasts = List.filled(start.edge_factors.size, Past {})
   Detector {
@@ -194,7 +207,7 @@ fn Detector.background(self, cell: Size, estimate: F64) -> F64 {
 }
 
 // A threshold is its background times the multiplier, whose margin above 1 is scaled near an edge.
-spec fn Detector.thresholds_by_rule(self, backgrounds: [F64]) -> [F64] {
+pub spec fn Detector.thresholds_by_rule(self, backgrounds: [F64]) -> [F64] {
   range_list(0, min(backgrounds.size, @edge_factors.size))
     .map(cell => backgrounds[cell] * (1.0 + (@multiplier - 1.0) * @edge_factors[cell]))
 }

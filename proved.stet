@@ -1,5 +1,5 @@
 // Laws about more than one call. This file is only here for its proofs, and users can't import it.
-import ./cfar { Detector }
+import ./cfar { Detector, Settings }
 import ./inner/average
 import ./inner/layout { differ_only_near }
 import ./inner/rank
@@ -23,4 +23,14 @@ pub fn estimate_twice(edit detector: Detector, a: [F64], b: [F64], cell: Size) -
   }
 
   (first.neighborhoods[cell], second.neighborhoods[cell])
+}
+
+// A detector that carries on from a saved multiplier sets the same thresholds as the one that saved
+// it, on any backgrounds, even at the edges.
+pub fn carry_on(saved: Detector, backgrounds: [F64]) -> Detector {
+  claim if succeeds {
+    identical(result.thresholds_by_rule(backgrounds), saved.thresholds_by_rule(backgrounds))
+  }
+
+  Detector.new(Settings { ..saved.settings, first_multiplier: saved.multiplier })
 }

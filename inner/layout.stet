@@ -69,6 +69,11 @@ spec fn Axis.count_near(self, at: Int, distance: Int) -> Int {
   min(distance, at) + 1 + min(distance, @cells - 1 - at)
 }
 
+pub spec fn Layout.training_areas(self) -> [Int] {
+  width = @columns.cells
+  range_list(0, @rows.cells * width).map(cell => @training_area(cell / width, cell % width))
+}
+
 // Every cell has a training cell.
 pub spec fn Layout.trains_every_cell(self) -> Bool {
   width = @columns.cells

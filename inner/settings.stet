@@ -82,6 +82,14 @@ pub fn start(settings: Settings) -> Start fails BadSettings {
       and settings.noise_floor >= 0.0
   }
 
+  claim if succeeds {
+    are_edge_factors(result.edge_factors, result.layout, settings.method, settings.false_alarm_rate)
+  }
+
+  claim if succeeds and settings.first_multiplier is some(first) {
+    identical(result.multiplier, first)
+  }
+
   Settings { rows, columns, false_alarm_rate, method, clutter, noise_floor, .. } = settings
   if rows.cells == 0 or columns.cells == 0 { fail :no_cells }
   if rows.cells > max_cells / columns.cells { fail :too_many_cells }
@@ -103,21 +111,56 @@ fn textbook_thresholds(layout: Layout, method: Method, rate: F64) -> (Multiplier
     layout.trains_every_cell() and result.1.size == layout.cell_count()
   }
 
+  claim if succeeds { are_edge_factors(result.1, layout, method, rate) }
+
   counts = training_counts(layout)
   if counts.find(0) is some(cell) { fail :no_training_cells(cell) }
   most = counts.max() else never
-  in_middle = textbook_multiplier(method, rate, most)
+  prove counts == layout.training_areas()
+  in_middle = textbook_multiplier(method, rate, most) else fail :rate_too_low
 
   // Many cells have the same count, and a ranked multiplier is slow to work out.
   var by_count = List<EdgeFactor?>.filled(most + 1, none), edge_factors = List<EdgeFactor>()
-  for count in counts {
-    factor = by_count[count]
-      else multiplier.edge_factor(textbook_multiplier(method, rate, count), in_middle)
+  for cell, count in counts {
+    invariant edge_factors.size == cell and by_count.size == most + 1
+    invariant every at, known in edge_factors {
+      is_edge_factor(known, method, rate, counts[at], most)
+    }
+
+    invariant every at, entry in by_count {
+      if entry is some(known) { is_edge_factor(known, method, rate, at, most) }
+    }
+
+    factor = by_count[count] else {
+      at_edge = textbook_multiplier(method, rate, count) else fail :rate_too_low
+      multiplier.edge_factor(at_edge, in_middle)
+    }
+
     by_count[count] = factor
     edge_factors.push(factor)
   }
 
   (in_middle, edge_factors)
+}
+
+// Each cell's factor follows from its own number of training cells, and the most that any cell has.
+pub spec fn are_edge_factors(
+  factors: [EdgeFactor],
+  layout: Layout,
+  method: Method,
+  rate: F64,
+) -> Bool {
+  counts = layout.training_areas()
+  factors.size == counts.size
+    and counts.max() is some(most)
+    and every cell, factor in factors { is_edge_factor(factor, method, rate, counts[cell], most) }
+}
+
+spec fn is_edge_factor(factor: F64, method: Method, rate: F64, count: Int, most: Int) -> Bool {
+  0 < count <= most <= max_cells
+    and textbook_multiplier(method, rate, count) is some(at_edge)
+    and textbook_multiplier(method, rate, most) is some(in_middle)
+    and identical(factor, max(at_edge - 1.0, 1.0) / max(in_middle - 1.0, 1.0))
 }
 
 fn training_counts(layout: Layout) -> List<Size> {
@@ -131,7 +174,8 @@ fn training_counts(layout: Layout) -> List<Size> {
   List.filled_by(layout.cell_count(), cell => layout.training_count(cell / width, cell % width))
 }
 
-fn textbook_multiplier(method: Method, rate: F64, count: Size) -> Multiplier fails BadSettings {
+// Returns none if the rate needs more than the greatest multiplier.
+fn textbook_multiplier(method: Method, rate: F64, count: Size) -> Multiplier? {
   require count > 0
 
   exact = match method {
@@ -140,5 +184,5 @@ fn textbook_multiplier(method: Method, rate: F64, count: Size) -> Multiplier fai
   }
 
   // A very high rate would put the threshold under the background. A lower rate is tolerable too.
-  Multiplier.of(max(exact, multiplier.least)) else fail :rate_too_low
+  Multiplier.of(max(exact, multiplier.least))
 }
