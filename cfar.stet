@@ -84,7 +84,7 @@ pub type Detector {
   pub readonly multiplier: Multiplier,
   internal readonly shape: layout.Layout,
   edge_factors: List<EdgeFactor>,
-  pasts: List<Past>,
+  internal readonly pasts: List<Past>,
 }
   claim 0.0 < @settings.false_alarm_rate < 1.0 and @settings.noise_floor >= 0.0
   claim @edge_factors.size == @settings.rows.cells * @settings.columns.cells
@@ -94,6 +94,7 @@ pub type Detector {
   claim settings.are_edge_factors(
     @edge_factors, @shape, @settings.method, @settings.false_alarm_rate,
   )
+  claim if @settings.clutter is none { are_blank(@pasts) }
   // Only a confirmed frame moves the multiplier, and nothing changes the settings.
   claim every method except [confirm_empty] { identical(@multiplier, old @multiplier) }
   claim every method {
@@ -101,7 +102,10 @@ pub type Detector {
   }
 
 pub fn Detector.new(chosen: Settings) -> Detector fails BadSettings {
-  claim if succeeds { identical(result.settings, chosen) }
+  claim if succeeds {
+    identical(result.settings, chosen) and are_blank(result.pasts)
+  }
+
   claim if succeeds and chosen.first_multiplier is some(first) {
     identical(result.multiplier, first)
   }
@@ -141,6 +145,14 @@ pub fn Detector.detect(edit self, frame: [F64]) -> Report fails BadFrame {
     identical(result.thresholds, @thresholds_by_rule(result.backgrounds))
   }
 
+  // Each cell learns from its own reading, and from whether that was reported.
+  claim if succeeds and @settings.clutter is some(rule) {
+    every cell, past in @pasts {
+      is_alarm = frame[cell] > result.thresholds[cell]
+      clutter.follows_frame(past, (old @pasts)[cell], rule, frame[cell], is_alarm)
+    }
+  }
+
   cell_count = @edge_factors.size
   if frame.size != cell_count { fail :wrong_size(cell_count) }
   if frame.find_where(reading => not (0.0 <= reading <= max_reading)) is some(cell) {
@@ -175,6 +187,20 @@ pub fn Detector.confirm_empty(edit self, report: Report) fails BadFrame {
   // No frame can blind the detector, or flood it with alarms, by moving the multiplier far.
   claim 0.49 * old @multiplier <= @multiplier <= 2.01 * old @multiplier
 
+  // The readings that were reported are learned, and no others.
+  claim if succeeds and @settings.clutter is some(rule) {
+    every cell, past in @pasts {
+      reading = report.readings[cell]
+      clutter.follows_confirmation(
+        past,
+        (old @pasts)[cell],
+        rule,
+        reading,
+        reading > report.thresholds[cell],
+      )
+    }
+  }
+
   if report.readings.size != @edge_factors.size { fail :wrong_size(@edge_factors.size) }
 
   // The alarms are counted again, so that a batch of old reports doesn't correct one error many
@@ -196,6 +222,7 @@ pub fn Detector.allowed_alarms(self) -> F64 { @settings.false_alarm_rate * F64(@
 // Forgets every cell's past, as after the sensor has been moved or retuned. The multiplier stays.
 pub fn Detector.forget_clutter(edit self) {
   claim identical(@multiplier, old @multiplier)
+  claim are_blank(@pasts)
 
   @pasts.fill(Past {})
 }
@@ -242,6 +269,17 @@ fn Detector.remember_alarms(edit self, report: Report) {
       @pasts[cell].level = clutter.blended(@pasts[cell].level, rule, reading)
     }
   }
+}
+
+internal spec fn Detector.differs_only_in_clutter(self, other: Detector) -> Bool {
+  identical(@settings, other.settings)
+    and identical(@multiplier, other.multiplier)
+    and identical(@shape, other.shape)
+    and identical(@edge_factors, other.edge_factors)
+}
+
+spec fn are_blank(pasts: [Past]) -> Bool {
+  every past in pasts { past.level == 0.0 and past.streak == 0 }
 }
 
 spec fn cells_above(readings: [F64], thresholds: [F64]) -> Int {

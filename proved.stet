@@ -1,5 +1,5 @@
 // Laws about more than one call. This file is only here for its proofs, and users can't import it.
-import ./cfar { Detector, Settings }
+import ./cfar { Detector, Report, Settings }
 import ./inner/average
 import ./inner/layout { differ_only_near }
 import ./inner/rank
@@ -34,3 +34,33 @@ pub fn carry_on(saved: Detector, backgrounds: [F64]) -> Detector {
 
   Detector.new(Settings { ..saved.settings, first_multiplier: saved.multiplier })
 }
+
+// A passing peak doesn't hide the next one. Once it has gone, its cell's threshold is just what it
+// would have been if the frames that reported it had never come.
+pub fn thresholds_after_peak(
+  edit detector: Detector,
+  before: [F64],
+  during: [List<F64>],
+  next: [F64],
+  cell: Size,
+) -> (F64, F64)? {
+  require cell < before.size
+  claim if succeeds and result is some((with_peak, without)) { identical(with_peak, without) }
+
+  rule = try detector.settings.clutter
+  if during.size >= rule.persistence { return none }
+  if is_alarm(detector.detect(before), cell) { return none }
+
+  var undisturbed = copy detector
+  for count, frame in during {
+    invariant detector.differs_only_in_clutter(undisturbed)
+    invariant detector.pasts[cell].streak == count
+    invariant identical(detector.pasts[cell].level, undisturbed.pasts[cell].level)
+
+    if not is_alarm(detector.detect(frame), cell) { return none }
+  }
+
+  (detector.detect(next).thresholds[cell], undisturbed.detect(next).thresholds[cell])
+}
+
+fn is_alarm(report: Report, cell: Size) -> Bool { report.readings[cell] > report.thresholds[cell] }

@@ -11,6 +11,7 @@ pub fn after_frame(past: Past, rule: Clutter, reading: F64, is_alarm: Bool) -> P
   // A passing peak leaves the level alone, and a frame without an alarm starts the count again.
   claim if is_alarm and past.streak + 1 < rule.persistence { identical(result.level, past.level) }
   claim result.streak <= if is_alarm { past.streak + 1 } else { 0 }
+  claim follows_frame(result, past, rule, reading, is_alarm)
 
   streak = if is_alarm { min(past.streak + 1, rule.persistence) } else { 0 }
   is_passing = is_alarm and streak < rule.persistence
@@ -20,4 +21,34 @@ pub fn after_frame(past: Past, rule: Clutter, reading: F64, is_alarm: Bool) -> P
 pub fn blended(level: F64, rule: Clutter, reading: F64) -> F64 {
   weight = 1.0 / F64(rule.memory)
   level * (1.0 - weight) + reading * weight
+}
+
+// The rule for what one frame does to a cell's past.
+pub spec fn follows_frame(
+  now: Past,
+  was: Past,
+  rule: Clutter,
+  reading: F64,
+  is_alarm: Bool,
+) -> Bool {
+  in_a_row = if is_alarm { was.streak + 1 } else { 0 }
+  is_learned = in_a_row == 0 or in_a_row >= rule.persistence
+  level = if is_learned { moving_average(was.level, rule.memory, reading) } else { was.level }
+  now.streak == min(in_a_row, rule.persistence) and identical(now.level, level)
+}
+
+// The rule for what it does if the frame is then confirmed to have been empty.
+pub spec fn follows_confirmation(
+  now: Past,
+  was: Past,
+  rule: Clutter,
+  reading: F64,
+  is_alarm: Bool,
+) -> Bool {
+  level = if is_alarm { moving_average(was.level, rule.memory, reading) } else { was.level }
+  now.streak == was.streak and identical(now.level, level)
+}
+
+spec fn moving_average(level: F64, memory: Size, reading: F64) -> F64 {
+  level * (1.0 - 1.0 / F64(memory)) + reading * (1.0 / F64(memory))
 }

@@ -1,0 +1,13 @@
+// A law would hold trivially if no call could meet its conditions.
+
+fn with_peak(reading: F64) -> List<F64> {
+  List.filled_by(100, cell => if cell == 50 { reading } else { 1.0 })
+}
+
+test "a real peak meets the conditions of each law" {
+  var detector = Detector.new(Settings { ..Settings.line(100, 1e-3), first_multiplier: 9.0 })
+  (flat, peak) = (with_peak(1.0), with_peak(1e200))
+  expect estimate_twice(edit detector, flat, peak, 50) == (1.0, 1.0)
+  expect carry_on(detector, flat).multiplier == 9.0
+  expect thresholds_after_peak(edit detector, flat, List.filled(7, peak), flat, 50) == (9.0, 9.0)
+}
