@@ -60,6 +60,9 @@ pub type Report {
 }
   claim @thresholds.size == @readings.size and @backgrounds.size == @readings.size
   claim covers_alarms(@detections, @readings, @thresholds)
+  claim every detection in @detections {
+    is_peak_of(detection.peak, detection.cells, @readings, @thresholds)
+  }
   // A reading at or below its background is never an alarm.
   claim every cell, reading in @readings {
     if reading > @thresholds[cell] { reading > @backgrounds[cell] }
@@ -71,6 +74,29 @@ pub spec fn covers_alarms(detections: [Detection], readings: [F64], thresholds: 
     is_above = 0 <= cell < readings.size and readings[cell] > thresholds[cell]
     detections.sum(detection => groups.times_in(detection.cells, cell))
       == if is_above { 1 } else { 0 }
+  }
+}
+
+// The peak is the first of the highest cells, with that cell's reading and threshold.
+pub spec fn is_peak_of(peak: Peak, cells: [Size], readings: [F64], thresholds: [F64]) -> Bool {
+  cells.has(peak.cell)
+    and peak.cell < min(readings.size, thresholds.size)
+    and identical(peak.reading, readings[peak.cell])
+    and identical(peak.threshold, thresholds[peak.cell])
+    and every cell in cells {
+      cell < readings.size
+        and if cell < peak.cell {
+          readings[cell] < peak.reading
+        } else {
+          readings[cell] <= peak.reading
+        }
+    }
+}
+
+spec fn are_placed(detections: [Detection], width: Int) -> Bool {
+  every detection in detections {
+    Peak { cell, row, column, .. } = detection.peak
+    cell == row * width + column and column < width
   }
 }
 
@@ -127,6 +153,7 @@ pub fn Detector.detect(edit self, frame: [F64]) -> Report fails BadFrame {
   claim if fails { identical(self, old self) }
   claim identical(self, Detector { ..old self, pasts: @pasts })
   claim if succeeds { identical(result.readings, frame) }
+  claim if succeeds { are_placed(result.detections, @settings.columns.cells) }
 
   // proved.stet builds on this to show that a cell has no part in its own estimate.
   claim if succeeds {
@@ -310,13 +337,26 @@ fn curable_alarms(readings: [F64], thresholds: [F64]) -> Size {
 fn detections_in(shape: layout.Layout, frame: [F64], thresholds: [F64]) -> List<Detection> {
   require frame.size == shape.cell_count(), thresholds.size == frame.size
   claim covers_alarms(result, frame, thresholds)
+  claim every detection in result {
+    is_peak_of(detection.peak, detection.cells, frame, thresholds)
+  }
+
+  claim are_placed(result, shape.columns.cells)
 
   alarms = List.filled_by(frame.size, cell => frame[cell] > thresholds[cell])
   groups.touching(shape, alarms).map(cells => {
-    cell = cells.max_by(each => frame[each]) else never
-    row = cell / shape.columns.cells
-    column = cell % shape.columns.cells
-    peak = Peak { cell, row, column, reading: frame[cell], threshold: thresholds[cell] }
-    Detection { cells, peak }
+    Detection { cells, peak: peak_of(shape, cells, frame, thresholds) }
   })
+}
+
+fn peak_of(shape: layout.Layout, cells: [Size], frame: [F64], thresholds: [F64]) -> Peak {
+  require thresholds.size == frame.size
+  proved require cells.size > 0 and cells.is_sorted()
+  proved require every cell in cells { cell < frame.size and frame[cell] > thresholds[cell] }
+  claim is_peak_of(result, cells, frame, thresholds)
+
+  cell = cells.max_by(each => frame[each]) else never
+  row = cell / shape.columns.cells
+  column = cell % shape.columns.cells
+  Peak { cell, row, column, reading: frame[cell], threshold: thresholds[cell] }
 }

@@ -9,7 +9,7 @@ pub fn touching(layout: Layout, alarms: [Bool]) -> List<List<Size>> {
     result.sum(group => times_in(group, cell)) == flag(alarms, cell)
   }
 
-  claim every group in result { group.size > 0 }
+  claim every group in result { group.size > 0 and group.is_sorted() }
   claim every group in result {
     every cell in group { cell < alarms.size }
   }
@@ -31,6 +31,7 @@ pub fn touching(layout: Layout, alarms: [Bool]) -> List<List<Size>> {
 fn take_group(layout: Layout, edit ungrouped: [Bool], first: Size) -> List<Size> {
   require ungrouped.size == layout.cell_count(), first < ungrouped.size and ungrouped[first]
   claim ungrouped.size == old ungrouped.size and not ungrouped[first] and result.size > 0
+  claim result.is_sorted()
   claim every cell in result { cell < ungrouped.size }
   claim every cell: Int {
     times_in(result, cell) + flag(ungrouped, cell) == flag(old ungrouped, cell)
