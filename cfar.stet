@@ -93,6 +93,16 @@ pub spec fn is_peak_of(peak: Peak, cells: [Size], readings: [F64], thresholds: [
     }
 }
 
+// Each detection is in one piece, and no two of them touch.
+spec fn are_whole(detections: [Detection], width: Int) -> Bool {
+  every at, detection in detections {
+    groups.is_connected(width, detection.cells) and every earlier in 0..at {
+      groups.are_apart(width, detections[earlier].cells, detection.cells)
+    }
+  }
+}
+
+// Each peak has its cell's row and column.
 spec fn are_placed(detections: [Detection], width: Int) -> Bool {
   every detection in detections {
     Peak { cell, row, column, .. } = detection.peak
@@ -153,6 +163,7 @@ pub fn Detector.detect(edit self, frame: [F64]) -> Report fails BadFrame {
   claim if fails { identical(self, old self) }
   claim identical(self, Detector { ..old self, pasts: @pasts })
   claim if succeeds { identical(result.readings, frame) }
+  claim if succeeds { are_whole(result.detections, @settings.columns.cells) }
   claim if succeeds { are_placed(result.detections, @settings.columns.cells) }
 
   // proved.stet builds on this to show that a cell has no part in its own estimate.
@@ -341,7 +352,7 @@ fn detections_in(shape: layout.Layout, frame: [F64], thresholds: [F64]) -> List<
     is_peak_of(detection.peak, detection.cells, frame, thresholds)
   }
 
-  claim are_placed(result, shape.columns.cells)
+  claim are_whole(result, shape.columns.cells) and are_placed(result, shape.columns.cells)
 
   alarms = List.filled_by(frame.size, cell => frame[cell] > thresholds[cell])
   groups.touching(shape, alarms).map(cells => {

@@ -1,4 +1,6 @@
 // Gathers the cells that raised an alarm into groups of cells that touch.
+part proofs/groups
+
 import ./layout { Layout }
 
 // Returns the groups in order of their first cells. Cells touch at a side or at a corner, and each
@@ -14,12 +16,21 @@ pub fn touching(layout: Layout, alarms: [Bool]) -> List<List<Size>> {
     every cell in group { cell < alarms.size }
   }
 
+  claim every group in result { is_connected(layout.columns.cells, group) }
+  claim every later in 0..result.size {
+    every earlier in 0..later {
+      are_apart(layout.columns.cells, result[earlier], result[later])
+    }
+  }
+
   var ungrouped = copy alarms, groups = List<List<Size>>()
   for cell in 0..alarms.size {
     invariant every earlier in 0..cell { not ungrouped[earlier] }
     invariant every other: Int {
       groups.sum(group => times_in(group, other)) + flag(ungrouped, other) == flag(alarms, other)
     }
+
+    invariant every group in groups { is_finished(layout.columns.cells, group, ungrouped) }
 
     if ungrouped[cell] { groups.push(take_group(layout, edit ungrouped, cell)) }
   }
@@ -31,7 +42,10 @@ pub fn touching(layout: Layout, alarms: [Bool]) -> List<List<Size>> {
 fn take_group(layout: Layout, edit ungrouped: [Bool], first: Size) -> List<Size> {
   require ungrouped.size == layout.cell_count(), first < ungrouped.size and ungrouped[first]
   claim ungrouped.size == old ungrouped.size and not ungrouped[first] and result.size > 0
-  claim result.is_sorted()
+  spec width = layout.columns.cells
+  claim result.is_sorted() and is_connected(width, result) and is_finished(width, result, ungrouped)
+  claim every cell in result { flag(old ungrouped, cell) == 1 }
+  claim every cell: Int { flag(ungrouped, cell) <= flag(old ungrouped, cell) }
   claim every cell in result { cell < ungrouped.size }
   claim every cell: Int {
     times_in(result, cell) + flag(ungrouped, cell) == flag(old ungrouped, cell)
@@ -42,34 +56,88 @@ fn take_group(layout: Layout, edit ungrouped: [Bool], first: Size) -> List<Size>
 
   // Each member is visited once, and a group can't have more of them than the frame has cells.
   for visited in 0..ungrouped.size {
-    invariant every cell in group { cell < ungrouped.size }
+    invariant every cell in group { flag(old ungrouped, cell) == 1 }
+    invariant visited <= group.size
+      and group.size + ungrouped.count(is_left => is_left) <= ungrouped.size
+    invariant every at in 0..visited { has_none_left(width, group[at], ungrouped) }
+    invariant is_connected(width, group)
 
     if visited >= group.size { break }
+    spec before = group
     take_adjacent(layout, edit ungrouped, edit group, group[visited])
+    proof stays_connected(width, before, group, before[visited])
   }
 
+  spec unsorted = group
+  prove is_finished(width, group, ungrouped)
   group.sort()
+  proof stays_connected(width, unsorted, group, unsorted[0])
   group
 }
 
 // Moves the ungrouped cells that touch `cell` into the group.
 fn take_adjacent(layout: Layout, edit ungrouped: [Bool], edit group: List<Size>, cell: Size) {
   require ungrouped.size == layout.cell_count()
+  spec width = layout.columns.cells
   claim only_moved(old ungrouped, old group, ungrouped, group)
   claim (old group).is_prefix_of(group)
-  claim every at in old group.size..group.size { group[at] < ungrouped.size }
+  claim every at in old group.size..group.size {
+    flag(old ungrouped, group[at]) == 1 and touch(width, cell, group[at])
+  }
+
+  claim has_none_left(width, cell, ungrouped)
 
   rows = layout.rows.around(cell / layout.columns.cells, 1)
   columns = layout.columns.around(cell % layout.columns.cells, 1)
   for row in rows.start..rows.end {
     invariant only_moved(old ungrouped, old group, ungrouped, group)
 
+    invariant every done, is_left in ungrouped {
+      if touch(width, cell, done) and done / width < row { not is_left }
+    }
+
     for column in columns.start..columns.end {
+      invariant every done, is_left in ungrouped {
+        if touch(width, cell, done) and (done / width, done % width) < (row, column) { not is_left }
+      }
+
       other = row * layout.columns.cells + column
+      prove other / width == row and other % width == column
       if ungrouped[other] {
         ungrouped[other] = false
         group.push(other)
       }
+    }
+  }
+}
+
+// Two cells meet at a side or a corner.
+pub spec fn touch(width: Int, a: Int, b: Int) -> Bool {
+  width > 0 and (a / width - b / width).abs() <= 1 and (a % width - b % width).abs() <= 1
+}
+
+pub spec fn are_apart(width: Int, one: [Size], other: [Size]) -> Bool {
+  every a in one {
+    every b in other { not touch(width, a, b) }
+  }
+}
+
+// The group can't be split into two parts that don't touch.
+pub spec fn is_connected(width: Int, group: [Size]) -> Bool {
+  opaque
+  every side: List<Bool> {
+    if splits_no_pair(width, group, side) {
+      every a in group {
+        every b in group { flag(side, a) == flag(side, b) }
+      }
+    }
+  }
+}
+
+spec fn splits_no_pair(width: Int, group: [Size], side: [Bool]) -> Bool {
+  every a in group {
+    every b in group {
+      if touch(width, a, b) { flag(side, a) == flag(side, b) }
     }
   }
 }
@@ -79,15 +147,4 @@ pub spec fn times_in(group: [Size], cell: Int) -> Int { group.count(member => me
 // 1 for a cell that's marked, and 0 for any other number.
 pub spec fn flag(marks: [Bool], cell: Int) -> Int {
   if 0 <= cell < marks.size and marks[cell] { 1 } else { 0 }
-}
-
-// Cells have gone from the ungrouped ones into the group, and none was lost or made up.
-spec fn only_moved(was_left: [Bool], was_in: [Size], left: [Bool], group: [Size]) -> Bool {
-  left.size == was_left.size
-    and group.size + left.count(is_left => is_left)
-      == was_in.size + was_left.count(is_left => is_left)
-    and (every cell: Int { flag(left, cell) <= flag(was_left, cell) })
-    and every cell: Int {
-      times_in(group, cell) + flag(left, cell) == times_in(was_in, cell) + flag(was_left, cell)
-    }
 }
