@@ -222,8 +222,14 @@ pub fn Detector.confirm_empty(edit self, report: Report) fails BadFrame {
   claim if succeeds and F64(alarms_now) > tolerable { @multiplier >= old @multiplier }
   claim if succeeds and F64(alarms_now) <= tolerable { @multiplier <= old @multiplier }
 
+  // Nor do they make any cell quicker to raise an alarm, whatever its background.
+  claim if F64(alarms_then) > tolerable { @is_as_strict_as(old self) }
+
   // No frame can blind the detector, or flood it with alarms, by moving the multiplier far.
   claim 0.49 * old @multiplier <= @multiplier <= 2.01 * old @multiplier
+
+  // In steady noise the multiplier is just above 1, and it's the margin that mustn't move far.
+  claim 0.49 * (old @multiplier - 1.0) <= @multiplier - 1.0 <= 2.01 * (old @multiplier - 1.0)
 
   // The readings that were reported are learned, and no others.
   claim if succeeds and @settings.clutter is some(rule) {
@@ -272,9 +278,15 @@ fn Detector.background(self, cell: Size, estimate: F64) -> F64 {
 }
 
 // A threshold is its background times the multiplier, whose margin above 1 is scaled near an edge.
+spec fn Detector.threshold_by_rule(self, cell: Int, background: F64) -> F64 {
+  require 0 <= cell < @edge_factors.size
+
+  background * (1.0 + (@multiplier - 1.0) * @edge_factors[cell])
+}
+
 pub spec fn Detector.thresholds_by_rule(self, backgrounds: [F64]) -> [F64] {
   range_list(0, min(backgrounds.size, @edge_factors.size))
-    .map(cell => backgrounds[cell] * (1.0 + (@multiplier - 1.0) * @edge_factors[cell]))
+    .map(cell => @threshold_by_rule(cell, backgrounds[cell]))
 }
 
 fn Detector.thresholds(self, backgrounds: [F64]) -> List<F64> {
@@ -306,6 +318,35 @@ fn Detector.remember_alarms(edit self, report: Report) {
     if reading > report.thresholds[cell] {
       @pasts[cell].level = clutter.blended(@pasts[cell].level, rule, reading)
     }
+  }
+}
+
+spec fn Detector.is_as_strict_as(self, other: Detector) -> Bool {
+  opaque
+  @edge_factors.size == other.edge_factors.size and every cell in 0..@edge_factors.size {
+    every background: F64 {
+      if background > 0.0 {
+        @threshold_by_rule(cell, background) >= other.threshold_by_rule(cell, background)
+      }
+    }
+  }
+}
+
+proof fn higher_is_stricter(high: Detector, low: Detector) {
+  about high.is_as_strict_as(low)
+
+  require identical(high.edge_factors, low.edge_factors), high.multiplier >= low.multiplier
+
+  claim high.is_as_strict_as(low)
+
+  prove every cell in 0..low.edge_factors.size {
+    every background: F64 {
+      if background > 0.0 {
+        high.threshold_by_rule(cell, background) >= low.threshold_by_rule(cell, background)
+      }
+    }
+  } by {
+    multiplier.threshold_rises(background, low.multiplier, high.multiplier, low.edge_factors[cell])
   }
 }
 

@@ -1,4 +1,5 @@
 // The multiplier, which turns a background into a threshold.
+part proofs/multiplier
 
 // The lower limit is far enough above 1 that rounding can't make a flat frame raise an alarm. The
 // upper one is 500 dB, and keeps the arithmetic on multipliers finite.
@@ -22,15 +23,8 @@ pub fn threshold(background: F64, multiplier: Multiplier, edge_factor: EdgeFacto
   claim if background >= 0.0 { result >= background }
   claim if background.is_nan() { result.is_nan() }
 
-  margin = (multiplier - 1.0) * edge_factor
-  prove 0.0 < multiplier - 1.0 <= 1e50
-  prove margin >= 0.0
-  prove margin <= 1e50 * edge_factor
-  prove 1e50 * edge_factor <= 1e50 * 2e50
-  prove margin <= 3e100
-  prove 1.0 + margin <= 1.0 + 3e100
-  prove 1.0 + margin >= 1.0
-  background * (1.0 + margin)
+  proof ratio_is_finite(multiplier, edge_factor)
+  background * (1.0 + (multiplier - 1.0) * edge_factor)
 }
 
 // Returns the multiplier after an empty frame that had `alarms`, where `allowed` was the goal.
@@ -43,6 +37,7 @@ pub fn corrected(current: Multiplier, alarms: Size, allowed: F64, rate: F64) -> 
   claim if F64(alarms) <= allowed { result <= current }
   claim if F64(alarms) >= allowed { result >= current }
   claim 0.49 * current <= result <= 2.01 * current
+  claim 0.49 * (current - 1.0) <= result - 1.0 <= 2.01 * (current - 1.0)
 
   // This is linear in the alarms, so the steps cancel out when their mean is on target. The 10
   // keeps the steps small in frames that should hardly ever have an alarm.
@@ -59,6 +54,7 @@ pub fn corrected(current: Multiplier, alarms: Size, allowed: F64, rate: F64) -> 
 fn stepped(current: Multiplier, step: F64) -> Multiplier {
   require -0.501 <= step <= 1.0
   claim 0.49 * current <= result <= 2.01 * current
+  claim 0.49 * (current - 1.0) <= result - 1.0 <= 2.01 * (current - 1.0)
 
   prove 1.0 <= current <= 1e50
   (current + (current - 1.0) * step).clamp(least, greatest)
