@@ -1,0 +1,104 @@
+// The terms that cfar.stet's claims use. They're written apart from the code, so that a slip in the
+// code doesn't change them too.
+part of cfar
+
+// Every cell above its threshold is listed exactly once, and nothing else is listed.
+pub spec fn covers_alarms(detections: [Detection], readings: [F64], thresholds: [F64]) -> Bool {
+  thresholds.size == readings.size and every cell: Int {
+    is_above = 0 <= cell < readings.size and readings[cell] > thresholds[cell]
+    detections.sum(detection => groups.times_in(detection.cells, cell))
+      == if is_above { 1 } else { 0 }
+  }
+}
+
+// The peak is the first of the highest cells, with that cell's reading and threshold.
+pub spec fn is_peak_of(peak: Peak, cells: [Size], readings: [F64], thresholds: [F64]) -> Bool {
+  cells.has(peak.cell)
+    and peak.cell < min(readings.size, thresholds.size)
+    and identical(peak.reading, readings[peak.cell])
+    and identical(peak.threshold, thresholds[peak.cell])
+    and every cell in cells {
+      cell < readings.size
+        and if cell < peak.cell {
+          readings[cell] < peak.reading
+        } else {
+          readings[cell] <= peak.reading
+        }
+    }
+}
+
+// Each detection is in one piece, and no two of them touch.
+spec fn are_whole(detections: [Detection], width: Int) -> Bool {
+  every at, detection in detections {
+    groups.is_connected(width, detection.cells) and every earlier in 0..at {
+      groups.are_apart(width, detections[earlier].cells, detection.cells)
+    }
+  }
+}
+
+// Each peak has its cell's row and column.
+spec fn are_placed(detections: [Detection], width: Int) -> Bool {
+  every detection in detections {
+    Peak { cell, row, column, .. } = detection.peak
+    cell == row * width + column and column < width
+  }
+}
+
+// A threshold is its background times the multiplier, whose margin above 1 is scaled near an edge.
+spec fn Detector.threshold_by_rule(self, cell: Int, background: F64) -> F64 {
+  require 0 <= cell < @edge_factors.size
+
+  background * (1.0 + (@multiplier - 1.0) * @edge_factors[cell])
+}
+
+internal spec fn Detector.thresholds_by_rule(self, backgrounds: [F64]) -> [F64] {
+  range_list(0, min(backgrounds.size, @edge_factors.size))
+    .map(cell => @threshold_by_rule(cell, backgrounds[cell]))
+}
+
+// No cell has a lower threshold than in the other detector, on the same background.
+spec fn Detector.is_as_strict_as(self, other: Detector) -> Bool {
+  opaque
+  @edge_factors.size == other.edge_factors.size and every cell in 0..@edge_factors.size {
+    every background: F64 {
+      if background > 0.0 {
+        @threshold_by_rule(cell, background) >= other.threshold_by_rule(cell, background)
+      }
+    }
+  }
+}
+
+proof fn higher_is_stricter(high: Detector, low: Detector) {
+  about high.is_as_strict_as(low)
+
+  require identical(high.edge_factors, low.edge_factors), high.multiplier >= low.multiplier
+
+  claim high.is_as_strict_as(low)
+
+  prove every cell in 0..low.edge_factors.size {
+    every background: F64 {
+      if background > 0.0 {
+        high.threshold_by_rule(cell, background) >= low.threshold_by_rule(cell, background)
+      }
+    }
+  } by {
+    multiplier.threshold_rises(background, low.multiplier, high.multiplier, low.edge_factors[cell])
+  }
+}
+
+internal spec fn Detector.differs_only_in_clutter(self, other: Detector) -> Bool {
+  identical(@settings, other.settings)
+    and identical(@multiplier, other.multiplier)
+    and identical(@shape, other.shape)
+    and identical(@edge_factors, other.edge_factors)
+}
+
+// No cell remembers anything.
+spec fn are_blank(pasts: [Past]) -> Bool {
+  every past in pasts { past.level == 0.0 and past.streak == 0 }
+}
+
+spec fn cells_above(readings: [F64], thresholds: [F64]) -> Int {
+  range_list(0, min(readings.size, thresholds.size))
+    .count(cell => readings[cell] > thresholds[cell])
+}
