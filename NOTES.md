@@ -1,6 +1,7 @@
 # Notes
 
 ## Open questions
+- **Is a burst that raises no alarm a passing peak?** Rule 5 holds only for peaks that were reported. A wide burst raises its own cells' thresholds, so it's learned as background. With the default line and a rate of 0.001, one frame with 10 cells at a million times the noise hides a peak of 20 there for about 300 frames. Capping what one frame can teach would stop that, but clutter that comes and goes would then be learned more slowly, so the rule is unchanged.
 - **Is a signal that never goes away a detection or clutter?** SPEC.md asks for persistent clutter to be remembered, and the readings alone can't tell the two apart. So a peak that stays in one cell is reported for a while and then becomes clutter. The user sets how long that takes, or turns the memory off.
 - **Which count of alarms is meant, if a frame is confirmed late?** The multiplier may have moved since. It's never lowered if the frame had too many alarms when it was reported, or would have too many now.
 

@@ -42,6 +42,17 @@ test "passing peaks leave no trace, however strong they are" {
   }
 }
 
+// NOTES.md asks the owner whether this should stay so.
+test "a burst that's too wide to raise an alarm is learned, and hides peaks until it fades" {
+  var detector = detector_with(Clutter {})
+  burst = List.filled_by(100, cell => if 45 <= cell < 55 { 1e6 } else { 1.0 })
+  expect detector.detect(burst).alarm_count() == 0
+  _ = times_reported(edit detector, 1.0, 300)
+  expect times_reported(edit detector, 20.0, 1) == 0
+  _ = times_reported(edit detector, 1.0, 30)
+  expect times_reported(edit detector, 20.0, 1) == 1
+}
+
 test "clutter fades when it's gone" {
   var detector = detector_with(Clutter {})
   _ = times_reported(edit detector, 100.0, 200)

@@ -126,6 +126,7 @@ test "a bad frame is refused" {
 
   bad = each(-1.0, F64.nan(), F64.infinity(), 1e291)
   expect detector.detect(flat_with(10, [(4, bad)])) fails :bad_reading(4)
+  expect detector.detect(flat_with(10, [(0, bad), (9, bad)])) fails :bad_reading(0)
 }
 
 test "bad settings are refused" {
@@ -135,6 +136,12 @@ test "bad settings are refused" {
   expect Detector.new(Settings.grid(1 << 40, 1 << 40, 1e-3)) fails :too_many_cells
   expect Detector.new(Settings.line(5, 1e-3)) fails :no_training_cells(2)
   expect Detector.new(Settings.line(6, 1e-60)) fails :rate_too_low
+  expect Detector.new(Settings.line(6, 5e-324)) fails :rate_too_low
+  expect Detector.new(Settings {
+    ..Settings.line(6, 5e-324),
+    method: :ranked(0.1),
+  }) fails :rate_too_low
+
   for rate in [0.0, 1.0, -0.5, F64.nan()] {
     expect Detector.new(Settings.line(100, rate)) fails :rate_out_of_range
   }
