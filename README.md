@@ -28,7 +28,7 @@ Readings are on a linear scale, such as power or counts, so convert decibels fir
 
 ## How it works
 1. **Neighborhood.** The *guard* cells right beside a cell are skipped, and the *training* cells beyond them are averaged or ranked.
-2. **Clutter.** Each cell keeps a moving average of its own readings. A reading that raised an alarm is left out, unless the cell has raised one in `persistence` frames in a row, or you confirm that the frame was empty. **So a signal that stays in one cell stops being reported,** after 8 frames or more. To keep seeing it, set `clutter: none`.
+2. **Clutter.** Each cell keeps a moving average of its own readings. A reading that raised an alarm is left out, unless the cell has raised one in `persistence` frames in a row, or you confirm that the frame was empty. **So a signal that stays in one cell stops being reported,** after 8 frames or more. To keep seeing it, set `clutter: none`. **A burst that's too wide to raise an alarm is learned at once,** and a strong one hides weaker peaks there for hundreds of frames, unless you call `forget_clutter()`. So make the guard as wide as your peaks.
 3. **Threshold.** A cell's background is the greatest of its neighborhood, its clutter and the noise floor, and its threshold is that times the multiplier. Near an edge there are fewer training cells, and the threshold is adjusted to make up for that.
 4. **Detections.** Cells above their thresholds that touch, even at a corner, are one detection. The report also has every cell's neighborhood, background and threshold.
 5. **Correction.** The multiplier starts at the textbook value for exponentially distributed power. `confirm_empty` raises it if the frame had more alarms than the rate times its cells, and lowers it if there were fewer. Confirm empty frames whether or not they had alarms, or it will only ever rise.
@@ -49,16 +49,36 @@ Start from `Settings.line(cells, rate)` or `Settings.grid(rows, columns, rate)`,
 With the default windows, a frame of a million cells takes under 0.1 s, or about 0.5 s for a ranked grid (bench/main.stet). Ranking slows down with the window's area, most of all on a steep, smooth slope.
 
 ## What's proved
-These hold for every call that returns.
-- Whatever a cell and its guard cells read, its neighborhood estimate is the same, to the last bit.
-- Every cell above its threshold is in exactly one detection, and no other cell is in any.
-- A confirmed empty frame with too many alarms never lowers the multiplier, whether they're counted as they were reported or at the current multiplier. One that doesn't have too many at the current multiplier never raises it.
-- One confirmation leaves the multiplier between 0.49 and 2.01 times what it was, and `detect` and `forget_clutter` don't change it.
+These hold for all settings and frames. The claims are in cfar.stet and proved.stet, and rules.stet defines their terms.
+
+**Running**
+- No call panics, and every call ends. That doesn't cover running out of memory, or say how long a call takes. Settings for more cells than your machine can hold will still stop the program.
 - `detect` refuses exactly the frames that are described above, and a refused frame or report changes nothing.
-- The rule that updates a cell's clutter leaves its level alone for an alarm that hasn't lasted for the persistence. That the detector applies it to each cell is only tested.
+
+**Thresholds**
+- Whatever a cell and its guard cells read, its neighborhood estimate is the same, to the last bit.
+- A cell's background is the greatest of that estimate, its clutter before this frame and the noise floor. Its threshold is `background * (1 + (multiplier - 1) * edge_factor)`.
+- A reading at or below its background is never an alarm.
+- A cell's edge factor follows from the textbook multipliers for its own number of training cells, and for the most that any cell has. Their values are only tested.
+- A detector that carries on from a saved multiplier sets the same thresholds as the one that saved it, on the same backgrounds.
+
+**Detections**
+- Every cell above its threshold is in exactly one detection, and no other cell is in any.
+- Each detection is in one piece, and no two touch.
+- A peak is the first of its detection's highest cells, and has that cell's row, column, reading and threshold.
+
+**Clutter**
+- `detect` updates each cell's moving average as step 2 above says. `confirm_empty` adds the readings that were reported and no others, and `forget_clutter` clears every cell. With `clutter: none`, nothing is remembered.
+- A passing peak doesn't hide the next one. If a cell is quiet, and is then reported in fewer than `persistence` frames that you don't confirm, its next threshold is what it would have been without those frames. That says nothing of a peak that wasn't reported.
+
+**Correction**
+- A confirmed empty frame with too many alarms never lowers the multiplier, whether they're counted as they were reported or at the current multiplier. One that doesn't have too many at the current multiplier never raises it.
+- Confirming a report with too many alarms lowers no cell's threshold, on any given background above 0.
+- One confirmation leaves the multiplier between 0.49 and 2.01 times what it was, and the same goes for its margin above 1. No other call changes it.
 
 ## What's only tested
-- That the rate is the chosen one in textbook noise with the clutter memory off, even at the edges, and that correction approaches it in textbook, spiky and very steady noise.
-- That an estimate is the mean or the chosen quantile, that a detection's cells are the ones that touch, and how clutter is learned. Each is compared with a plain version on generated inputs.
-- How a threshold follows from the background and the multiplier, which cell is a detection's peak, and which settings are refused.
-- That no call panics. Some indexes and sums are checked at run time.
+- That the rate is the chosen one in textbook noise with the clutter memory off, in every cell of a line or a grid.
+- That `confirm_empty` moves the multiplier at all, and that the rate then approaches the chosen one in textbook, spiky and very steady noise.
+- That an estimate is the mean or the chosen quantile, and that detections come in order. Each is compared with a plain version on generated inputs.
+- That backgrounds stay finite, and thresholds are numbers, with the most extreme settings and readings.
+- The defaults, and which settings are accepted.
