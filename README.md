@@ -69,7 +69,7 @@ These hold for all settings and frames. The claims are in cfar.stet and proved.s
 
 **Clutter**
 - `detect` updates each cell's moving average as step 2 above says. `confirm_empty` adds the readings that were reported and no others, and `forget_clutter` clears every cell. With `clutter: none`, nothing is remembered.
-- A passing peak doesn't hide the next one. If a cell is quiet, and is then reported in fewer than `persistence` frames that you don't confirm, its next threshold is what it would have been without those frames. That says nothing of a peak that wasn't reported.
+- A passing peak doesn't hide the next one. If a cell is quiet, and is then reported in fewer than `persistence` frames, and you confirm nothing meanwhile, its next threshold is what it would have been without those frames. That says nothing of a peak that wasn't reported.
 
 **Correction**
 - A confirmed empty frame with too many alarms never lowers the multiplier, whether they're counted as they were reported or at the current multiplier. One that doesn't have too many at the current multiplier never raises it.

@@ -53,7 +53,6 @@ pub fn thresholds_after_peak(
 
   var undisturbed = copy detector
   for count, frame in during {
-    invariant detector.differs_only_in_clutter(undisturbed)
     invariant detector.pasts[cell].streak == count
     invariant identical(detector.pasts[cell].level, undisturbed.pasts[cell].level)
 

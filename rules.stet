@@ -86,13 +86,6 @@ proof fn higher_is_stricter(high: Detector, low: Detector) {
   }
 }
 
-internal spec fn Detector.differs_only_in_clutter(self, other: Detector) -> Bool {
-  identical(@settings, other.settings)
-    and identical(@multiplier, other.multiplier)
-    and identical(@shape, other.shape)
-    and identical(@edge_factors, other.edge_factors)
-}
-
 // No cell remembers anything.
 spec fn are_blank(pasts: [Past]) -> Bool {
   every past in pasts { past.level == 0.0 and past.streak == 0 }

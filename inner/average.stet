@@ -23,17 +23,6 @@ pub fn estimates(layout: Layout, frame: [F64]) -> List<F64> {
   var means = List<F64>()
   for row in 0..layout.rows.cells {
     invariant means.size == row * width
-    invariant every cell, mean in means {
-      identical(
-        mean,
-        training_sum(layout, frame, cell / width, cell % width)
-          / F64(layout.training_count(cell / width, cell % width)),
-      )
-    }
-
-    prove every cell in row * width..(row + 1) * width {
-      cell / width == row and cell % width == cell - row * width
-    }
 
     means.append(row_means(layout, frame, row))
   }

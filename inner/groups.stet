@@ -56,11 +56,11 @@ fn take_group(layout: Layout, edit ungrouped: [Bool], first: Size) -> List<Size>
 
   // Each member is visited once, and a group can't have more of them than the frame has cells.
   for visited in 0..ungrouped.size {
-    invariant every cell in group { flag(old ungrouped, cell) == 1 }
     invariant visited <= group.size
       and group.size + ungrouped.count(is_left => is_left) <= ungrouped.size
+
+    // No ungrouped cell touches a member that's been visited, so the group ends up complete.
     invariant every at in 0..visited { has_none_left(width, group[at], ungrouped) }
-    invariant is_connected(width, group)
 
     if visited >= group.size { break }
     spec before = group
@@ -69,7 +69,6 @@ fn take_group(layout: Layout, edit ungrouped: [Bool], first: Size) -> List<Size>
   }
 
   spec unsorted = group
-  prove is_finished(width, group, ungrouped)
   group.sort()
   proof stays_connected(width, unsorted, group, unsorted[0])
   group
@@ -90,17 +89,7 @@ fn take_adjacent(layout: Layout, edit ungrouped: [Bool], edit group: List<Size>,
   rows = layout.rows.around(cell / layout.columns.cells, 1)
   columns = layout.columns.around(cell % layout.columns.cells, 1)
   for row in rows.start..rows.end {
-    invariant only_moved(old ungrouped, old group, ungrouped, group)
-
-    invariant every done, is_left in ungrouped {
-      if touch(width, cell, done) and done / width < row { not is_left }
-    }
-
     for column in columns.start..columns.end {
-      invariant every done, is_left in ungrouped {
-        if touch(width, cell, done) and (done / width, done % width) < (row, column) { not is_left }
-      }
-
       other = row * layout.columns.cells + column
       prove other / width == row and other % width == column
       if ungrouped[other] {

@@ -47,10 +47,7 @@ pub fn Layout.training_count(self, row: Int, column: Int) -> Size {
   claim result == @training_area(row, column) and result < @cell_count()
 
   (height, width) = (@rows.window(row).size(), @columns.window(column).size())
-  prove height * width <= @rows.cells * @columns.cells by {
-    mul_monotonic(height, @rows.cells, width)
-    mul_monotonic(width, @columns.cells, @rows.cells)
-  }
+  prove height * width <= @rows.cells * @columns.cells
 
   height * width - @rows.guarded(row).size() * @columns.guarded(column).size()
 }

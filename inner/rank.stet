@@ -35,8 +35,6 @@ pub fn ranked_keys(layout: Layout, frame: [F64], quantile: F64) -> List<u64> {
   keys = frame.map(reading => reading.ordered_bits())
   var levels = List<u64>(), training = List<u64>(), level: u64 = 0
   for cell in 0..frame.size {
-    invariant levels.size == cell
-
     gather(
       layout,
       keys,

@@ -7,15 +7,6 @@ proof fn stays_connected(width: Int, was: [Size], now: [Size], member: Size) {
   require every cell in was { now.has(cell) }
   require every cell in now { was.has(cell) or touch(width, member, cell) }
   claim is_connected(width, now)
-
-  prove every side: List<Bool> {
-    if splits_no_pair(width, now, side) {
-      every a in now { flag(side, a) == flag(side, member) }
-    }
-  } by {
-    prove splits_no_pair(width, was, side)
-    prove every a in was { flag(side, a) == flag(side, member) }
-  }
 }
 
 spec fn is_finished(width: Int, group: [Size], ungrouped: [Bool]) -> Bool {
