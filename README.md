@@ -52,7 +52,7 @@ With the default windows, a frame of a million cells takes under 0.1 s, or about
 These hold for all settings and frames. The claims are in cfar.stet and proved.stet, and rules.stet defines their terms.
 
 **Running**
-- No call panics, and every call ends. That doesn't cover running out of memory, or say how long a call takes. Settings for more cells than your machine can hold will still stop the program.
+- No call panics, and every call ends. That doesn't cover running out of memory, or say how long a call takes. Settings for more cells than your machine can hold will still stop the program. To have it proved again in your own program, put `claim never panics` and `claim terminates` on the function that calls the detector. A `must not panic` line in your file is refused for now.
 - `detect` refuses exactly the frames that are described above, and a refused frame or report changes nothing.
 
 **Thresholds**
