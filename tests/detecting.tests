@@ -102,6 +102,17 @@ test "textbook noise raises alarms at the chosen rate all over a grid, even in i
   expect 11_600 <= alarms.sum() <= 12_400
 }
 
+test "ranking by the greatest reading gives the chosen rate in a grid's corner too" {
+  settings = Settings { ..Settings.grid(13, 13, 1e-3), method: :ranked(1.0), clutter: none }
+  var detector = Detector.new(settings)
+  multiplier = detector.detect(flat_with(169, [])).thresholds[0]
+
+  // This is the chance that textbook noise is that many times the greatest of 40 training cells.
+  var rate = 1.0
+  for n in 1..=40 { rate *= F64(n) / (F64(n) + multiplier) }
+  expect rate.is_near(1e-3, 1e-9)
+}
+
 test "the default settings are those in README.md" {
   expect Settings.grid(20, 30, 1e-3) == Settings {
     rows: Axis { cells: 20, guard: 2, training: 4 },
