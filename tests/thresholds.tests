@@ -2,19 +2,23 @@
 import cfar { Detector, Method, Settings }
 import ../inner/samples { SmallAxis, small_layout, training_readings, whole_readings }
 
-// The quantile in these tests is 3/4.
+// The quantiles in these tests are whole percents.
+fn plain_rank(quantile: F64, count: Int) -> Int {
+  ((100.0 * quantile).round().to_int_clamped(1, 100) * count).ceil_div(100)
+}
+
 fn plain_estimate(method: Method, training: [F64]) -> F64 {
   match method {
     :average => training.sum() / F64(training.size)
-    :ranked(_) => training.sorted()[(3 * training.size).ceil_div(4) - 1]
+    :ranked(quantile) => training.sorted()[plain_rank(quantile, training.size) - 1]
   }
 }
 
 // The chance of an alarm in textbook noise, for a cell with `count` training cells.
 fn plain_rate(method: Method, count: Int, multiplier: F64) -> F64 {
-  if method is :average { return (1.0 + multiplier / F64(count)).pow(-F64(count)) }
+  :ranked(quantile) = method else return (1.0 + multiplier / F64(count)).pow(-F64(count))
   var rate = 1.0
-  for i in 0..(3 * count).ceil_div(4) { rate *= F64(count - i) / (F64(count - i) + multiplier) }
+  for i in 0..plain_rank(quantile, count) { rate *= F64(count - i) / (F64(count - i) + multiplier) }
   rate
 }
 
@@ -51,4 +55,27 @@ test "every cell's threshold gives the chosen rate, and its margin follows the m
   // The detector's own multiplier is that of the cells with the most training cells.
   most = trainings.map(training => training.size).max() else panic("a frame has cells")
   expect (plain_rate(method, most, detector.multiplier) / rate).is_near(1.0, 1e-8)
+}
+
+type Percent = Int where 1 <= it <= 100
+
+// A rate that's too high for the least multiplier is undershot.
+test "every cell gets the chosen rate, with any quantile and any rate" (
+  rows: SmallAxis,
+  columns: SmallAxis,
+  percent: Percent,
+) {
+  method = each(Method.average, Method.ranked(F64(percent) / 100.0), Method.ranked(1.0))
+  rate = each(1e-6, 1e-3, 0.01, 0.1, 0.3, 0.9)
+  settings = Settings { rows: rows.axis(), columns: columns.axis(), false_alarm_rate: rate, method }
+  frame = List.filled(rows.cells * columns.cells, 1.0)
+  layout = small_layout(rows, columns)
+  counts = List.filled_by(frame.size, cell => training_readings(layout, frame, cell).size)
+  if counts.has(0) { return }
+
+  var detector = Detector.new(settings)
+  for cell, multiplier in detector.detect(frame).thresholds {
+    reachable = min(rate, plain_rate(method, counts[cell], 1.000001))
+    expect (plain_rate(method, counts[cell], multiplier) / reachable).is_near(1.0, 1e-8)
+  }
 }
