@@ -18,6 +18,7 @@
 - A reading that equals its threshold isn't an alarm.
 - The multiplier stays from 1.000001 to 1e50, so a reading at or below its background is never an alarm. A rate so high that it would need a lower multiplier is undershot, and one so low that it would need a higher one is refused.
 - Windows stop at the frame's edges, and don't wrap around. Settings that leave any cell without a training cell are refused.
+- Near an edge, the multiplier's margin above 1 is scaled so that the textbook multiplier gives every cell the chosen rate. That factor can be huge if the textbook multiplier is near 1, so a cell's margin is at most the greatest of its textbook margin, the multiplier's margin, and their product.
 - A ranked estimate is one of the readings: the one whose rank is the quantile times their number, rounded up.
 - Clutter starts at 0, and can only raise a background. So with the memory on, the rate in textbook noise starts somewhat under the chosen one.
 - A report may be confirmed late or out of order. Its alarms are counted again at the current multiplier. One that's confirmed twice counts twice, and one of another size is refused.

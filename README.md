@@ -57,7 +57,7 @@ These hold for all settings and frames. The claims are in cfar.stet and proved.s
 
 **Thresholds**
 - Whatever a cell and its guard cells read, its neighborhood estimate is the same, to the last bit.
-- A cell's background is the greatest of that estimate, its clutter before this frame and the noise floor. Its threshold is `background * (1 + (multiplier - 1) * edge_factor)`.
+- A cell's background is the greatest of that estimate, its clutter before this frame and the noise floor. Its threshold is `background * (1 + (multiplier - 1) * edge_factor)`, up to the limit for edges that NOTES.md gives.
 - A reading at or below its background is never an alarm.
 - A cell's edge factor follows from the textbook multipliers for its own number of training cells, and for the most that any cell has. Their values are only tested.
 - A detector that carries on from a saved multiplier sets the same thresholds as the one that saved it, on the same backgrounds.
@@ -77,7 +77,7 @@ These hold for all settings and frames. The claims are in cfar.stet and proved.s
 - One confirmation leaves the multiplier between 0.49 and 2.01 times what it was, and the same goes for its margin above 1. No other call changes it.
 
 ## What's only tested
-- That the rate is the chosen one in textbook noise with the clutter memory off, in every cell of a line or a grid.
+- That the rate is the chosen one in textbook noise with the clutter memory off, in every cell of a line or a grid, with any quantile.
 - That `confirm_empty` moves the multiplier at all, and that the rate then approaches the chosen one in textbook, spiky and very steady noise.
 - That an estimate is the mean or the chosen quantile, and that detections come in order. Each is compared with a plain version on generated inputs.
 - That backgrounds stay finite, and thresholds are numbers, with the most extreme settings and readings.

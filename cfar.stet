@@ -15,7 +15,7 @@ part rules
 import ./inner/clutter { Past }
 import ./inner/groups
 import ./inner/layout
-import ./inner/multiplier { EdgeFactor }
+import ./inner/multiplier { Edge }
 import ./inner/neighborhood
 import ./inner/settings
 
@@ -79,17 +79,15 @@ pub type Detector {
   // A threshold is this many times its cell's background, with an adjustment near an edge.
   pub readonly multiplier: Multiplier,
   internal readonly shape: layout.Layout,
-  edge_factors: List<EdgeFactor>,
+  edges: List<Edge>,
   internal readonly pasts: List<Past>,
 }
   claim 0.0 < @settings.false_alarm_rate < 1.0 and @settings.noise_floor >= 0.0
-  claim @edge_factors.size == @settings.rows.cells * @settings.columns.cells
-  claim @pasts.size == @edge_factors.size
+  claim @edges.size == @settings.rows.cells * @settings.columns.cells
+  claim @pasts.size == @edges.size
   claim @shape.rows == @settings.rows and @shape.columns == @settings.columns
   claim @shape.trains_every_cell()
-  claim settings.are_edge_factors(
-    @edge_factors, @shape, @settings.method, @settings.false_alarm_rate,
-  )
+  claim settings.are_edges(@edges, @shape, @settings.method, @settings.false_alarm_rate)
   claim if @settings.clutter is none { are_blank(@pasts) }
   // Only a confirmed frame moves the multiplier, and nothing changes the settings.
   claim every method except [confirm_empty] { identical(@multiplier, old @multiplier) }
@@ -107,19 +105,19 @@ pub fn Detector.new(chosen: Settings) -> Detector fails BadSettings {
   }
 
   start = settings.start(chosen)
-  pasts = List.filled(start.edge_factors.size, Past {})
+  pasts = List.filled(start.edges.size, Past {})
   Detector {
     settings: chosen,
     multiplier: start.multiplier,
     shape: start.layout,
-    edge_factors: start.edge_factors,
+    edges: start.edges,
     pasts,
   }
 }
 
 // Finds the peaks in the next frame, and learns its clutter. A grid's readings go a row at a time.
 pub fn Detector.detect(edit self, frame: [F64]) -> Report fails BadFrame {
-  claim fails == (frame.size != old @edge_factors.size or not frame.all(x => 0.0 <= x <= 1e290))
+  claim fails == (frame.size != old @edges.size or not frame.all(x => 0.0 <= x <= 1e290))
   claim if fails { identical(self, old self) }
   claim identical(self, Detector { ..old self, pasts: @pasts })
   claim if succeeds { identical(result.readings, frame) }
@@ -151,7 +149,7 @@ pub fn Detector.detect(edit self, frame: [F64]) -> Report fails BadFrame {
     }
   }
 
-  cell_count = @edge_factors.size
+  cell_count = @edges.size
   if frame.size != cell_count { fail :wrong_size(cell_count) }
   if frame.find_where(reading => not (0.0 <= reading <= max_reading)) is some(cell) {
     fail :bad_reading(cell)
@@ -174,7 +172,7 @@ pub fn Detector.confirm_empty(edit self, report: Report) fails BadFrame {
   spec alarms_then = cells_above(report.readings, report.thresholds)
   spec alarms_now = cells_above(report.readings, (old self).thresholds_by_rule(report.backgrounds))
 
-  claim fails == (report.readings.size != old @edge_factors.size)
+  claim fails == (report.readings.size != old @edges.size)
   claim if fails { identical(self, old self) }
 
   // Too many alarms never lower the multiplier, and only too many can raise it.
@@ -205,7 +203,7 @@ pub fn Detector.confirm_empty(edit self, report: Report) fails BadFrame {
     }
   }
 
-  if report.readings.size != @edge_factors.size { fail :wrong_size(@edge_factors.size) }
+  if report.readings.size != @edges.size { fail :wrong_size(@edges.size) }
 
   // The alarms are counted again, so that a batch of old reports doesn't correct one error many
   // times over.
@@ -221,7 +219,7 @@ pub fn Detector.confirm_empty(edit self, report: Report) fails BadFrame {
 }
 
 // How many cells of an empty frame may raise an alarm, on average. Any more are too many.
-pub fn Detector.allowed_alarms(self) -> F64 { @settings.false_alarm_rate * F64(@edge_factors.size) }
+pub fn Detector.allowed_alarms(self) -> F64 { @settings.false_alarm_rate * F64(@edges.size) }
 
 // Forgets every cell's past, as after the sensor has been moved or retuned. The multiplier stays.
 pub fn Detector.forget_clutter(edit self) {
@@ -238,12 +236,12 @@ fn Detector.background(self, cell: Size, estimate: F64) -> F64 {
 }
 
 fn Detector.thresholds(self, backgrounds: [F64]) -> List<F64> {
-  require backgrounds.size == @edge_factors.size
+  require backgrounds.size == @edges.size
   claim identical(result, @thresholds_by_rule(backgrounds))
 
   List.filled_by(
     backgrounds.size,
-    cell => multiplier.threshold(backgrounds[cell], @multiplier, @edge_factors[cell]),
+    cell => multiplier.threshold(backgrounds[cell], @multiplier, @edges[cell]),
   )
 }
 

@@ -46,20 +46,20 @@ spec fn are_placed(detections: [Detection], width: Int) -> Bool {
 
 // A threshold is its background times the multiplier, whose margin above 1 is scaled near an edge.
 spec fn Detector.threshold_by_rule(self, cell: Int, background: F64) -> F64 {
-  require 0 <= cell < @edge_factors.size
+  require 0 <= cell < @edges.size
 
-  background * (1.0 + (@multiplier - 1.0) * @edge_factors[cell])
+  background * multiplier.ratio(@multiplier, @edges[cell])
 }
 
 internal spec fn Detector.thresholds_by_rule(self, backgrounds: [F64]) -> [F64] {
-  range_list(0, min(backgrounds.size, @edge_factors.size))
+  range_list(0, min(backgrounds.size, @edges.size))
     .map(cell => @threshold_by_rule(cell, backgrounds[cell]))
 }
 
 // No cell has a lower threshold than in the other detector, on the same background.
 spec fn Detector.is_as_strict_as(self, other: Detector) -> Bool {
   opaque
-  @edge_factors.size == other.edge_factors.size and every cell in 0..@edge_factors.size {
+  @edges.size == other.edges.size and every cell in 0..@edges.size {
     every background: F64 {
       if background > 0.0 {
         @threshold_by_rule(cell, background) >= other.threshold_by_rule(cell, background)
@@ -71,18 +71,18 @@ spec fn Detector.is_as_strict_as(self, other: Detector) -> Bool {
 proof fn higher_is_stricter(high: Detector, low: Detector) {
   about high.is_as_strict_as(low)
 
-  require identical(high.edge_factors, low.edge_factors), high.multiplier >= low.multiplier
+  require identical(high.edges, low.edges), high.multiplier >= low.multiplier
 
   claim high.is_as_strict_as(low)
 
-  prove every cell in 0..low.edge_factors.size {
+  prove every cell in 0..low.edges.size {
     every background: F64 {
       if background > 0.0 {
         high.threshold_by_rule(cell, background) >= low.threshold_by_rule(cell, background)
       }
     }
   } by {
-    multiplier.threshold_rises(background, low.multiplier, high.multiplier, low.edge_factors[cell])
+    multiplier.threshold_rises(background, low.multiplier, high.multiplier, low.edges[cell])
   }
 }
 

@@ -7,24 +7,32 @@ pub const least = 1.000001
 pub const greatest = 1e50
 
 pub type Multiplier = F64 where least <= it <= greatest
-pub type EdgeFactor = F64 where 0.0 < it <= 2.0 * greatest
+type EdgeFactor = F64 where 0.0 < it <= 1e57
+type Margin = F64 where 0.0 < it <= greatest
 
 // A cell near an edge has fewer training cells, so its estimate is noisier, and it needs a wider
-// margin above its background for the same false alarm rate. Returns how many times wider, given
-// the multipliers that textbook noise needs there and in the middle of the frame.
-pub fn edge_factor(at_edge: Multiplier, in_middle: Multiplier) -> EdgeFactor {
-  claim if identical(at_edge, in_middle) { result == 1.0 }
+// margin above its background for the same false alarm rate. `margin` is the one that it needs in
+// textbook noise, and that's `factor` times the one that's needed in the middle of the frame.
+pub data Edge { factor: EdgeFactor, margin: Margin }
 
-  // Margins under 1 only come from very high rates, and their ratio could be anything.
-  max(at_edge - 1.0, 1.0) / max(in_middle - 1.0, 1.0)
+// Takes the multipliers that textbook noise needs at a cell, and in the middle of the frame.
+pub fn Edge.new(at_edge: Multiplier, in_middle: Multiplier) -> Edge {
+  claim if identical(at_edge, in_middle) { result.factor == 1.0 }
+
+  Edge { factor: (at_edge - 1.0) / (in_middle - 1.0), margin: at_edge - 1.0 }
 }
 
-pub fn threshold(background: F64, multiplier: Multiplier, edge_factor: EdgeFactor) -> F64 {
+pub fn threshold(background: F64, multiplier: Multiplier, edge: Edge) -> F64 {
   claim if background >= 0.0 { result >= background }
   claim if background.is_nan() { result.is_nan() }
 
-  proof ratio_is_finite(multiplier, edge_factor)
-  background * (1.0 + (multiplier - 1.0) * edge_factor)
+  proof ratio_is_finite(multiplier, edge)
+
+  // Where the middle needs hardly any margin, the factor is huge. Without this limit, which only
+  // matters above the textbook multiplier, a slightly higher multiplier would blind the edges.
+  margin = multiplier - 1.0
+  limit = max(edge.margin, margin * max(edge.margin, 1.0))
+  background * (1.0 + min(margin * edge.factor, limit))
 }
 
 // Returns the multiplier after an empty frame that had `alarms`, where `allowed` was the goal.

@@ -1,7 +1,7 @@
 // What a user chooses for a detector, and what follows from it before any frame is seen.
 import ./clutter { Clutter }
 import ./layout { Axis, Layout, max_cells }
-import ./multiplier { EdgeFactor, Multiplier }
+import ./multiplier { Edge, Multiplier }
 import ./neighborhood { Method }
 import ./rank
 import ./theory
@@ -68,8 +68,8 @@ pub BadSettings is Shown {
   }
 }
 
-// The frame's layout, the multiplier that a detector starts with, and each cell's edge factor.
-pub data Start { layout: Layout, multiplier: Multiplier, edge_factors: List<EdgeFactor> }
+// The frame's layout, the multiplier that a detector starts with, and each cell's edge adjustment.
+pub data Start { layout: Layout, multiplier: Multiplier, edges: List<Edge> }
 
 // Checks the settings, and works out the thresholds that would suit textbook noise.
 pub fn start(settings: Settings) -> Start fails BadSettings {
@@ -77,13 +77,13 @@ pub fn start(settings: Settings) -> Start fails BadSettings {
     result.layout.rows == settings.rows
       and result.layout.columns == settings.columns
       and result.layout.trains_every_cell()
-      and result.edge_factors.size == result.layout.cell_count()
+      and result.edges.size == result.layout.cell_count()
       and 0.0 < settings.false_alarm_rate < 1.0
       and settings.noise_floor >= 0.0
   }
 
   claim if succeeds {
-    are_edge_factors(result.edge_factors, result.layout, settings.method, settings.false_alarm_rate)
+    are_edges(result.edges, result.layout, settings.method, settings.false_alarm_rate)
   }
 
   claim if succeeds and settings.first_multiplier is some(first) {
@@ -99,19 +99,19 @@ pub fn start(settings: Settings) -> Start fails BadSettings {
   if not (noise_floor >= 0.0 and noise_floor.is_finite()) { fail :bad_noise_floor }
 
   layout = Layout { rows, columns }
-  (in_middle, edge_factors) = textbook_thresholds(layout, method, false_alarm_rate)
-  Start { layout, multiplier: settings.first_multiplier else in_middle, edge_factors }
+  (in_middle, edges) = textbook_thresholds(layout, method, false_alarm_rate)
+  Start { layout, multiplier: settings.first_multiplier else in_middle, edges }
 }
 
 // Returns the multiplier for the cells that have the most training cells, and each cell's edge
-// factor.
-fn textbook_thresholds(layout: Layout, method: Method, rate: F64) -> (Multiplier, List<EdgeFactor>)
+// adjustment.
+fn textbook_thresholds(layout: Layout, method: Method, rate: F64) -> (Multiplier, List<Edge>)
     fails BadSettings {
   claim if succeeds {
     layout.trains_every_cell() and result.1.size == layout.cell_count()
   }
 
-  claim if succeeds { are_edge_factors(result.1, layout, method, rate) }
+  claim if succeeds { are_edges(result.1, layout, method, rate) }
 
   counts = training_counts(layout)
   if counts.find(0) is some(cell) { fail :no_training_cells(cell) }
@@ -120,47 +120,41 @@ fn textbook_thresholds(layout: Layout, method: Method, rate: F64) -> (Multiplier
   in_middle = textbook_multiplier(method, rate, most) else fail :rate_too_low
 
   // Many cells have the same count, and a ranked multiplier is slow to work out.
-  var by_count = List<EdgeFactor?>.filled(most + 1, none), edge_factors = List<EdgeFactor>()
+  var by_count = List<Edge?>.filled(most + 1, none), edges = List<Edge>()
   for cell, count in counts {
-    invariant edge_factors.size == cell and by_count.size == most + 1
-    invariant every at, known in edge_factors {
-      is_edge_factor(known, method, rate, counts[at], most)
-    }
+    invariant edges.size == cell and by_count.size == most + 1
+    invariant every at, known in edges { is_edge(known, method, rate, counts[at], most) }
 
     invariant every at, entry in by_count {
-      if entry is some(known) { is_edge_factor(known, method, rate, at, most) }
+      if entry is some(known) { is_edge(known, method, rate, at, most) }
     }
 
-    factor = by_count[count] else {
+    edge = by_count[count] else {
       at_edge = textbook_multiplier(method, rate, count) else fail :rate_too_low
-      multiplier.edge_factor(at_edge, in_middle)
+      Edge.new(at_edge, in_middle)
     }
 
-    by_count[count] = factor
-    edge_factors.push(factor)
+    by_count[count] = edge
+    edges.push(edge)
   }
 
-  (in_middle, edge_factors)
+  (in_middle, edges)
 }
 
-// Each cell's factor follows from its own number of training cells, and the most that any cell has.
-pub spec fn are_edge_factors(
-  factors: [EdgeFactor],
-  layout: Layout,
-  method: Method,
-  rate: F64,
-) -> Bool {
+// Each cell's edge follows from its own number of training cells, and the most that any cell has.
+pub spec fn are_edges(edges: [Edge], layout: Layout, method: Method, rate: F64) -> Bool {
   counts = layout.training_areas()
-  factors.size == counts.size
+  edges.size == counts.size
     and counts.max() is some(most)
-    and every cell, factor in factors { is_edge_factor(factor, method, rate, counts[cell], most) }
+    and every cell, edge in edges { is_edge(edge, method, rate, counts[cell], most) }
 }
 
-spec fn is_edge_factor(factor: F64, method: Method, rate: F64, count: Int, most: Int) -> Bool {
+spec fn is_edge(edge: Edge, method: Method, rate: F64, count: Int, most: Int) -> Bool {
   0 < count <= most <= max_cells
     and textbook_multiplier(method, rate, count) is some(at_edge)
     and textbook_multiplier(method, rate, most) is some(in_middle)
-    and identical(factor, max(at_edge - 1.0, 1.0) / max(in_middle - 1.0, 1.0))
+    and identical(edge.margin, at_edge - 1.0)
+    and identical(edge.factor, edge.margin / (in_middle - 1.0))
 }
 
 fn training_counts(layout: Layout) -> List<Size> {

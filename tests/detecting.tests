@@ -113,6 +113,14 @@ test "ranking by the greatest reading gives the chosen rate in a grid's corner t
   expect rate.is_near(1e-3, 1e-9)
 }
 
+test "an edge isn't blinded where the middle needs almost no margin in textbook noise" {
+  settings = Settings { ..Settings.grid(13, 13, 0.01), method: :ranked(1.0) }
+  expect Detector.new(settings).multiplier == 1.000001
+
+  var detector = Detector.new(Settings { ..settings, first_multiplier: 3.0 })
+  expect detector.detect(flat_with(169, [])).thresholds.all(threshold => threshold == 3.0)
+}
+
 test "the default settings are those in README.md" {
   expect Settings.grid(20, 30, 1e-3) == Settings {
     rows: Axis { cells: 20, guard: 2, training: 4 },
