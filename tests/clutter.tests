@@ -42,15 +42,26 @@ test "passing peaks leave no trace, however strong they are" {
   }
 }
 
-// NOTES.md asks the owner whether this should stay so.
-test "a burst that's too wide to raise an alarm is learned, and hides peaks until it fades" {
+test "a burst that's too wide to raise an alarm doesn't hide the next peak" {
   var detector = detector_with(Clutter {})
+  _ = times_reported(edit detector, 1.0, each(0, 7, 100))
   burst = List.filled_by(100, cell => if 45 <= cell < 55 { 1e6 } else { 1.0 })
   expect detector.detect(burst).alarm_count() == 0
-  _ = times_reported(edit detector, 1.0, 300)
-  expect times_reported(edit detector, 20.0, 1) == 0
-  _ = times_reported(edit detector, 1.0, 30)
   expect times_reported(edit detector, 20.0, 1) == 1
+}
+
+test "a passing peak that a stronger one masked doesn't hide the next peak" {
+  var detector = detector_with(Clutter {})
+  _ = times_reported(edit detector, 1.0, 100)
+  expect found(detector.detect(flat_with(100, [(40, 1e5), (50, 1e4)]))) == [[40]]
+  expect times_reported(edit detector, 20.0, 1) == 1
+}
+
+test "a passing peak on top of one that's becoming clutter doesn't hide the next peak" {
+  var detector = detector_with(Clutter {})
+  expect times_reported(edit detector, 100.0, 9) == 9
+  expect times_reported(edit detector, 1e6, 1) == 1
+  expect times_reported(edit detector, 2000.0, 1) == 1
 }
 
 test "clutter fades when it's gone" {
