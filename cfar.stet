@@ -239,10 +239,13 @@ fn Detector.thresholds(self, backgrounds: [F64]) -> List<F64> {
   require backgrounds.size == @edges.size
   claim identical(result, @thresholds_by_rule(backgrounds))
 
-  List.filled_by(
-    backgrounds.size,
-    cell => multiplier.threshold(backgrounds[cell], @multiplier, @edges[cell]),
-  )
+  List.filled_by(backgrounds.size, cell => @threshold(cell, backgrounds[cell]))
+}
+
+internal fn Detector.threshold(self, cell: Size, background: F64) -> F64 {
+  require cell < @edges.size
+
+  multiplier.threshold(background, @multiplier, @edges[cell])
 }
 
 fn Detector.remember(edit self, frame: [F64], thresholds: [F64]) {

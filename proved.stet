@@ -62,4 +62,34 @@ pub fn thresholds_after_peak(
   (detector.detect(next).thresholds[cell], undisturbed.detect(next).thresholds[cell])
 }
 
+// Nor does a short burst, whether or not it's reported, and whatever came before it. A burst is
+// above the thresholds for the cell's reading just before it, for its clutter and for the floor.
+pub fn thresholds_after_burst(
+  edit detector: Detector,
+  before: [F64],
+  during: [List<F64>],
+  next: [F64],
+  cell: Size,
+) -> (F64, F64)? {
+  require cell < before.size
+  claim if succeeds and result is some((with_burst, without)) { identical(with_burst, without) }
+
+  rule = try detector.settings.clutter
+  if during.size >= rule.persistence { return none }
+  _ = detector.detect(before)
+
+  var undisturbed = copy detector
+  for frame in during {
+    invariant identical(detector.pasts[cell].level, undisturbed.pasts[cell].level)
+
+    reading = detector.detect(frame).readings[cell]
+    is_burst = reading > undisturbed.threshold(cell, before[cell])
+      and reading > undisturbed.threshold(cell, undisturbed.pasts[cell].level)
+      and reading > undisturbed.threshold(cell, undisturbed.settings.noise_floor)
+    if not is_burst { return none }
+  }
+
+  (detector.detect(next).thresholds[cell], undisturbed.detect(next).thresholds[cell])
+}
+
 fn is_alarm(report: Report, cell: Size) -> Bool { report.readings[cell] > report.thresholds[cell] }

@@ -10,4 +10,7 @@ test "a real peak meets the conditions of each law" {
   expect estimate_twice(edit detector, flat, peak, 50) == (1.0, 1.0)
   expect carry_on(detector, flat).multiplier == 9.0
   expect thresholds_after_peak(edit detector, flat, List.filled(7, peak), flat, 50) == (9.0, 9.0)
+
+  burst = List.filled(100, 1e200)
+  expect thresholds_after_burst(edit detector, flat, List.filled(7, burst), flat, 50) == (9.0, 9.0)
 }

@@ -1,4 +1,4 @@
-import cfar { Clutter, Detector, Settings }
+import cfar { Clutter, Detector, Method, Settings }
 import random
 import ./frames { flat_with, found, noise }
 
@@ -62,6 +62,42 @@ test "a passing peak on top of one that's becoming clutter doesn't hide the next
   expect times_reported(edit detector, 100.0, 9) == 9
   expect times_reported(edit detector, 1e6, 1) == 1
   expect times_reported(edit detector, 2000.0, 1) == 1
+}
+
+type Frames = Int where 0 <= it <= 30
+type Persistence = Int where 2 <= it <= 9
+
+test "no burst that's shorter than the persistence leaves a trace, whatever its shape or timing" (
+  frames_before: Frames,
+  hum_start: Frames,
+  persistence: Persistence,
+  seed: Int,
+) {
+  var detector = Detector.new(Settings {
+    ..each(Settings.line(49, 1e-3), Settings.grid(7, 7, 1e-3)),
+    method: each(Method.average, Method.ranked(0.75)),
+    clutter: Clutter { persistence },
+  })
+
+  var rng = random.new(seed)
+  for frame_number in 0..frames_before {
+    var frame = noise(edit rng, 49)
+    if frame_number >= hum_start { frame[24] += 100.0 }
+    _ = detector.detect(frame)
+  }
+
+  var undisturbed = copy detector
+  share = rng.float()
+  in_burst = List.filled_by(49, _ => rng.chance(share))
+  for _ in 0..rng.between(1, persistence - 1) {
+    _ = detector.detect(in_burst.map(is_in => if is_in { 1e5 / (1.0 - rng.float()) } else { 1.0 }))
+  }
+
+  next = noise(edit rng, 49)
+  (with_burst, without) = (detector.detect(next).thresholds, undisturbed.detect(next).thresholds)
+  for cell, is_in in in_burst {
+    if is_in { expect with_burst[cell] == without[cell] }
+  }
 }
 
 test "clutter fades when it's gone" {
