@@ -1,7 +1,6 @@
 # Notes
 
 ## Open questions
-- **Is a burst that raises no alarm a passing peak?** Rule 5 holds only for peaks that were reported. A wide burst raises its own cells' thresholds, so it's learned as background. With the default line and a rate of 0.001, one frame with 10 cells at a million times the noise hides a peak of 20 there for about 300 frames. Capping what one frame can teach would stop that, but clutter that comes and goes would then be learned more slowly, so the rule is unchanged.
 - **Is a signal that never goes away a detection or clutter?** SPEC.md asks for persistent clutter to be remembered, and the readings alone can't tell the two apart. So a peak that stays in one cell is reported for a while and then becomes clutter. The user sets how long that takes, or turns the memory off.
 - **Which count of alarms is meant, if a frame is confirmed late?** The multiplier may have moved since. It's never lowered if the frame had too many alarms when it was reported, or would have too many now.
 
@@ -20,6 +19,7 @@
 - Windows stop at the frame's edges, and don't wrap around. Settings that leave any cell without a training cell are refused.
 - Near an edge, the multiplier's margin above 1 is scaled so that the textbook multiplier gives every cell the chosen rate. That factor can be huge if the textbook multiplier is near 1, so a cell's margin is at most the greatest of its textbook margin, the multiplier's margin, and their product.
 - A ranked estimate is one of the readings: the one whose rank is the quantile times their number, rounded up.
+- A reading is a sudden rise if it would be an alarm on each of three backgrounds: the cell's clutter, the noise floor, and the lowest reading since the cell last began a whole run of `persistence` frames above the first two's thresholds. So without a noise floor, a new detector learns nothing before frame `persistence`. Clutter that only ever comes in shorter bursts is learned only from confirmed frames.
 - Clutter starts at 0, and can only raise a background. So with the memory on, the rate in textbook noise starts somewhat under the chosen one.
 - A report may be confirmed late or out of order. Its alarms are counted again at the current multiplier. One that's confirmed twice counts twice, and one of another size is refused.
 - An alarm on a background of 0 counts toward a frame's having too many, but doesn't raise the multiplier, since no multiplier would stop it.

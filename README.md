@@ -27,8 +27,8 @@ That prints `cells [80, 81], with a peak at 81`. demo/main.stet is a small spect
 Readings are on a linear scale, such as power or counts, so convert decibels first. A grid's frame is one list, a row at a time. `detect` fails on a frame of the wrong size, or with a reading that isn't from 0 to 1e290.
 
 ## How it works
-1. **Neighborhood.** The *guard* cells right beside a cell are skipped, and the *training* cells beyond them are averaged or ranked.
-2. **Clutter.** Each cell keeps a moving average of its own readings. A reading that raised an alarm is left out, unless the cell has raised one in `persistence` frames in a row, or you confirm that the frame was empty. **So a signal that stays in one cell stops being reported,** after 8 frames or more. To keep seeing it, set `clutter: none`. **A burst that's too wide to raise an alarm is learned at once,** and a strong one hides weaker peaks there for hundreds of frames, unless you call `forget_clutter()`. So make the guard as wide as your peaks.
+1. **Neighborhood.** The *guard* cells right beside a cell are skipped, and the *training* cells beyond them are averaged or ranked. Make the guard as wide as your peaks, or they'll raise their own thresholds.
+2. **Clutter.** Each cell keeps a moving average of its own readings. Two kinds of reading are left out. One is an alarm, until the cell has raised one in `persistence` frames in a row. The other is a sudden rise, even one that's too wide to raise an alarm, until it has lasted as long. Alarms in a frame that you confirm was empty are always learned. **So a signal that stays in one cell stops being reported,** after 8 frames or more. To keep seeing it, set `clutter: none`.
 3. **Threshold.** A cell's background is the greatest of its neighborhood, its clutter and the noise floor, and its threshold is that times the multiplier. Near an edge there are fewer training cells, and the threshold is adjusted to make up for that.
 4. **Detections.** Cells above their thresholds that touch, even at a corner, are one detection. The report also has every cell's neighborhood, background and threshold.
 5. **Correction.** The multiplier starts at the textbook value for exponentially distributed power. `confirm_empty` raises it if the frame had more alarms than the rate times its cells, and lowers it if there were fewer. Confirm empty frames whether or not they had alarms, or it will only ever rise.
@@ -68,8 +68,9 @@ These hold for all settings and frames. The claims are in cfar.stet and proved.s
 - A peak is the first of its detection's highest cells, and has that cell's row, column, reading and threshold.
 
 **Clutter**
-- `detect` updates each cell's moving average as step 2 above says. `confirm_empty` adds the readings that were reported and no others, and `forget_clutter` clears every cell. With `clutter: none`, nothing is remembered.
-- A passing peak doesn't hide the next one. If a cell is quiet, and is then reported in fewer than `persistence` frames, and you confirm nothing meanwhile, its next threshold is what it would have been without those frames. That says nothing of a peak that wasn't reported.
+- `detect` updates each cell's moving average as step 2 above says. That a rise which lasts does get learned is only tested. `confirm_empty` adds the readings that were reported and no others, and `forget_clutter` clears every cell. With `clutter: none`, nothing is remembered.
+- A passing peak doesn't hide the next one. If a cell is quiet, and is then reported in fewer than `persistence` frames, and you confirm nothing meanwhile, its next threshold is what it would have been without those frames.
+- The same goes for a burst of fewer than `persistence` frames, whether or not it's reported. A burst is one that would be an alarm on the cell's clutter, on the noise floor, and on the cell's reading just before it. Anything weaker may be learned.
 
 **Correction**
 - A confirmed empty frame with too many alarms never lowers the multiplier, whether they're counted as they were reported or at the current multiplier. One that doesn't have too many at the current multiplier never raises it.

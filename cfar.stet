@@ -12,7 +12,7 @@ must terminate
 
 part rules
 
-import ./inner/clutter { Past }
+import ./inner/clutter { Past, Sample }
 import ./inner/groups
 import ./inner/layout
 import ./inner/multiplier { Edge }
@@ -144,8 +144,8 @@ pub fn Detector.detect(edit self, frame: [F64]) -> Report fails BadFrame {
   // Each cell learns from its own reading, and from whether that was reported.
   claim if succeeds and @settings.clutter is some(rule) {
     every cell, past in @pasts {
-      is_alarm = frame[cell] > result.thresholds[cell]
-      clutter.follows_frame(past, (old @pasts)[cell], rule, frame[cell], is_alarm)
+      sample = @sample_by_rule(cell, frame[cell], result.thresholds[cell])
+      clutter.follows_frame(past, (old @pasts)[cell], rule, sample)
     }
   }
 
@@ -244,16 +244,31 @@ fn Detector.thresholds(self, backgrounds: [F64]) -> List<F64> {
 
 internal fn Detector.threshold(self, cell: Size, background: F64) -> F64 {
   require cell < @edges.size
+  claim identical(result, @threshold_by_rule(cell, background))
 
   multiplier.threshold(background, @multiplier, @edges[cell])
 }
 
 fn Detector.remember(edit self, frame: [F64], thresholds: [F64]) {
   require frame.size == @pasts.size, thresholds.size == @pasts.size
+  proved require every reading in frame { reading >= 0.0 }
+  claim if @settings.clutter is some(rule) {
+    every cell, past in @pasts {
+      sample = @sample_by_rule(cell, frame[cell], thresholds[cell])
+      clutter.follows_frame(past, (old @pasts)[cell], rule, sample)
+    }
+  }
 
   rule = @settings.clutter else return
   for cell, reading in frame {
-    @pasts[cell] = clutter.after_frame(@pasts[cell], rule, reading, reading > thresholds[cell])
+    sample = Sample {
+      reading,
+      is_alarm: reading > thresholds[cell],
+      ratio: multiplier.threshold_ratio(@multiplier, @edges[cell]),
+      noise_floor: @settings.noise_floor,
+    }
+
+    @pasts[cell] = clutter.after_frame(@pasts[cell], rule, sample)
   }
 }
 

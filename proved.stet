@@ -1,6 +1,7 @@
 // Laws about more than one call. This file is only here for its proofs, and users can't import it.
 import ./cfar { Detector, Report, Settings }
 import ./inner/average
+import ./inner/clutter
 import ./inner/layout { differ_only_near }
 import ./inner/rank
 
@@ -79,14 +80,20 @@ pub fn thresholds_after_burst(
   _ = detector.detect(before)
 
   var undisturbed = copy detector
-  for frame in during {
+  for count, frame in during {
     invariant identical(detector.pasts[cell].level, undisturbed.pasts[cell].level)
+    invariant detector.pasts[cell].rise.goes_back_to(before[cell], count)
 
-    reading = detector.detect(frame).readings[cell]
+    spec was = detector.pasts[cell]
+    report = detector.detect(frame)
+    reading = report.readings[cell]
     is_burst = reading > undisturbed.threshold(cell, before[cell])
       and reading > undisturbed.threshold(cell, undisturbed.pasts[cell].level)
       and reading > undisturbed.threshold(cell, undisturbed.settings.noise_floor)
     if not is_burst { return none }
+
+    spec sample = detector.sample_by_rule(cell, reading, report.thresholds[cell])
+    proof clutter.burst_is_sudden(detector.pasts[cell], was, rule, sample, before[cell], count)
   }
 
   (detector.detect(next).thresholds[cell], undisturbed.detect(next).thresholds[cell])

@@ -56,6 +56,19 @@ internal spec fn Detector.thresholds_by_rule(self, backgrounds: [F64]) -> [F64] 
     .map(cell => @threshold_by_rule(cell, backgrounds[cell]))
 }
 
+// What a cell learns from.
+internal spec fn Detector.sample_by_rule(
+  self,
+  cell: Int,
+  reading: clutter.Reading,
+  threshold: F64,
+) -> Sample {
+  require 0 <= cell < @edges.size
+
+  ratio = multiplier.ratio(@multiplier, @edges[cell])
+  Sample { reading, is_alarm: reading > threshold, ratio, noise_floor: @settings.noise_floor }
+}
+
 // No cell has a lower threshold than in the other detector, on the same background.
 spec fn Detector.is_as_strict_as(self, other: Detector) -> Bool {
   opaque
@@ -88,7 +101,7 @@ proof fn higher_is_stricter(high: Detector, low: Detector) {
 
 // No cell remembers anything.
 spec fn are_blank(pasts: [Past]) -> Bool {
-  every past in pasts { past.level == 0.0 and past.streak == 0 }
+  every past in pasts { past == Past {} }
 }
 
 spec fn cells_above(readings: [F64], thresholds: [F64]) -> Int {

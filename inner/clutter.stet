@@ -2,20 +2,54 @@
 
 // A cell's clutter level is a moving average of its readings, over about `memory` frames. A reading
 // above the threshold is left out, until the cell has been above it `persistence` frames in a row.
+// So is one that's far above the cell's own past, until the cell has stayed that high for as long.
 pub data Clutter { persistence: Size = 8, memory: Size = 32 }
 
+pub type Reading = F64 where it >= 0.0
+
 // `streak` counts the latest frames in a row that raised an alarm, up to the persistence.
-pub data Past { level: F64 = 0.0, streak: Size = 0 }
+pub data Past { level: F64 = 0.0, streak: Size = 0, rise: Rise = Rise {} }
 
-pub fn after_frame(past: Past, rule: Clutter, reading: F64, is_alarm: Bool) -> Past {
+// Follows a cell that reads far above its clutter level, in runs of `persistence` frames. `frames`
+// and `lowest` describe the run so far. `lasting` is the lowest reading since the start of the last
+// run that was completed, so a burst that's shorter than a run can't raise it.
+pub data Rise { frames: Size = 0, lowest: Reading = 0.0, lasting: Reading = 0.0 }
+
+// What the detector makes of one cell in one frame. `ratio` is that of its threshold to its
+// background.
+pub data Sample { reading: Reading, is_alarm: Bool, ratio: F64, noise_floor: F64 }
+
+// The reading would be an alarm on this background, whatever the cell's neighbors read.
+fn Sample.is_far_above(self, background: F64) -> Bool { @reading > background * @ratio }
+
+pub fn after_frame(past: Past, rule: Clutter, sample: Sample) -> Past {
   // A passing peak leaves the level alone, and a frame without an alarm starts the count again.
-  claim if is_alarm and past.streak + 1 < rule.persistence { identical(result.level, past.level) }
-  claim result.streak <= if is_alarm { past.streak + 1 } else { 0 }
-  claim follows_frame(result, past, rule, reading, is_alarm)
+  claim if sample.is_alarm and past.streak + 1 < rule.persistence {
+    identical(result.level, past.level)
+  }
 
-  streak = if is_alarm { min(past.streak + 1, rule.persistence) } else { 0 }
-  is_passing = is_alarm and streak < rule.persistence
-  Past { level: if is_passing { past.level } else { blended(past.level, rule, reading) }, streak }
+  claim result.streak <= if sample.is_alarm { past.streak + 1 } else { 0 }
+  claim follows_frame(result, past, rule, sample)
+
+  streak = if sample.is_alarm { min(past.streak + 1, rule.persistence) } else { 0 }
+
+  // Alarms alone don't show every passing peak, since a wide one raises its own thresholds.
+  is_high = sample.is_far_above(past.level) and sample.is_far_above(sample.noise_floor)
+  rise = past.rise.after(rule, sample.reading, is_high)
+  is_sudden = is_high and sample.is_far_above(rise.lasting)
+
+  is_passing = is_sudden or (sample.is_alarm and streak < rule.persistence)
+  level = if is_passing { past.level } else { blended(past.level, rule, sample.reading) }
+  Past { level, streak, rise }
+}
+
+fn Rise.after(self, rule: Clutter, reading: Reading, is_high: Bool) -> Rise {
+  lasting = min(@lasting, reading)
+  if not is_high { return Rise { lasting } }
+
+  lowest = if @frames == 0 { reading } else { min(@lowest, reading) }
+  if @frames + 1 >= rule.persistence { return Rise { lasting: lowest } }
+  Rise { frames: @frames + 1, lowest, lasting }
 }
 
 pub fn blended(level: F64, rule: Clutter, reading: F64) -> F64 {
@@ -23,18 +57,49 @@ pub fn blended(level: F64, rule: Clutter, reading: F64) -> F64 {
   level * (1.0 - weight) + reading * weight
 }
 
-// The rule for what one frame does to a cell's past.
-pub spec fn follows_frame(
+// Nothing above `reading` has lasted for more than the last `frames` frames.
+pub spec fn Rise.goes_back_to(self, reading: F64, frames: Int) -> Bool {
+  @lasting <= reading and (@frames <= frames or @lowest <= reading)
+}
+
+pub proof fn frame_starts_again(now: Past, was: Past, rule: Clutter, sample: Sample) {
+  about follows_frame(now, was, rule, sample)
+
+  require follows_frame(now, was, rule, sample)
+
+  claim now.rise.goes_back_to(sample.reading, 0)
+}
+
+pub proof fn burst_is_sudden(
   now: Past,
   was: Past,
   rule: Clutter,
-  reading: F64,
-  is_alarm: Bool,
-) -> Bool {
+  sample: Sample,
+  before: F64,
+  count: Int,
+) {
+  require follows_frame(now, was, rule, sample), 1.0 <= sample.ratio <= 1.0 + 1e108
+  require was.rise.goes_back_to(before, count), 0 <= count, count + 1 < rule.persistence
+  require sample.reading > before * sample.ratio
+  require sample.reading > was.level * sample.ratio,
+    sample.reading > sample.noise_floor * sample.ratio
+  claim now.rise.goes_back_to(before, count + 1) and identical(now.level, was.level)
+
+  prove 0.0 <= now.rise.lasting <= before
+  prove now.rise.lasting * sample.ratio <= before * sample.ratio
+}
+
+// The rule for what one frame does to a cell's past.
+pub spec fn follows_frame(now: Past, was: Past, rule: Clutter, sample: Sample) -> Bool {
+  Sample { reading, is_alarm, ratio, noise_floor } = sample
   in_a_row = if is_alarm { was.streak + 1 } else { 0 }
-  is_learned = in_a_row == 0 or in_a_row >= rule.persistence
+  is_high = reading > was.level * ratio and reading > noise_floor * ratio
+  is_sudden = is_high and reading > now.rise.lasting * ratio
+  is_learned = (in_a_row == 0 or in_a_row >= rule.persistence) and not is_sudden
   level = if is_learned { moving_average(was.level, rule.memory, reading) } else { was.level }
-  now.streak == min(in_a_row, rule.persistence) and identical(now.level, level)
+  now.streak == min(in_a_row, rule.persistence)
+    and identical(now.level, level)
+    and identical(now.rise, was.rise.after(rule, reading, is_high))
 }
 
 // The rule for what it does if the frame is then confirmed to have been empty.
@@ -46,7 +111,7 @@ pub spec fn follows_confirmation(
   is_alarm: Bool,
 ) -> Bool {
   level = if is_alarm { moving_average(was.level, rule.memory, reading) } else { was.level }
-  now.streak == was.streak and identical(now.level, level)
+  identical(now, Past { ..was, level })
 }
 
 spec fn moving_average(level: F64, memory: Size, reading: F64) -> F64 {

@@ -26,13 +26,20 @@ pub fn threshold(background: F64, multiplier: Multiplier, edge: Edge) -> F64 {
   claim if background >= 0.0 { result >= background }
   claim if background.is_nan() { result.is_nan() }
 
+  background * threshold_ratio(multiplier, edge)
+}
+
+// How many times its background a cell's threshold is.
+pub fn threshold_ratio(multiplier: Multiplier, edge: Edge) -> F64 {
+  claim identical(result, ratio(multiplier, edge)) and 1.0 <= result <= 1.0 + 1e108
+
   proof ratio_is_finite(multiplier, edge)
 
   // Where the middle needs hardly any margin, the factor is huge. Without this limit, which only
   // matters above the textbook multiplier, a slightly higher multiplier would blind the edges.
   margin = multiplier - 1.0
   limit = max(edge.margin, margin * max(edge.margin, 1.0))
-  background * (1.0 + min(margin * edge.factor, limit))
+  1.0 + min(margin * edge.factor, limit)
 }
 
 // Returns the multiplier after an empty frame that had `alarms`, where `allowed` was the goal.

@@ -100,6 +100,13 @@ test "no burst that's shorter than the persistence leaves a trace, whatever its 
   }
 }
 
+test "a wide rise that lasts is learned, though it raises no alarm" {
+  var detector = detector_with(Clutter { memory: 1 })
+  _ = times_reported(edit detector, 1.0, 100)
+  for _ in 0..each(8, 20) { _ = detector.detect(List.filled(100, 1000.0)) }
+  expect detector.detect(flat_with(100, [])).backgrounds[50] == 1000.0
+}
+
 test "clutter fades when it's gone" {
   var detector = detector_with(Clutter {})
   _ = times_reported(edit detector, 100.0, 200)

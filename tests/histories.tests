@@ -15,10 +15,40 @@ fn rough_frame(seed: Int, cells: Size) -> List<F64> {
 }
 
 // The clutter rule as README.md words it, for one cell.
-data PlainCell { level: F64 = 0.0, alarms_in_a_row: Int = 0 }
+data PlainCell {
+  level: F64 = 0.0,
+  alarms_in_a_row: Int = 0,
+  high_in_a_row: Int = 0,
+  readings: List<F64> = [],
+
+  // Where in `readings` the last whole run of high ones began.
+  run_start: Int? = none,
+}
+
+// Notes a reading, and says whether it's far above all that has lasted in this cell.
+fn PlainCell.is_sudden(edit self, reading: F64, ratio: F64, floor: F64, persistence: Int) -> Bool {
+  @readings.push(reading)
+  is_high = reading > ratio * max(@level, floor)
+  @high_in_a_row = if is_high { @high_in_a_row + 1 } else { 0 }
+  if is_high and @high_in_a_row % persistence == 0 { @run_start = @readings.size - persistence }
+  start = @run_start else return is_high
+  is_high and @readings[start..].any(earlier => reading > ratio * earlier)
+}
 
 fn PlainCell.learn(edit self, memory: Int, reading: F64) {
   @level = @level * (1.0 - 1.0 / F64(memory)) + reading * (1.0 / F64(memory))
+}
+
+// Each cell's threshold on a background of 1.
+fn threshold_ratios(detector: Detector) -> List<F64> {
+  settings = Settings {
+    ..detector.settings,
+    noise_floor: 1.0,
+    first_multiplier: detector.multiplier,
+  }
+
+  var fresh = Detector.new(settings)
+  fresh.detect(List.filled(settings.rows.cells * settings.columns.cells, 0.0)).thresholds
 }
 
 // The detections are in order, and each one's peak is the first of its highest readings.
@@ -59,6 +89,7 @@ test "every report follows the rules, whatever came before" (
     match step {
       :detect(_) | :repeat => {
         report = detector.detect(rough_frame(seed, plain.size))
+        ratios = threshold_ratios(detector)
         for cell, reading in report.readings {
           edit past = plain[cell]
           is_alarm = reading > report.thresholds[cell]
@@ -67,7 +98,9 @@ test "every report follows the rules, whatever came before" (
           expect report.thresholds[cell] >= report.backgrounds[cell]
           expect found(report).count(cells => cells.has(cell)) == Int(is_alarm)
           past.alarms_in_a_row = if is_alarm { past.alarms_in_a_row + 1 } else { 0 }
-          if not is_alarm or past.alarms_in_a_row >= persistence { past.learn(memory, reading) }
+          is_passing = is_alarm and past.alarms_in_a_row < persistence
+          is_sudden = past.is_sudden(reading, ratios[cell], settings.noise_floor, persistence)
+          if not is_passing and not is_sudden { past.learn(memory, reading) }
         }
 
         expect_peaks(report, settings.columns.cells)
