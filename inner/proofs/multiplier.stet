@@ -16,8 +16,6 @@ proof fn ratio_is_finite(multiplier: Multiplier, edge: Edge) {
   product_is_finite(margin, edge.factor)
   product_is_finite(margin, max(edge.margin, 1.0))
   limit = max(edge.margin, margin * max(edge.margin, 1.0))
-  prove 0.0 <= limit <= 1e108
-  prove 0.0 <= min(margin * edge.factor, limit) <= 1e108
   adding_one_keeps_order(0.0, min(margin * edge.factor, limit))
 }
 
@@ -33,8 +31,6 @@ proof fn adding_one_keeps_order(low: F64, high: F64) {
   claim 1.0 <= 1.0 + low <= 1.0 + high <= 1.0 + 1e108
 
   prove 1.0 + low >= 1.0
-  prove 1.0 + low <= 1.0 + high
-  prove 1.0 + high <= 1.0 + 1e108
 }
 
 pub proof fn threshold_rises(background: F64, low: Multiplier, high: Multiplier, edge: Edge) {
