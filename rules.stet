@@ -101,7 +101,9 @@ proof fn higher_is_stricter(high: Detector, low: Detector) {
 
 // No cell remembers anything.
 spec fn are_blank(pasts: [Past]) -> Bool {
-  every past in pasts { past == Past {} }
+  every past in pasts {
+    past.level == 0.0 and past.streak == 0 and past.rise.frames == 0 and past.rise.lasting == 0.0
+  }
 }
 
 spec fn cells_above(readings: [F64], thresholds: [F64]) -> Int {

@@ -1,10 +1,12 @@
 // What each cell remembers of its own past.
+part proofs/clutter
 
 // A cell's clutter level is a moving average of its readings, over about `memory` frames. A reading
 // above the threshold is left out, until the cell has been above it `persistence` frames in a row.
 // So is one that's far above the cell's own past, until the cell has stayed that high for as long.
 pub data Clutter { persistence: Size = 8, memory: Size = 32 }
 
+// This rules out NaN, so that any two readings can be compared.
 pub type Reading = F64 where it >= 0.0
 
 // `streak` counts the latest frames in a row that raised an alarm, up to the persistence.
@@ -55,38 +57,6 @@ fn Rise.after(self, rule: Clutter, reading: Reading, is_high: Bool) -> Rise {
 pub fn blended(level: F64, rule: Clutter, reading: F64) -> F64 {
   weight = 1.0 / F64(rule.memory)
   level * (1.0 - weight) + reading * weight
-}
-
-// Nothing above `reading` has lasted for more than the last `frames` frames.
-pub spec fn Rise.goes_back_to(self, reading: F64, frames: Int) -> Bool {
-  @lasting <= reading and (@frames <= frames or @lowest <= reading)
-}
-
-pub proof fn frame_starts_again(now: Past, was: Past, rule: Clutter, sample: Sample) {
-  about follows_frame(now, was, rule, sample)
-
-  require follows_frame(now, was, rule, sample)
-
-  claim now.rise.goes_back_to(sample.reading, 0)
-}
-
-pub proof fn burst_is_sudden(
-  now: Past,
-  was: Past,
-  rule: Clutter,
-  sample: Sample,
-  before: F64,
-  count: Int,
-) {
-  require follows_frame(now, was, rule, sample), 1.0 <= sample.ratio <= 1.0 + 1e108
-  require was.rise.goes_back_to(before, count), 0 <= count, count + 1 < rule.persistence
-  require sample.reading > before * sample.ratio
-  require sample.reading > was.level * sample.ratio,
-    sample.reading > sample.noise_floor * sample.ratio
-  claim now.rise.goes_back_to(before, count + 1) and identical(now.level, was.level)
-
-  prove 0.0 <= now.rise.lasting <= before
-  prove now.rise.lasting * sample.ratio <= before * sample.ratio
 }
 
 // The rule for what one frame does to a cell's past.

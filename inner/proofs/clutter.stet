@@ -1,0 +1,34 @@
+// Why a short burst is never learned: any run that ends during it holds the reading just before it.
+part of clutter
+
+// Nothing above `reading` has lasted for more than the last `frames` frames.
+pub spec fn Rise.goes_back_to(self, reading: F64, frames: Int) -> Bool {
+  @lasting <= reading and (@frames <= frames or @lowest <= reading)
+}
+
+pub proof fn frame_starts_again(now: Past, was: Past, rule: Clutter, sample: Sample) {
+  about follows_frame(now, was, rule, sample)
+
+  require follows_frame(now, was, rule, sample)
+
+  claim now.rise.goes_back_to(sample.reading, 0)
+}
+
+pub proof fn burst_is_sudden(
+  now: Past,
+  was: Past,
+  rule: Clutter,
+  sample: Sample,
+  before: F64,
+  count: Int,
+) {
+  require follows_frame(now, was, rule, sample), 1.0 <= sample.ratio <= 1.0 + 1e108
+  require was.rise.goes_back_to(before, count), 0 <= count, count + 1 < rule.persistence
+  require sample.reading > before * sample.ratio
+  require sample.reading > was.level * sample.ratio,
+    sample.reading > sample.noise_floor * sample.ratio
+  claim now.rise.goes_back_to(before, count + 1) and identical(now.level, was.level)
+
+  prove 0.0 <= now.rise.lasting <= before
+  prove now.rise.lasting * sample.ratio <= before * sample.ratio
+}
