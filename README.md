@@ -33,7 +33,7 @@ Readings are on a linear scale, such as power or counts, so convert decibels fir
 4. **Detections.** Cells above their thresholds that touch, even at a corner, are one detection. The report also has every cell's neighborhood, background and threshold.
 5. **Correction.** The multiplier starts at the textbook value for exponentially distributed power. `confirm_empty` raises it if the frame had more alarms than the rate times its cells, and lowers it if there were fewer. Confirm empty frames whether or not they had alarms, or it will only ever rise.
 
-Correction learns by counting alarms, so if your noise is far from the textbook's, it needs enough empty frames to be allowed a thousand alarms or so, and a few hundred frames at least. Save `detector.multiplier`, and pass it as `first_multiplier` to carry on from there. `forget_clutter()` clears the cells' pasts, as after retuning.
+Correction learns by counting alarms, so if your noise is far from the textbook's, it needs enough empty frames to be allowed a thousand alarms or so, and a few hundred frames at least. If most of the alarms come in a few frames, the rate can settle at several times the chosen one, since each step is limited. Save `detector.multiplier`, and pass it as `first_multiplier` to carry on from there. Read it back with `cfar.Multiplier.of(number)`, which gives none if it's out of range, where a plain number would panic. `forget_clutter()` clears the cells' pasts, as after retuning.
 
 ## Settings
 Start from `Settings.line(cells, rate)` or `Settings.grid(rows, columns, rate)`, and change what you need, as in `Settings { ..Settings.grid(64, 256, 1e-4), method: :ranked(0.75) }`.
@@ -41,12 +41,12 @@ Start from `Settings.line(cells, rate)` or `Settings.grid(rows, columns, rate)`,
 | Field | Default | Meaning |
 |-|-|-|
 | `rows`, `columns` | 2 guard cells, and 16 training cells on a line or 4 on a grid | An `Axis { cells, guard, training }`. The last two are counted on each side of a cell. |
-| `method` | `:average` | `:ranked(0.75)` takes that quantile. It's slower, but a strong peak doesn't hide a weak one near it. |
+| `method` | `:average` | `:ranked(0.75)` takes that quantile. It's slower, but a strong peak doesn't hide a weak one near it. Clutter is still a mean, so with the memory on, keep the quantile near 0.75. A lower one starts far less sensitive, and a higher one lets clutter through. |
 | `clutter` | `Clutter { persistence: 8, memory: 32 }` | How many frames a peak lasts before it's learned, and about how many are averaged. |
-| `noise_floor` | 0 | The least background. Set it to 1 for counts, or a single count among zeros is an alarm. |
+| `noise_floor` | 0 | The least background. **Set it to 1 for counts,** or a single count among zeros is an alarm, and confirming such frames can raise the multiplier until real peaks are missed. |
 | `first_multiplier` | none | The multiplier to start with, from 1.000001 to 1e50. |
 
-With the default windows, a frame of a million cells takes under 0.1 s, or about 0.5 s for a ranked grid (bench/main.stet). Ranking slows down with the window's area, most of all on a steep, smooth slope.
+With the default windows, a frame of a million cells takes about 0.1 s or less, or 0.6 s for a ranked grid (bench/main.stet). Ranking slows down with the window's area. With a large window, a grid that slopes steeply along its rows, or is striped, can take ten times as long as even noise.
 
 ## What's proved
 These hold for all settings and frames. The claims are in cfar.stet and proved.stet, and rules.stet defines their terms.
