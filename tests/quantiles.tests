@@ -1,0 +1,86 @@
+// The clutter memory serves a ranked detector as it does an averaging one, at any quantile.
+import cfar { Detector, Method, Settings }
+import random
+import ./frames { flat_with, found, noise }
+
+const quantiles: List<F64> = [0.25, 0.5, 0.75, 0.95, 1.0]
+const marked: List<Int> = [20, 60, 100, 140, 180, 220]
+
+fn ranked_line(cells: Size, quantile: F64) -> Settings {
+  Settings { ..Settings.line(cells, 1e-3), method: :ranked(quantile) }
+}
+
+// The share of the marked cells that raise an alarm in every `period`th frame, where `mark` is
+// applied to their noise. The first 500 of 4000 frames are left out.
+fn marked_share(settings: Settings, period: Int, mark: fn(F64) -> F64) -> F64 {
+  var detector = Detector.new(settings), rng = random.new(1), alarms = 0
+  for frame_number in 0..4000 {
+    var frame = noise(edit rng, 256)
+    is_marked = frame_number % period == 0
+    if is_marked {
+      for cell in marked { frame[cell] = mark(frame[cell]) }
+    }
+
+    report = detector.detect(frame)
+    if is_marked and frame_number >= 500 {
+      alarms += marked.count(cell => frame[cell] > report.thresholds[cell])
+    }
+  }
+
+  F64(alarms) / F64(marked.size * 3500 / period)
+}
+
+test "the memory misses few of the plain peaks that are found without it" {
+  set_time_limit(120s)
+  settings = ranked_line(256, each(quantiles))
+  without = marked_share(Settings { ..settings, clutter: none }, 20, reading => reading + 12.0)
+  expect without >= 0.6
+  expect marked_share(settings, 20, reading => reading + 12.0) >= without - 0.1
+}
+
+test "with the memory on, noise alone raises from a tenth of the chosen rate to just over it" {
+  set_time_limit(120s)
+  var detector = Detector.new(ranked_line(256, each(quantiles))), rng = random.new(2), alarms = 0
+  for frame_number in 0..4000 {
+    report = detector.detect(noise(edit rng, 256))
+    if frame_number >= 500 { alarms += report.alarm_count() }
+  }
+
+  expect 0.0001 <= F64(alarms) / (256.0 * 3500.0) <= 0.0013
+}
+
+// Says which of 400 frames report a hum that never varies.
+fn hum_reports(settings: Settings) -> List<Bool> {
+  var detector = Detector.new(settings)
+  List.filled_by(400, _ => found(detector.detect(flat_with(100, [(50, 100.0)]))).has([50]))
+}
+
+test "steady clutter stops being reported, even when the multiplier is near 1" {
+  line = ranked_line(100, each(quantiles))
+  reports = hum_reports(each(line, Settings { ..line, first_multiplier: 1.05 }))
+  expect not reports[..8].has(false) and not reports[300..].has(true)
+}
+
+test "an averaging detector reports steady clutter until its mean has caught up" {
+  line = Settings.line(100, 1e-3)
+  expect hum_reports(line) == List.filled_by(400, at => at < 12)
+  expect hum_reports(Settings { ..line, first_multiplier: 1.05 })
+    == List.filled_by(400, at => at < 103)
+}
+
+test "a burst doesn't change a median's threshold for the next peak" {
+  var detector = Detector.new(ranked_line(100, 0.5))
+  for _ in 0..100 { _ = detector.detect(flat_with(100, [])) }
+  var undisturbed = copy detector
+  _ = detector.detect(List.filled_by(100, cell => if 45 <= cell <= 54 { 1e6 } else { 1.0 }))
+
+  peak = flat_with(100, [(50, 20.0)])
+  report = detector.detect(peak)
+  expect found(report) == [[50]]
+  expect report.thresholds[50] == undisturbed.detect(peak).thresholds[50]
+}
+
+test "with the memory off, a median has the textbook threshold" {
+  var detector = Detector.new(Settings { ..ranked_line(100, 0.5), clutter: none })
+  expect detector.detect(flat_with(100, [])).thresholds[50].to_fixed(2) == "12.83"
+}
