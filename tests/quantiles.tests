@@ -1,5 +1,5 @@
 // The clutter memory serves a ranked detector as it does an averaging one, at any quantile.
-import cfar { Detector, Method, Settings }
+import cfar { Axis, Detector, Method, Settings }
 import random
 import ./frames { flat_with, found, noise }
 
@@ -83,4 +83,47 @@ test "a burst doesn't change a median's threshold for the next peak" {
 test "with the memory off, a median has the textbook threshold" {
   var detector = Detector.new(Settings { ..ranked_line(100, 0.5), clutter: none })
   expect detector.detect(flat_with(100, [])).thresholds[50].to_fixed(2) == "12.83"
+}
+
+type Percent = Int where 1 <= it <= 100
+type Training = Int where 2 <= it <= 6
+
+// A small line or grid, in which most cells are near an edge.
+data Drawn { percent: Percent, is_grid: Bool, training: Training }
+
+const drawn_cells = 64
+
+fn Drawn.settings(self, rate: F64) -> Settings {
+  method = Method.ranked(F64(@percent) / 100.0)
+  if @is_grid {
+    axis = Axis { cells: 8, guard: 0, training: @training }
+    return Settings { rows: axis, columns: axis, false_alarm_rate: rate, method }
+  }
+
+  columns = Axis { cells: drawn_cells, guard: 2, training: 4 * @training }
+  Settings { ..Settings.line(drawn_cells, rate), columns, method }
+}
+
+// The chance that a peak of this strength is found, in any cell of textbook noise.
+fn chance_of_finding(settings: Settings, strength: F64, seed: Int) -> F64 {
+  var detector = Detector.new(settings), rng = random.new(seed), total = 0.0
+  for frame_number in 0..300 {
+    thresholds = detector.detect(noise(edit rng, drawn_cells)).thresholds
+    if frame_number >= 150 {
+      total += thresholds.sum(threshold => min((strength - threshold).exp(), 1.0))
+    }
+  }
+
+  total / F64(150 * drawn_cells)
+}
+
+test "in plain noise, no quantile loses a peak to the memory that averaging would find" (
+  drawn: Drawn,
+  seed: Int,
+) {
+  set_time_limit(120s)
+  settings = drawn.settings(each(1e-6, 1e-3, 0.03))
+  strength = 1.6 * Detector.new(Settings { ..settings, method: :average }).multiplier
+  without = chance_of_finding(Settings { ..settings, clutter: none }, strength, seed)
+  expect chance_of_finding(settings, strength, seed) >= without - 0.02
 }
