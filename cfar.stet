@@ -17,6 +17,7 @@ import ./inner/groups
 import ./inner/layout
 import ./inner/multiplier { Edge }
 import ./inner/neighborhood
+import ./inner/scale
 import ./inner/settings
 
 pub type Axis = layout.Axis
@@ -56,7 +57,7 @@ pub type Report {
   // The estimate from the cell's training cells alone.
   pub readonly neighborhoods: List<F64>,
 
-  // The greatest of the neighborhood, the cell's clutter level and the noise floor.
+  // The greatest of the neighborhood, the cell's clutter and the noise floor.
   pub readonly backgrounds: List<F64>,
   pub readonly thresholds: List<F64>,
 }
@@ -80,6 +81,7 @@ pub type Detector {
   pub readonly multiplier: Multiplier,
   internal readonly shape: layout.Layout,
   edges: List<Edge>,
+  for_mean: F64?,
   internal readonly pasts: List<Past>,
 }
   claim 0.0 < @settings.false_alarm_rate < 1.0 and @settings.noise_floor >= 0.0
@@ -89,6 +91,8 @@ pub type Detector {
   claim @shape.trains_every_cell()
   claim settings.are_edges(@edges, @shape, @settings.method, @settings.false_alarm_rate)
   claim if @settings.clutter is none { are_blank(@pasts) }
+  // Clutter is only scaled for a detector that ranks.
+  claim (@for_mean is none) == (@settings.method is :average or @settings.clutter is none)
   // Only a confirmed frame moves the multiplier, and nothing changes the settings.
   claim every method except [confirm_empty] { identical(@multiplier, old @multiplier) }
   claim every method {
@@ -111,6 +115,7 @@ pub fn Detector.new(chosen: Settings) -> Detector fails BadSettings {
     multiplier: start.multiplier,
     shape: start.layout,
     edges: start.edges,
+    for_mean: start.for_mean,
     pasts,
   }
 }
@@ -133,7 +138,8 @@ pub fn Detector.detect(edit self, frame: [F64]) -> Report fails BadFrame {
   claim if succeeds {
     every cell, background in result.backgrounds {
       estimate = result.neighborhoods[cell]
-      identical(background, max(max(estimate, (old @pasts)[cell].level), @settings.noise_floor))
+      remembered = (old @pasts)[cell].level * (old self).scale_by_rule(cell)
+      identical(background, max(max(estimate, remembered), @settings.noise_floor))
     }
   }
 
@@ -144,7 +150,7 @@ pub fn Detector.detect(edit self, frame: [F64]) -> Report fails BadFrame {
   // Each cell learns from its own reading, and from whether that was reported.
   claim if succeeds and @settings.clutter is some(rule) {
     every cell, past in @pasts {
-      sample = @sample_by_rule(cell, frame[cell], result.thresholds[cell])
+      sample = (old self).sample_by_rule(cell, frame[cell], result.thresholds[cell])
       clutter.follows_frame(past, (old @pasts)[cell], rule, sample)
     }
   }
@@ -232,7 +238,16 @@ pub fn Detector.forget_clutter(edit self) {
 fn Detector.background(self, cell: Size, estimate: F64) -> F64 {
   require cell < @pasts.size
 
-  max(max(estimate, @pasts[cell].level), @settings.noise_floor)
+  max(max(estimate, @pasts[cell].level * @scale(cell)), @settings.noise_floor)
+}
+
+// What a cell's clutter level is multiplied by, to make a background.
+internal fn Detector.scale(self, cell: Size) -> F64 {
+  require cell < @edges.size
+  claim identical(result, @scale_by_rule(cell))
+
+  for_mean = @for_mean else return 1.0
+  scale.factor(for_mean, @edges[cell], multiplier.threshold_ratio(@multiplier, @edges[cell]))
 }
 
 fn Detector.thresholds(self, backgrounds: [F64]) -> List<F64> {
@@ -254,7 +269,7 @@ fn Detector.remember(edit self, frame: [F64], thresholds: [F64]) {
   proved require every reading in frame { reading >= 0.0 }
   claim if @settings.clutter is some(rule) {
     every cell, past in @pasts {
-      sample = @sample_by_rule(cell, frame[cell], thresholds[cell])
+      sample = (old self).sample_by_rule(cell, frame[cell], thresholds[cell])
       clutter.follows_frame(past, (old @pasts)[cell], rule, sample)
     }
   }
@@ -265,6 +280,7 @@ fn Detector.remember(edit self, frame: [F64], thresholds: [F64]) {
       reading,
       is_alarm: reading > thresholds[cell],
       ratio: multiplier.threshold_ratio(@multiplier, @edges[cell]),
+      scale: @scale(cell),
       noise_floor: @settings.noise_floor,
     }
 

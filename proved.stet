@@ -65,6 +65,7 @@ pub fn thresholds_after_peak(
 
 // Nor does a short burst, whether or not it's reported, and whatever came before it. A burst is
 // above the thresholds for the cell's reading just before it, for its clutter and for the floor.
+// A ranked detector scales the first two.
 pub fn thresholds_after_burst(
   edit detector: Detector,
   before: [F64],
@@ -84,16 +85,24 @@ pub fn thresholds_after_burst(
     invariant identical(detector.pasts[cell].level, undisturbed.pasts[cell].level)
     invariant detector.pasts[cell].rise.goes_back_to(before[cell], count)
 
-    spec was = detector.pasts[cell]
+    spec was = detector
     report = detector.detect(frame)
     reading = report.readings[cell]
-    is_burst = reading > undisturbed.threshold(cell, before[cell])
-      and reading > undisturbed.threshold(cell, undisturbed.pasts[cell].level)
+    scale = undisturbed.scale(cell)
+    is_burst = reading > undisturbed.threshold(cell, before[cell] * scale)
+      and reading > undisturbed.threshold(cell, undisturbed.pasts[cell].level * scale)
       and reading > undisturbed.threshold(cell, undisturbed.settings.noise_floor)
     if not is_burst { return none }
 
-    spec sample = detector.sample_by_rule(cell, reading, report.thresholds[cell])
-    proof clutter.burst_is_sudden(detector.pasts[cell], was, rule, sample, before[cell], count)
+    spec sample = was.sample_by_rule(cell, reading, report.thresholds[cell])
+    proof clutter.burst_is_sudden(
+      detector.pasts[cell],
+      was.pasts[cell],
+      rule,
+      sample,
+      before[cell],
+      count,
+    )
   }
 
   (detector.detect(next).thresholds[cell], undisturbed.detect(next).thresholds[cell])

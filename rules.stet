@@ -56,6 +56,14 @@ internal spec fn Detector.thresholds_by_rule(self, backgrounds: [F64]) -> [F64] 
     .map(cell => @threshold_by_rule(cell, backgrounds[cell]))
 }
 
+// Only a ranked detector scales its clutter.
+spec fn Detector.scale_by_rule(self, cell: Int) -> F64 {
+  require 0 <= cell < @edges.size
+
+  for_mean = @for_mean else return 1.0
+  scale.factor(for_mean, @edges[cell], multiplier.ratio(@multiplier, @edges[cell]))
+}
+
 // What a cell learns from.
 internal spec fn Detector.sample_by_rule(
   self,
@@ -66,7 +74,13 @@ internal spec fn Detector.sample_by_rule(
   require 0 <= cell < @edges.size
 
   ratio = multiplier.ratio(@multiplier, @edges[cell])
-  Sample { reading, is_alarm: reading > threshold, ratio, noise_floor: @settings.noise_floor }
+  Sample {
+    reading,
+    is_alarm: reading > threshold,
+    ratio,
+    scale: @scale_by_rule(cell),
+    noise_floor: @settings.noise_floor,
+  }
 }
 
 // No cell has a lower threshold than in the other detector, on the same background.

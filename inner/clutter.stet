@@ -18,8 +18,8 @@ pub data Past { level: F64 = 0.0, streak: Size = 0, rise: Rise = Rise {} }
 pub data Rise { frames: Size = 0, lowest: Reading = 0.0, lasting: Reading = 0.0 }
 
 // What the detector makes of one cell in one frame. `ratio` is that of its threshold to its
-// background.
-pub data Sample { reading: Reading, is_alarm: Bool, ratio: F64, noise_floor: F64 }
+// background, and `scale` turns a level from its past into a background.
+pub data Sample { reading: Reading, is_alarm: Bool, ratio: F64, scale: F64, noise_floor: F64 }
 
 // The reading would be an alarm on this background, whatever the cell's neighbors read.
 fn Sample.is_far_above(self, background: F64) -> Bool { @reading > background * @ratio }
@@ -36,9 +36,10 @@ pub fn after_frame(past: Past, rule: Clutter, sample: Sample) -> Past {
   streak = if sample.is_alarm { min(past.streak + 1, rule.persistence) } else { 0 }
 
   // Alarms alone don't show every passing peak, since a wide one raises its own thresholds.
-  is_high = sample.is_far_above(past.level) and sample.is_far_above(sample.noise_floor)
+  is_high =
+    sample.is_far_above(past.level * sample.scale) and sample.is_far_above(sample.noise_floor)
   rise = past.rise.after(rule, sample.reading, is_high)
-  is_sudden = is_high and sample.is_far_above(rise.lasting)
+  is_sudden = is_high and sample.is_far_above(rise.lasting * sample.scale)
 
   is_passing = is_sudden or (sample.is_alarm and streak < rule.persistence)
   level = if is_passing { past.level } else { blended(past.level, rule, sample.reading) }
@@ -61,10 +62,10 @@ pub fn blended(level: F64, rule: Clutter, reading: F64) -> F64 {
 
 // The rule for what one frame does to a cell's past.
 pub spec fn follows_frame(now: Past, was: Past, rule: Clutter, sample: Sample) -> Bool {
-  Sample { reading, is_alarm, ratio, noise_floor } = sample
+  Sample { reading, is_alarm, ratio, scale, noise_floor } = sample
   in_a_row = if is_alarm { was.streak + 1 } else { 0 }
-  is_high = reading > was.level * ratio and reading > noise_floor * ratio
-  is_sudden = is_high and reading > now.rise.lasting * ratio
+  is_high = reading > was.level * scale * ratio and reading > noise_floor * ratio
+  is_sudden = is_high and reading > now.rise.lasting * scale * ratio
   is_learned = (in_a_row == 0 or in_a_row >= rule.persistence) and not is_sudden
   level = if is_learned { moving_average(was.level, rule.memory, reading) } else { was.level }
   now.streak == min(in_a_row, rule.persistence)

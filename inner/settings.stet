@@ -69,7 +69,14 @@ pub BadSettings is Shown {
 }
 
 // The frame's layout, the multiplier that a detector starts with, and each cell's edge adjustment.
-pub data Start { layout: Layout, multiplier: Multiplier, edges: List<Edge> }
+pub data Start {
+  layout: Layout,
+  multiplier: Multiplier,
+  edges: List<Edge>,
+
+  // The textbook multiplier for a mean, if the detector ranks and has clutter to scale by it.
+  for_mean: F64?,
+}
 
 // Checks the settings, and works out the thresholds that would suit textbook noise.
 pub fn start(settings: Settings) -> Start fails BadSettings {
@@ -90,6 +97,10 @@ pub fn start(settings: Settings) -> Start fails BadSettings {
     identical(result.multiplier, first)
   }
 
+  claim if succeeds {
+    (result.for_mean is none) == (settings.method is :average or settings.clutter is none)
+  }
+
   Settings { rows, columns, false_alarm_rate, method, clutter, noise_floor, .. } = settings
   if rows.cells == 0 or columns.cells == 0 { fail :no_cells }
   if rows.cells > max_cells / columns.cells { fail :too_many_cells }
@@ -99,13 +110,19 @@ pub fn start(settings: Settings) -> Start fails BadSettings {
   if not (noise_floor >= 0.0 and noise_floor.is_finite()) { fail :bad_noise_floor }
 
   layout = Layout { rows, columns }
-  (in_middle, edges) = textbook_thresholds(layout, method, false_alarm_rate)
-  Start { layout, multiplier: settings.first_multiplier else in_middle, edges }
+  (in_middle, edges, most) = textbook_thresholds(layout, method, false_alarm_rate)
+  for_mean: F64? = if method is :average or clutter is none {
+    none
+  } else {
+    max(theory.average_multiplier(most, false_alarm_rate), multiplier.least)
+  }
+
+  Start { layout, multiplier: settings.first_multiplier else in_middle, edges, for_mean }
 }
 
-// Returns the multiplier for the cells that have the most training cells, and each cell's edge
-// adjustment.
-fn textbook_thresholds(layout: Layout, method: Method, rate: F64) -> (Multiplier, List<Edge>)
+// Returns the multiplier for the cells that have the most training cells, each cell's edge
+// adjustment, and how many training cells that is.
+fn textbook_thresholds(layout: Layout, method: Method, rate: F64) -> (Multiplier, List<Edge>, Size)
     fails BadSettings {
   claim if succeeds {
     layout.trains_every_cell() and result.1.size == layout.cell_count()
@@ -138,7 +155,7 @@ fn textbook_thresholds(layout: Layout, method: Method, rate: F64) -> (Multiplier
     edges.push(edge)
   }
 
-  (in_middle, edges)
+  (in_middle, edges, most)
 }
 
 // Each cell's edge follows from its own number of training cells, and the most that any cell has.

@@ -1,6 +1,10 @@
 // Runs small detectors through generated histories, and checks each report against the rules.
 import cfar { Axis, Clutter, Detector, Method, Peak, Report, Settings }
 import random
+import ../inner/layout { Layout }
+import ../inner/rank
+import ../inner/samples { training_readings }
+import ../inner/theory
 import ./frames { found }
 
 type Few = Int where 1 <= it <= 4
@@ -26,17 +30,38 @@ data PlainCell {
 }
 
 // Notes a reading, and says whether it's far above all that has lasted in this cell.
-fn PlainCell.is_sudden(edit self, reading: F64, ratio: F64, floor: F64, persistence: Int) -> Bool {
+fn PlainCell.is_sudden(
+  edit self,
+  reading: F64,
+  ratio: F64,
+  scale: F64,
+  floor: F64,
+  persistence: Int,
+) -> Bool {
   @readings.push(reading)
-  is_high = reading > ratio * max(@level, floor)
+  is_high = reading > ratio * max(@level * scale, floor)
   @high_in_a_row = if is_high { @high_in_a_row + 1 } else { 0 }
   if is_high and @high_in_a_row % persistence == 0 { @run_start = @readings.size - persistence }
   start = @run_start else return is_high
-  is_high and @readings[start..].any(earlier => reading > ratio * earlier)
+  is_high and @readings[start..].any(earlier => reading > ratio * (earlier * scale))
 }
 
 fn PlainCell.learn(edit self, memory: Int, reading: F64) {
   @level = @level * (1.0 - 1.0 / F64(memory)) + reading * (1.0 / F64(memory))
+}
+
+// What a cell's mean is multiplied by, as NOTES.md words it.
+fn plain_scale(settings: Settings, cell: Int, ratio: F64) -> F64 {
+  :ranked(quantile) = settings.method else return 1.0
+  layout = Layout { rows: settings.rows, columns: settings.columns }
+  frame = List.filled(layout.cell_count(), 0.0)
+  counts = List.filled_by(frame.size, other => training_readings(layout, frame, other).size)
+  (count, rate) = (counts[cell], settings.false_alarm_rate)
+  for_quantile = max(theory.ranked_multiplier(count, rank.rank_of(quantile, count), rate), 1.000001)
+  for_mean = theory.average_multiplier(counts.max() else panic("a frame has cells"), rate)
+  full = for_mean / for_quantile
+  if full >= 1.0 { return 1.0 }
+  1.0 / (1.0 + (1.0 / full - 1.0) * min((ratio - 1.0) / (for_quantile - 1.0), 1.0))
 }
 
 // Each cell's threshold on a background of 1.
@@ -93,13 +118,15 @@ test "every report follows the rules, whatever came before" (
         for cell, reading in report.readings {
           edit past = plain[cell]
           is_alarm = reading > report.thresholds[cell]
+          scale = plain_scale(settings, cell, ratios[cell])
           expect report.backgrounds[cell]
-            == [report.neighborhoods[cell], past.level, settings.noise_floor].max()
+            == [report.neighborhoods[cell], past.level * scale, settings.noise_floor].max()
           expect report.thresholds[cell] >= report.backgrounds[cell]
           expect found(report).count(cells => cells.has(cell)) == Int(is_alarm)
           past.alarms_in_a_row = if is_alarm { past.alarms_in_a_row + 1 } else { 0 }
           is_passing = is_alarm and past.alarms_in_a_row < persistence
-          is_sudden = past.is_sudden(reading, ratios[cell], settings.noise_floor, persistence)
+          is_sudden =
+            past.is_sudden(reading, ratios[cell], scale, settings.noise_floor, persistence)
           if not is_passing and not is_sudden { past.learn(memory, reading) }
         }
 

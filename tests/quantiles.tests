@@ -1,5 +1,5 @@
 // The clutter memory serves a ranked detector as it does an averaging one, at any quantile.
-import cfar { Axis, Detector, Method, Settings }
+import cfar { Axis, Clutter, Detector, Method, Settings }
 import random
 import ./frames { flat_with, found, noise }
 
@@ -126,4 +126,22 @@ test "in plain noise, no quantile loses a peak to the memory that averaging woul
   strength = 1.6 * Detector.new(Settings { ..settings, method: :average }).multiplier
   without = chance_of_finding(Settings { ..settings, clutter: none }, strength, seed)
   expect chance_of_finding(settings, strength, seed) >= without - 0.02
+}
+
+test "steady clutter stops being reported in any cell, whatever the quantile and the multiplier" (
+  drawn: Drawn,
+  place: u8,
+) {
+  set_time_limit(120s)
+  var detector = Detector.new(Settings {
+    ..drawn.settings(each(1e-9, 1e-3, 0.9)),
+    clutter: Clutter { memory: 2 },
+    first_multiplier: each(1.000001, 1.05, 4.0, 1000.0),
+  })
+
+  frame = flat_with(drawn_cells, [(Int(place) % drawn_cells, 1e6)])
+  for frame_number in 0..70 {
+    report = detector.detect(frame)
+    if frame_number >= 60 { expect report.alarm_count() == 0 }
+  }
 }
