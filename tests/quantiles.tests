@@ -38,6 +38,11 @@ test "the memory misses few of the plain peaks that are found without it" {
   expect marked_share(settings, 20, reading => reading + 12.0) >= without - 0.1
 }
 
+test "clutter that fluctuates raises an alarm in at most one frame of a hundred" {
+  set_time_limit(120s)
+  expect marked_share(ranked_line(256, each(quantiles)), 1, reading => reading * 1000.0) <= 0.01
+}
+
 test "with the memory on, noise alone raises from a tenth of the chosen rate to just over it" {
   set_time_limit(120s)
   var detector = Detector.new(ranked_line(256, each(quantiles))), rng = random.new(2), alarms = 0
