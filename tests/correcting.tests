@@ -1,6 +1,6 @@
 import cfar { Detector, Method, Settings }
 import random
-import ./frames { flat_with, found, noise }
+import ./frames { Noise, flat_with, found, frame_of, noise }
 
 const crowded: List<(Int, F64)> = [(10, 50.0), (40, 50.0), (70, 50.0)]
 
@@ -21,16 +21,6 @@ test "too many alarms raise the multiplier, and too few lower it" {
 
   confirm(edit detector, flat_with(100, crowded[..1]))
   expect detector.multiplier < raised
-}
-
-type Noise = textbook | spiky | steady
-
-fn frame_of(kind: Noise, edit rng: random.Rng, cells: Size) -> List<F64> {
-  match kind {
-    :textbook => noise(edit rng, cells)
-    :spiky => List.filled_by(cells, _ => (1.3 * rng.normal()).exp())
-    :steady => List.filled_by(cells, _ => 10_000.0 + 100.0 * rng.normal())
-  }
 }
 
 test "the rate approaches the chosen one, in any kind of noise" {

@@ -14,6 +14,16 @@ pub fn noise(edit rng: random.Rng, cells: Size) -> List<F64> {
   List.filled_by(cells, _ => -(1.0 - rng.float()).ln())
 }
 
+pub type Noise = textbook | spiky | steady
+
+pub fn frame_of(kind: Noise, edit rng: random.Rng, cells: Size) -> List<F64> {
+  match kind {
+    :textbook => noise(edit rng, cells)
+    :spiky => List.filled_by(cells, _ => (1.3 * rng.normal()).exp())
+    :steady => List.filled_by(cells, _ => 10_000.0 + 100.0 * rng.normal())
+  }
+}
+
 pub fn found(report: Report) -> List<List<Size>> {
   report.detections.map(detection => detection.cells)
 }

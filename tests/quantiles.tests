@@ -1,7 +1,7 @@
 // The clutter memory serves a ranked detector as it does an averaging one, at any quantile.
 import cfar { Axis, Clutter, Detector, Method, Settings }
 import random
-import ./frames { flat_with, found, noise }
+import ./frames { Noise, flat_with, found, frame_of, noise }
 
 const quantiles: List<F64> = [0.25, 0.5, 0.75, 0.95, 1.0]
 const marked: List<Int> = [20, 60, 100, 140, 180, 220]
@@ -149,4 +149,46 @@ test "steady clutter stops being reported in any cell, whatever the quantile and
     report = detector.detect(frame)
     if frame_number >= 60 { expect report.alarm_count() == 0 }
   }
+}
+
+// The share of frames in which a cell raises an alarm, once it has long been `strength` times as
+// loud as the others.
+fn clutter_rate(edit detector: Detector, kind: Noise, cell: Int, strength: F64, seed: Int) -> F64 {
+  var rng = random.new(seed), alarms = 0
+  for frame_number in 0..1500 {
+    var frame = frame_of(kind, edit rng, drawn_cells)
+    frame[cell] *= strength
+    report = detector.detect(frame)
+    if frame_number >= 500 { alarms += Int(frame[cell] > report.thresholds[cell]) }
+  }
+
+  F64(alarms) / 1000.0
+}
+
+test "clutter that fluctuates is held near the chosen rate in any cell, whatever the quantile" (
+  drawn: Drawn,
+  place: u8,
+  seed: Int,
+) {
+  set_time_limit(120s)
+  var detector = Detector.new(drawn.settings(0.01))
+  expect clutter_rate(edit detector, :textbook, Int(place) % drawn_cells, each(4.0, 1e6), seed)
+    <= 0.05
+}
+
+test "in any kind of noise, confirming reaches the chosen rate, and clutter is then held near it" {
+  set_time_limit(120s)
+  kind = each(Noise.all)
+  method = Method.ranked(each(0.1, 0.25, 0.5, 0.95, 1.0))
+  var detector = Detector.new(Settings { ..Settings.line(drawn_cells, 0.01), method })
+  var rng = random.new(3), alarms = 0
+  for frame_number in 0..4000 {
+    report = detector.detect(frame_of(kind, edit rng, drawn_cells))
+    detector.confirm_empty(report)
+    if frame_number >= 3000 { alarms += report.alarm_count() }
+  }
+
+  // The goal is 640.
+  expect 580 <= alarms <= 700
+  expect clutter_rate(edit detector, kind, 32, 100.0, 4) <= 0.05
 }
