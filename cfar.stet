@@ -17,7 +17,7 @@ import ./inner/groups
 import ./inner/layout
 import ./inner/multiplier { Edge }
 import ./inner/neighborhood
-import ./inner/scale
+import ./inner/scale { Scale }
 import ./inner/settings
 
 pub type Axis = layout.Axis
@@ -81,8 +81,8 @@ pub type Detector {
   pub readonly multiplier: Multiplier,
   internal readonly shape: layout.Layout,
   edges: List<Edge>,
-  for_mean: F64?,
   internal readonly pasts: List<Past>,
+  internal readonly scales: List<Scale>,
 }
   claim 0.0 < @settings.false_alarm_rate < 1.0 and @settings.noise_floor >= 0.0
   claim @edges.size == @settings.rows.cells * @settings.columns.cells
@@ -92,16 +92,22 @@ pub type Detector {
   claim settings.are_edges(@edges, @shape, @settings.method, @settings.false_alarm_rate)
   claim if @settings.clutter is none { are_blank(@pasts) }
   // Clutter is only scaled for a detector that ranks.
-  claim (@for_mean is none) == (@settings.method is :average or @settings.clutter is none)
+  claim @scales.size
+    == if @settings.method is :average or @settings.clutter is none { 0 } else { @edges.size }
   // Only a confirmed frame moves the multiplier, and nothing changes the settings.
   claim every method except [confirm_empty] { identical(@multiplier, old @multiplier) }
   claim every method {
-    identical(self, Detector { ..old self, multiplier: @multiplier, pasts: @pasts })
+    identical(self, Detector {
+      ..old self,
+      multiplier: @multiplier,
+      pasts: @pasts,
+      scales: @scales,
+    })
   }
 
 pub fn Detector.new(chosen: Settings) -> Detector fails BadSettings {
   claim if succeeds {
-    identical(result.settings, chosen) and are_blank(result.pasts)
+    identical(result.settings, chosen) and are_blank(result.pasts) and are_still(result.scales)
   }
 
   claim if succeeds and chosen.first_multiplier is some(first) {
@@ -115,8 +121,8 @@ pub fn Detector.new(chosen: Settings) -> Detector fails BadSettings {
     multiplier: start.multiplier,
     shape: start.layout,
     edges: start.edges,
-    for_mean: start.for_mean,
     pasts,
+    scales: start.scales,
   }
 }
 
@@ -124,7 +130,7 @@ pub fn Detector.new(chosen: Settings) -> Detector fails BadSettings {
 pub fn Detector.detect(edit self, frame: [F64]) -> Report fails BadFrame {
   claim fails == (frame.size != old @edges.size or not frame.all(x => 0.0 <= x <= 1e290))
   claim if fails { identical(self, old self) }
-  claim identical(self, Detector { ..old self, pasts: @pasts })
+  claim identical(self, Detector { ..old self, pasts: @pasts, scales: @scales })
   claim if succeeds { identical(result.readings, frame) }
   claim if succeeds { are_whole(result.detections, @settings.columns.cells) }
   claim if succeeds { are_placed(result.detections, @settings.columns.cells) }
@@ -151,7 +157,9 @@ pub fn Detector.detect(edit self, frame: [F64]) -> Report fails BadFrame {
   claim if succeeds and @settings.clutter is some(rule) {
     every cell, past in @pasts {
       sample = (old self).sample_by_rule(cell, frame[cell], result.thresholds[cell])
+      is_learned = clutter.is_learned(past, (old @pasts)[cell], rule, sample)
       clutter.follows_frame(past, (old @pasts)[cell], rule, sample)
+        and @scale_follows(old self, cell, frame[cell], is_learned)
     }
   }
 
@@ -199,13 +207,9 @@ pub fn Detector.confirm_empty(edit self, report: Report) fails BadFrame {
   claim if succeeds and @settings.clutter is some(rule) {
     every cell, past in @pasts {
       reading = report.readings[cell]
-      clutter.follows_confirmation(
-        past,
-        (old @pasts)[cell],
-        rule,
-        reading,
-        reading > report.thresholds[cell],
-      )
+      is_alarm = reading > report.thresholds[cell]
+      clutter.follows_confirmation(past, (old @pasts)[cell], rule, reading, is_alarm)
+        and @scale_follows(old self, cell, reading, is_alarm)
     }
   }
 
@@ -230,9 +234,10 @@ pub fn Detector.allowed_alarms(self) -> F64 { @settings.false_alarm_rate * F64(@
 // Forgets every cell's past, as after the sensor has been moved or retuned. The multiplier stays.
 pub fn Detector.forget_clutter(edit self) {
   claim identical(@multiplier, old @multiplier)
-  claim are_blank(@pasts)
+  claim are_blank(@pasts) and are_still(@scales)
 
   @pasts.fill(Past {})
+  @scales = @scales.map(scale => Scale { in_textbook: scale.in_textbook, root: scale.root })
 }
 
 fn Detector.background(self, cell: Size, estimate: F64) -> F64 {
@@ -246,8 +251,9 @@ internal fn Detector.scale(self, cell: Size) -> F64 {
   require cell < @edges.size
   claim identical(result, @scale_by_rule(cell))
 
-  for_mean = @for_mean else return 1.0
-  scale.factor(for_mean, @edges[cell], multiplier.threshold_ratio(@multiplier, @edges[cell]))
+  if @scales.is_empty() { return 1.0 }
+  edge = @edges[cell]
+  @scales[cell].factor(@pasts[cell].level, edge, multiplier.threshold_ratio(@multiplier, edge))
 }
 
 fn Detector.thresholds(self, backgrounds: [F64]) -> List<F64> {
@@ -270,21 +276,44 @@ fn Detector.remember(edit self, frame: [F64], thresholds: [F64]) {
   claim if @settings.clutter is some(rule) {
     every cell, past in @pasts {
       sample = (old self).sample_by_rule(cell, frame[cell], thresholds[cell])
+      is_learned = clutter.is_learned(past, (old @pasts)[cell], rule, sample)
       clutter.follows_frame(past, (old @pasts)[cell], rule, sample)
+        and @scale_follows(old self, cell, frame[cell], is_learned)
     }
   }
 
   rule = @settings.clutter else return
+
+  // Each call is compiled by itself, so that averaging doesn't pay for the scales.
+  if @scales.is_empty() {
+    @learn(rule, frame, thresholds, is_scaled: false)
+  } else {
+    @learn(rule, frame, thresholds, is_scaled: true)
+  }
+}
+
+inline fn Detector.learn(
+  edit self,
+  rule: Clutter,
+  frame: [F64],
+  thresholds: [F64],
+  is_scaled: Bool,
+) {
   for cell, reading in frame {
     sample = Sample {
       reading,
       is_alarm: reading > thresholds[cell],
       ratio: multiplier.threshold_ratio(@multiplier, @edges[cell]),
-      scale: @scale(cell),
+      scale: if is_scaled { @scale(cell) } else { 1.0 },
       noise_floor: @settings.noise_floor,
     }
 
-    @pasts[cell] = clutter.after_frame(@pasts[cell], rule, sample)
+    (past, is_learned) = clutter.after_frame(@pasts[cell], rule, sample)
+    if is_scaled and is_learned {
+      @scales[cell] = @scales[cell].after(rule, @pasts[cell].level, reading)
+    }
+
+    @pasts[cell] = past
   }
 }
 
@@ -296,7 +325,9 @@ fn Detector.remember_alarms(edit self, report: Report) {
   rule = @settings.clutter else return
   for cell, reading in report.readings {
     if reading > report.thresholds[cell] {
-      @pasts[cell].level = clutter.blended(@pasts[cell].level, rule, reading)
+      level = @pasts[cell].level
+      if not @scales.is_empty() { @scales[cell] = @scales[cell].after(rule, level, reading) }
+      @pasts[cell].level = clutter.blended(level, rule, reading)
     }
   }
 }

@@ -56,6 +56,7 @@ pub fn thresholds_after_peak(
   for count, frame in during {
     invariant detector.pasts[cell].streak == count
     invariant identical(detector.pasts[cell].level, undisturbed.pasts[cell].level)
+    invariant identical(detector.scales.get(cell), undisturbed.scales.get(cell))
 
     if not is_alarm(detector.detect(frame), cell) { return none }
   }
@@ -83,6 +84,7 @@ pub fn thresholds_after_burst(
   var undisturbed = copy detector
   for count, frame in during {
     invariant identical(detector.pasts[cell].level, undisturbed.pasts[cell].level)
+    invariant identical(detector.scales.get(cell), undisturbed.scales.get(cell))
     invariant detector.pasts[cell].rise.goes_back_to(before[cell], count)
 
     spec was = detector

@@ -60,8 +60,31 @@ internal spec fn Detector.thresholds_by_rule(self, backgrounds: [F64]) -> [F64] 
 spec fn Detector.scale_by_rule(self, cell: Int) -> F64 {
   require 0 <= cell < @edges.size
 
-  for_mean = @for_mean else return 1.0
-  scale.factor(for_mean, @edges[cell], multiplier.ratio(@multiplier, @edges[cell]))
+  if @settings.method is :average or @settings.clutter is none { return 1.0 }
+  @scales[cell].factor(
+    @pasts[cell].level,
+    @edges[cell],
+    multiplier.ratio(@multiplier, @edges[cell]),
+  )
+}
+
+// A cell's scale takes in just the readings that its level does.
+spec fn Detector.scale_follows(
+  self,
+  was: Detector,
+  cell: Int,
+  reading: F64,
+  is_learned: Bool,
+) -> Bool {
+  require 0 <= cell < was.pasts.size
+
+  rule = was.settings.clutter else return true
+  scale = was.scales.get(cell) else return true
+  cell < @scales.size
+    and identical(
+      @scales[cell],
+      if is_learned { scale.after(rule, was.pasts[cell].level, reading) } else { scale },
+    )
 }
 
 // What a cell learns from.
@@ -118,6 +141,10 @@ spec fn are_blank(pasts: [Past]) -> Bool {
   every past in pasts {
     past.level == 0.0 and past.streak == 0 and past.rise.frames == 0 and past.rise.lasting == 0.0
   }
+}
+
+spec fn are_still(scales: [Scale]) -> Bool {
+  every scale in scales { scale.swing == 0.0 and scale.last == 0.0 }
 }
 
 spec fn cells_above(readings: [F64], thresholds: [F64]) -> Int {

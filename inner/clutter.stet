@@ -24,14 +24,16 @@ pub data Sample { reading: Reading, is_alarm: Bool, ratio: F64, scale: F64, nois
 // The reading would be an alarm on this background, whatever the cell's neighbors read.
 fn Sample.is_far_above(self, background: F64) -> Bool { @reading > background * @ratio }
 
-pub fn after_frame(past: Past, rule: Clutter, sample: Sample) -> Past {
+// Returns the cell's new past, and whether it learned the reading.
+pub fn after_frame(past: Past, rule: Clutter, sample: Sample) -> (Past, Bool) {
   // A passing peak leaves the level alone, and a frame without an alarm starts the count again.
   claim if sample.is_alarm and past.streak + 1 < rule.persistence {
-    identical(result.level, past.level)
+    identical(result.0.level, past.level)
   }
 
-  claim result.streak <= if sample.is_alarm { past.streak + 1 } else { 0 }
-  claim follows_frame(result, past, rule, sample)
+  claim result.0.streak <= if sample.is_alarm { past.streak + 1 } else { 0 }
+  claim follows_frame(result.0, past, rule, sample)
+  claim result.1 == is_learned(result.0, past, rule, sample)
 
   streak = if sample.is_alarm { min(past.streak + 1, rule.persistence) } else { 0 }
 
@@ -43,7 +45,7 @@ pub fn after_frame(past: Past, rule: Clutter, sample: Sample) -> Past {
 
   is_passing = is_sudden or (sample.is_alarm and streak < rule.persistence)
   level = if is_passing { past.level } else { blended(past.level, rule, sample.reading) }
-  Past { level, streak, rise }
+  (Past { level, streak, rise }, not is_passing)
 }
 
 fn Rise.after(self, rule: Clutter, reading: Reading, is_high: Bool) -> Rise {
@@ -62,15 +64,28 @@ pub fn blended(level: F64, rule: Clutter, reading: F64) -> F64 {
 
 // The rule for what one frame does to a cell's past.
 pub spec fn follows_frame(now: Past, was: Past, rule: Clutter, sample: Sample) -> Bool {
-  Sample { reading, is_alarm, ratio, scale, noise_floor } = sample
-  in_a_row = if is_alarm { was.streak + 1 } else { 0 }
-  is_high = reading > was.level * scale * ratio and reading > noise_floor * ratio
-  is_sudden = is_high and reading > now.rise.lasting * scale * ratio
-  is_learned = (in_a_row == 0 or in_a_row >= rule.persistence) and not is_sudden
-  level = if is_learned { moving_average(was.level, rule.memory, reading) } else { was.level }
-  now.streak == min(in_a_row, rule.persistence)
+  reading = sample.reading
+  is_new = is_learned(now, was, rule, sample)
+  level = if is_new { moving_average(was.level, rule.memory, reading) } else { was.level }
+  now.streak == min(alarms_in_a_row(was, sample), rule.persistence)
     and identical(now.level, level)
-    and identical(now.rise, was.rise.after(rule, reading, is_high))
+    and identical(now.rise, was.rise.after(rule, reading, reads_high(was, sample)))
+}
+
+pub spec fn is_learned(now: Past, was: Past, rule: Clutter, sample: Sample) -> Bool {
+  in_a_row = alarms_in_a_row(was, sample)
+  is_sudden =
+    reads_high(was, sample) and sample.reading > now.rise.lasting * sample.scale * sample.ratio
+  (in_a_row == 0 or in_a_row >= rule.persistence) and not is_sudden
+}
+
+spec fn alarms_in_a_row(was: Past, sample: Sample) -> Int {
+  if sample.is_alarm { was.streak + 1 } else { 0 }
+}
+
+spec fn reads_high(was: Past, sample: Sample) -> Bool {
+  Sample { reading, ratio, scale, noise_floor, .. } = sample
+  reading > was.level * scale * ratio and reading > noise_floor * ratio
 }
 
 // The rule for what it does if the frame is then confirmed to have been empty.

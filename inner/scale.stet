@@ -1,18 +1,54 @@
-// Turns a cell's clutter, which is a mean, into a background for a detector that ranks.
+// Turns a cell's clutter level, which is a mean, into a background for a detector that ranks.
 //
 // That detector's multiplier suits its quantile, so it's too great for a mean if the quantile is
-// low. The mean is scaled until its threshold is about what an averaging detector would give it.
+// low, and too small if it's high. In textbook noise, the level is scaled until its threshold is
+// about what an averaging detector would give it. In steadier noise every quantile is nearer the
+// mean, so the factor is nearer 1.
+import ./clutter { Clutter }
 import ./multiplier { Edge }
 
-// `for_mean` is an averaging detector's textbook multiplier, and `ratio` is that of the cell's
-// threshold to its background.
-pub fn factor(for_mean: F64, edge: Edge, ratio: F64) -> F64 {
-  in_textbook = for_mean / (1.0 + edge.margin)
-  if in_textbook >= 1.0 { return 1.0 }
+pub data Scale {
+  // The cell's factor in textbook noise, and its cube root.
+  in_textbook: F64,
+  root: F64,
 
-  // A ratio that's less than the textbook's is for steadier noise, whose quantiles are nearer its
-  // mean. This curve reaches 1 when the ratio does, and keeps the threshold above the mean all the
-  // way, so steady clutter isn't reported forever.
+  // A moving average of how far each learned reading moved, and the last of those readings. The
+  // swing is 0 if they're steady, and a little over their mean in textbook noise.
+  swing: F64 = 0.0,
+  last: F64 = 0.0,
+}
+
+// `for_mean` is an averaging detector's textbook multiplier.
+pub fn Scale.new(for_mean: F64, edge: Edge) -> Scale {
+  in_textbook = for_mean / (1.0 + edge.margin)
+  Scale { in_textbook, root: in_textbook.cbrt() }
+}
+
+// `ratio` is that of the cell's threshold to its background.
+pub fn Scale.factor(self, level: F64, edge: Edge, ratio: F64) -> F64 {
+  if @in_textbook > 1.0 { @raised(level) } else { @lowered(edge, ratio) }
+}
+
+// The multiplier says how steady the noise is. This curve reaches 1 when the ratio does, and keeps
+// the threshold above the level all the way, so steady clutter isn't reported forever.
+fn Scale.lowered(self, edge: Edge, ratio: F64) -> F64 {
   share = min((ratio - 1.0) / edge.margin, 1.0)
-  1.0 / (1.0 + (1.0 / in_textbook - 1.0) * share)
+  1.0 / (1.0 + (1.0 / @in_textbook - 1.0) * share)
+}
+
+// A high quantile can need a multiplier of about 1 in any noise, so here the cell's own swing has
+// to say. The cube root of a noisy power is close to normal (Wilson and Hilferty, 1931), so a
+// quantile's cube root grows about in step with the swing.
+fn Scale.raised(self, level: F64) -> F64 {
+  share = if @swing < level { @swing / level } else { 1.0 }
+  root = 1.0 + (@root - 1.0) * share
+  root * root * root
+}
+
+// Returns the scale once a cell with this level has learned a reading.
+pub fn Scale.after(self, rule: Clutter, level: F64, reading: F64) -> Scale {
+  // A dip under the level shows clutter that fades slowly. A reading above it may just be steady
+  // clutter that's still being learned, so that only counts as far as it is from the last one.
+  moved = max((reading - @last).abs(), level - reading)
+  Scale { ..self, swing: clutter.blended(@swing, rule, moved), last: reading }
 }

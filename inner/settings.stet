@@ -4,6 +4,7 @@ import ./layout { Axis, Layout, max_cells }
 import ./multiplier { Edge, Multiplier }
 import ./neighborhood { Method }
 import ./rank
+import ./scale { Scale }
 import ./theory
 
 // Start from `Settings.line` or `Settings.grid`.
@@ -74,8 +75,8 @@ pub data Start {
   multiplier: Multiplier,
   edges: List<Edge>,
 
-  // The textbook multiplier for a mean, if the detector ranks and has clutter to scale by it.
-  for_mean: F64?,
+  // This is empty unless the detector ranks and remembers clutter.
+  scales: List<Scale>,
 }
 
 // Checks the settings, and works out the thresholds that would suit textbook noise.
@@ -98,7 +99,9 @@ pub fn start(settings: Settings) -> Start fails BadSettings {
   }
 
   claim if succeeds {
-    (result.for_mean is none) == (settings.method is :average or settings.clutter is none)
+    is_scaled = settings.method is :ranked(_) and settings.clutter is not none
+    result.scales.size == (if is_scaled { result.edges.size } else { 0 })
+      and every scale in result.scales { scale.swing == 0.0 and scale.last == 0.0 }
   }
 
   Settings { rows, columns, false_alarm_rate, method, clutter, noise_floor, .. } = settings
@@ -111,13 +114,13 @@ pub fn start(settings: Settings) -> Start fails BadSettings {
 
   layout = Layout { rows, columns }
   (in_middle, edges, most) = textbook_thresholds(layout, method, false_alarm_rate)
-  for_mean: F64? = if method is :average or clutter is none {
-    none
-  } else {
-    max(theory.average_multiplier(most, false_alarm_rate), multiplier.least)
+  var scales = List<Scale>()
+  if method is :ranked(_) and clutter is not none {
+    for_mean = max(theory.average_multiplier(most, false_alarm_rate), multiplier.least)
+    scales = edges.map(edge => Scale.new(for_mean, edge))
   }
 
-  Start { layout, multiplier: settings.first_multiplier else in_middle, edges, for_mean }
+  Start { layout, multiplier: settings.first_multiplier else in_middle, edges, scales }
 }
 
 // Returns the multiplier for the cells that have the most training cells, each cell's edge

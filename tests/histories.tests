@@ -21,6 +21,8 @@ fn rough_frame(seed: Int, cells: Size) -> List<F64> {
 // The clutter rule as README.md words it, for one cell.
 data PlainCell {
   level: F64 = 0.0,
+  swing: F64 = 0.0,
+  last_learned: F64 = 0.0,
   alarms_in_a_row: Int = 0,
   high_in_a_row: Int = 0,
   readings: List<F64> = [],
@@ -47,11 +49,14 @@ fn PlainCell.is_sudden(
 }
 
 fn PlainCell.learn(edit self, memory: Int, reading: F64) {
+  moved = [reading - @last_learned, @last_learned - reading, @level - reading].max() else never
+  @last_learned = reading
+  @swing = @swing * (1.0 - 1.0 / F64(memory)) + moved * (1.0 / F64(memory))
   @level = @level * (1.0 - 1.0 / F64(memory)) + reading * (1.0 / F64(memory))
 }
 
 // What a cell's mean is multiplied by, as NOTES.md words it.
-fn plain_scale(settings: Settings, cell: Int, ratio: F64) -> F64 {
+fn PlainCell.scale(self, settings: Settings, cell: Int, ratio: F64) -> F64 {
   :ranked(quantile) = settings.method else return 1.0
   layout = Layout { rows: settings.rows, columns: settings.columns }
   frame = List.filled(layout.cell_count(), 0.0)
@@ -60,7 +65,11 @@ fn plain_scale(settings: Settings, cell: Int, ratio: F64) -> F64 {
   for_quantile = max(theory.ranked_multiplier(count, rank.rank_of(quantile, count), rate), 1.000001)
   for_mean = theory.average_multiplier(counts.max() else panic("a frame has cells"), rate)
   full = for_mean / for_quantile
-  if full >= 1.0 { return 1.0 }
+  if full > 1.0 {
+    root = 1.0 + (full.cbrt() - 1.0) * (@swing / @level).min_ignoring_nan(1.0)
+    return root * root * root
+  }
+
   1.0 / (1.0 + (1.0 / full - 1.0) * min((ratio - 1.0) / (for_quantile - 1.0), 1.0))
 }
 
@@ -102,7 +111,7 @@ test "every report follows the rules, whatever came before" (
     rows: Axis { cells: rows, guard: 0, training: 1 },
     columns: Axis { cells: 7, guard: 1, training: 2 },
     false_alarm_rate: each(1e-3, 0.1),
-    method: each(Method.average, Method.ranked(0.5)),
+    method: each(Method.average, Method.ranked(0.5), Method.ranked(1.0)),
     clutter: Clutter { persistence, memory },
     noise_floor: each(0.0, 1.5),
   }
@@ -118,7 +127,7 @@ test "every report follows the rules, whatever came before" (
         for cell, reading in report.readings {
           edit past = plain[cell]
           is_alarm = reading > report.thresholds[cell]
-          scale = plain_scale(settings, cell, ratios[cell])
+          scale = past.scale(settings, cell, ratios[cell])
           expect report.backgrounds[cell]
             == [report.neighborhoods[cell], past.level * scale, settings.noise_floor].max()
           expect report.thresholds[cell] >= report.backgrounds[cell]
