@@ -80,11 +80,12 @@ pub type Detector {
   // A threshold is this many times its cell's background, with an adjustment near an edge.
   pub readonly multiplier: Multiplier,
   internal readonly shape: layout.Layout,
-  edges: List<Edge>,
+  internal readonly edges: List<Edge>,
   internal readonly pasts: List<Past>,
   internal readonly scales: List<Scale>,
 }
   claim 0.0 < @settings.false_alarm_rate < 1.0 and @settings.noise_floor >= 0.0
+  claim if @settings.clutter is some(rule) { rule.memory > 0 }
   claim @edges.size == @settings.rows.cells * @settings.columns.cells
   claim @pasts.size == @edges.size
   claim @shape.rows == @settings.rows and @shape.columns == @settings.columns
@@ -173,7 +174,14 @@ pub fn Detector.detect(edit self, frame: [F64]) -> Report fails BadFrame {
   backgrounds = List.filled_by(cell_count, cell => @background(cell, neighborhoods[cell]))
   thresholds = @thresholds(backgrounds)
   detections = detections_in(@shape, frame, thresholds)
-  @remember(frame, thresholds)
+
+  // Each call is compiled by itself, so that averaging doesn't pay for the scales.
+  if @scales.is_empty() {
+    @remember(frame, thresholds, is_scaled: false)
+  } else {
+    @remember(frame, thresholds, is_scaled: true)
+  }
+
   Report { detections, readings: frame, neighborhoods, backgrounds, thresholds }
 }
 
@@ -237,7 +245,7 @@ pub fn Detector.forget_clutter(edit self) {
   claim are_blank(@pasts) and are_still(@scales)
 
   @pasts.fill(Past {})
-  @scales = @scales.map(scale => Scale { in_textbook: scale.in_textbook, root: scale.root })
+  @scales = @scales.map(scale => Scale { up: scale.up, down: scale.down })
 }
 
 fn Detector.background(self, cell: Size, estimate: F64) -> F64 {
@@ -270,7 +278,8 @@ internal fn Detector.threshold(self, cell: Size, background: F64) -> F64 {
   multiplier.threshold(background, @multiplier, @edges[cell])
 }
 
-fn Detector.remember(edit self, frame: [F64], thresholds: [F64]) {
+inline fn Detector.remember(edit self, frame: [F64], thresholds: [F64], is_scaled: Bool) {
+  require is_scaled == not @scales.is_empty()
   require frame.size == @pasts.size, thresholds.size == @pasts.size
   proved require every reading in frame { reading >= 0.0 }
   claim if @settings.clutter is some(rule) {
@@ -283,22 +292,6 @@ fn Detector.remember(edit self, frame: [F64], thresholds: [F64]) {
   }
 
   rule = @settings.clutter else return
-
-  // Each call is compiled by itself, so that averaging doesn't pay for the scales.
-  if @scales.is_empty() {
-    @learn(rule, frame, thresholds, is_scaled: false)
-  } else {
-    @learn(rule, frame, thresholds, is_scaled: true)
-  }
-}
-
-inline fn Detector.learn(
-  edit self,
-  rule: Clutter,
-  frame: [F64],
-  thresholds: [F64],
-  is_scaled: Bool,
-) {
   for cell, reading in frame {
     sample = Sample {
       reading,
@@ -321,6 +314,14 @@ inline fn Detector.learn(
 // up for every cell.
 fn Detector.remember_alarms(edit self, report: Report) {
   require report.readings.size == @pasts.size
+  claim if @settings.clutter is some(rule) {
+    every cell, past in @pasts {
+      reading = report.readings[cell]
+      is_alarm = reading > report.thresholds[cell]
+      clutter.follows_confirmation(past, (old @pasts)[cell], rule, reading, is_alarm)
+        and @scale_follows(old self, cell, reading, is_alarm)
+    }
+  }
 
   rule = @settings.clutter else return
   for cell, reading in report.readings {

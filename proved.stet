@@ -3,6 +3,7 @@ import ./cfar { Detector, Report, Settings }
 import ./inner/average
 import ./inner/clutter
 import ./inner/layout { differ_only_near }
+import ./inner/multiplier
 import ./inner/rank
 
 // A cell never contributes to its own neighborhood estimate. Whatever it and its guard cells read,
@@ -34,6 +35,26 @@ pub fn carry_on(saved: Detector, backgrounds: [F64]) -> Detector {
   }
 
   Detector.new(Settings { ..saved.settings, first_multiplier: saved.multiplier })
+}
+
+// The memory can only raise a threshold above what the neighborhood and the floor alone would give.
+pub fn thresholds_with_and_without_clutter(
+  edit detector: Detector,
+  frame: [F64],
+  cell: Size,
+) -> (F64, F64) {
+  require cell < frame.size
+  claim if succeeds { not (result.0 < result.1) }
+
+  report = detector.detect(frame)
+  alone = max(report.neighborhoods[cell], detector.settings.noise_floor)
+  proof multiplier.background_raises(
+    alone,
+    report.backgrounds[cell],
+    detector.multiplier,
+    detector.edges[cell],
+  )
+  (report.thresholds[cell], detector.threshold(cell, alone))
 }
 
 // A passing peak doesn't hide the next one. Once it has gone, its cell's threshold is just what it

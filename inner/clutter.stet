@@ -58,7 +58,10 @@ fn Rise.after(self, rule: Clutter, reading: Reading, is_high: Bool) -> Rise {
 }
 
 pub fn blended(level: F64, rule: Clutter, reading: F64) -> F64 {
+  claim if rule.memory > 0 and not (level < 0.0 or reading < 0.0) { not (result < 0.0) }
+
   weight = 1.0 / F64(rule.memory)
+  prove if rule.memory > 0 { 0.0 <= weight <= 1.0 }
   level * (1.0 - weight) + reading * weight
 }
 

@@ -7,33 +7,39 @@
 import ./clutter { Clutter }
 import ./multiplier { Edge }
 
+// Nothing here is negative, so a higher level is never a lower background.
+type Amount = F64 where not (it < 0.0)
+
 pub data Scale {
-  // The cell's factor in textbook noise, and its cube root.
-  in_textbook: F64,
-  root: F64,
+  // In textbook noise the factor is (1 + up) ^ 3 or 1 / (1 + down). The other one is 0.
+  up: Amount,
+  down: Amount,
 
   // A moving average of how far each learned reading moved, and the last of those readings. The
   // swing is 0 if they're steady, and a little over their mean in textbook noise.
-  swing: F64 = 0.0,
+  swing: Amount = 0.0,
   last: F64 = 0.0,
 }
 
 // `for_mean` is an averaging detector's textbook multiplier.
 pub fn Scale.new(for_mean: F64, edge: Edge) -> Scale {
   in_textbook = for_mean / (1.0 + edge.margin)
-  Scale { in_textbook, root: in_textbook.cbrt() }
+  Scale { up: max(in_textbook.cbrt() - 1.0, 0.0), down: max(1.0 / in_textbook - 1.0, 0.0) }
 }
 
 // `ratio` is that of the cell's threshold to its background.
 pub fn Scale.factor(self, level: F64, edge: Edge, ratio: F64) -> F64 {
-  if @in_textbook > 1.0 { @raised(level) } else { @lowered(edge, ratio) }
+  require ratio >= 1.0
+  claim not (result < 0.0)
+
+  if @up > 0.0 { @raised(level) } else { @lowered(edge, ratio) }
 }
 
 // The multiplier says how steady the noise is. This curve reaches 1 when the ratio does, and keeps
 // the threshold above the level all the way, so steady clutter isn't reported forever.
 fn Scale.lowered(self, edge: Edge, ratio: F64) -> F64 {
   share = min((ratio - 1.0) / edge.margin, 1.0)
-  1.0 / (1.0 + (1.0 / @in_textbook - 1.0) * share)
+  1.0 / (1.0 + @down * share)
 }
 
 // A high quantile can need a multiplier of about 1 in any noise, so here the cell's own swing has
@@ -41,12 +47,14 @@ fn Scale.lowered(self, edge: Edge, ratio: F64) -> F64 {
 // quantile's cube root grows about in step with the swing.
 fn Scale.raised(self, level: F64) -> F64 {
   share = if @swing < level { @swing / level } else { 1.0 }
-  root = 1.0 + (@root - 1.0) * share
+  root = 1.0 + @up * share
   root * root * root
 }
 
 // Returns the scale once a cell with this level has learned a reading.
 pub fn Scale.after(self, rule: Clutter, level: F64, reading: F64) -> Scale {
+  require rule.memory > 0
+
   // A dip under the level shows clutter that fades slowly. A reading above it may just be steady
   // clutter that's still being learned, so that only counts as far as it is from the last one.
   moved = max((reading - @last).abs(), level - reading)

@@ -88,6 +88,7 @@ pub fn start(settings: Settings) -> Start fails BadSettings {
       and result.edges.size == result.layout.cell_count()
       and 0.0 < settings.false_alarm_rate < 1.0
       and settings.noise_floor >= 0.0
+      and if settings.clutter is some(rule) { rule.memory > 0 }
   }
 
   claim if succeeds {

@@ -23,12 +23,15 @@ pub proof fn burst_is_sudden(
   count: Int,
 ) {
   require follows_frame(now, was, rule, sample), 1.0 <= sample.ratio <= 1.0 + 1e108
+  require not (sample.scale < 0.0)
   require was.rise.goes_back_to(before, count), 0 <= count, count + 1 < rule.persistence
   require sample.reading > before * sample.scale * sample.ratio
   require sample.reading > was.level * sample.scale * sample.ratio,
     sample.reading > sample.noise_floor * sample.ratio
   claim now.rise.goes_back_to(before, count + 1) and identical(now.level, was.level)
+  claim not is_learned(now, was, rule, sample)
 
   prove 0.0 <= now.rise.lasting <= before
+  prove 0.0 <= now.rise.lasting * sample.scale <= before * sample.scale
   prove now.rise.lasting * sample.scale * sample.ratio <= before * sample.scale * sample.ratio
 }

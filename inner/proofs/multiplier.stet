@@ -33,6 +33,13 @@ proof fn adding_one_keeps_order(low: F64, high: F64) {
   prove 1.0 + low >= 1.0
 }
 
+pub proof fn background_raises(low: F64, high: F64, multiplier: Multiplier, edge: Edge) {
+  require not (high < low)
+  claim not (high * ratio(multiplier, edge) < low * ratio(multiplier, edge))
+
+  ratio_is_finite(multiplier, edge)
+}
+
 pub proof fn threshold_rises(background: F64, low: Multiplier, high: Multiplier, edge: Edge) {
   require background > 0.0, low <= high
   claim background * ratio(high, edge) >= background * ratio(low, edge)
