@@ -192,3 +192,43 @@ test "in any kind of noise, confirming reaches the chosen rate, and clutter is t
   expect 580 <= alarms <= 700
   expect clutter_rate(edit detector, kind, 32, 100.0, 4) <= 0.05
 }
+
+test "a quantile whose multiplier is near 1 in any noise isn't deafened in steady noise" {
+  var detector = Detector.new(Settings { ..Settings.grid(13, 13, 0.01), method: :ranked(1.0) })
+  expect detector.multiplier == 1.000001
+
+  // The peak is 6 standard deviations high.
+  var rng = random.new(5)
+  for _ in 0..300 { _ = detector.detect(frame_of(:steady, edit rng, 169)) }
+  var frame = frame_of(:steady, edit rng, 169)
+  frame[84] = 10_600.0
+  expect found(detector.detect(frame)).has([84])
+}
+
+test "clutter that fades slowly is held too" {
+  set_time_limit(120s)
+  var detector = Detector.new(ranked_line(40, each(quantiles))), rng = random.new(6)
+  var real = 0.0, imaginary = 0.0, alarms = 0
+  for frame_number in 0..10_500 {
+    real = 0.9 * real + rng.normal()
+    imaginary = 0.9 * imaginary + rng.normal()
+    var frame = noise(edit rng, 40)
+    frame[20] += 100.0 * (real * real + imaginary * imaginary)
+    report = detector.detect(frame)
+    if frame_number >= 500 { alarms += Int(frame[20] > report.thresholds[20]) }
+  }
+
+  expect alarms <= 100
+}
+
+test "clutter that comes and goes is learned from confirmed frames at any quantile" {
+  var detector = Detector.new(Settings { ..ranked_line(100, each(quantiles)), noise_floor: 1.0 })
+  first = detector.multiplier
+  for frame_number in 0..400 {
+    frame = flat_with(100, [(50, if frame_number % 4 == 0 { 1000.0 } else { 1.0 })])
+    detector.confirm_empty(detector.detect(frame))
+  }
+
+  expect detector.multiplier < 1.1 * first
+  expect found(detector.detect(flat_with(100, [(10, 60.0), (50, 1000.0)]))) == [[10]]
+}
