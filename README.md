@@ -29,6 +29,8 @@ Readings are on a linear scale, such as power or counts, so convert decibels fir
 ## How it works
 1. **Neighborhood.** The *guard* cells right beside a cell are skipped, and the *training* cells beyond them are averaged or ranked. Make the guard as wide as your peaks, or they'll raise their own thresholds.
 2. **Clutter.** Each cell keeps a moving average of its own readings. Two kinds of reading are left out. One is an alarm, until the cell has raised one in `persistence` frames in a row. The other is a sudden rise, even one that's too wide to raise an alarm, until it has lasted as long. Alarms in a frame that you confirm was empty are always learned. **So a signal that stays in one cell stops being reported,** after 8 frames or more. To keep seeing it, set `clutter: none`.
+
+   A ranked detector's multiplier suits its quantile and not a mean, so the cell's average is *scaled* before it enters the background: down for a low quantile, and up for a high one. In textbook noise, clutter then gets about the threshold that an averaging detector would give it, at any quantile. The scale is nearer 1 in steadier noise. A low quantile goes by how near the multiplier is to 1, and a high one by how little the cell's readings move from frame to frame. So from about 0.95 up, clutter that takes tens of frames to fade looks steadier than it is, and can raise alarms at ten times the chosen rate or more.
 3. **Threshold.** A cell's background is the greatest of its neighborhood, its clutter and the noise floor, and its threshold is that times the multiplier. Near an edge there are fewer training cells, and the threshold is adjusted to make up for that.
 4. **Detections.** Cells above their thresholds that touch, even at a corner, are one detection. The report also has every cell's neighborhood, background and threshold.
 5. **Correction.** The multiplier starts at the textbook value for exponentially distributed power. `confirm_empty` raises it if the frame had more alarms than the rate times its cells, and lowers it if there were fewer. Confirm empty frames whether or not they had alarms, or it will only ever rise.
@@ -41,7 +43,7 @@ Start from `Settings.line(cells, rate)` or `Settings.grid(rows, columns, rate)`,
 | Field | Default | Meaning |
 |-|-|-|
 | `rows`, `columns` | 2 guard cells, and 16 training cells on a line or 4 on a grid | An `Axis { cells, guard, training }`. The last two are counted on each side of a cell. |
-| `method` | `:average` | `:ranked(0.75)` takes that quantile. It's slower, but a strong peak doesn't hide a weak one near it. Clutter is still a mean, so with the memory on, keep the quantile near 0.75. A lower one starts far less sensitive, and a higher one lets clutter through. |
+| `method` | `:average` | `:ranked(0.75)` takes that quantile. It's slower, but a strong peak doesn't hide a weak one near it. |
 | `clutter` | `Clutter { persistence: 8, memory: 32 }` | How many frames a peak lasts before it's learned, and about how many are averaged. |
 | `noise_floor` | 0 | The least background. **Set it to 1 for counts,** or a single count among zeros is an alarm, and confirming such frames can raise the multiplier until real peaks are missed. |
 | `first_multiplier` | none | The multiplier to start with, from 1.000001 to 1e50. |
@@ -57,8 +59,9 @@ These hold for all settings and frames. The claims are in cfar.stet and proved.s
 
 **Thresholds**
 - Whatever a cell and its guard cells read, its neighborhood estimate is the same, to the last bit.
-- A cell's background is the greatest of that estimate, its clutter before this frame and the noise floor. Its threshold is `background * (1 + (multiplier - 1) * edge_factor)`, up to the limit for edges that NOTES.md gives.
+- A cell's background is the greatest of that estimate, its clutter before this frame and the noise floor. With averaging, its clutter is its moving average, unscaled. Its threshold is `background * (1 + (multiplier - 1) * edge_factor)`, up to the limit for edges that NOTES.md gives.
 - A reading at or below its background is never an alarm.
+- The memory never puts a threshold under what the neighborhood and the floor alone would give.
 - A cell's edge factor follows from the textbook multipliers for its own number of training cells, and for the most that any cell has. Their values are only tested.
 - A detector that carries on from a saved multiplier sets the same thresholds as the one that saved it, on the same backgrounds.
 
@@ -68,18 +71,19 @@ These hold for all settings and frames. The claims are in cfar.stet and proved.s
 - A peak is the first of its detection's highest cells, and has that cell's row, column, reading and threshold.
 
 **Clutter**
-- `detect` updates each cell's moving average as step 2 above says. That a rise which lasts does get learned is only tested. `confirm_empty` adds the readings that were reported and no others, and `forget_clutter` clears every cell. With `clutter: none`, nothing is remembered.
+- `detect` updates each cell's moving average as step 2 above says, and a ranked detector's scale takes in the same readings. The scale's value is only tested, and so is that a rise which lasts does get learned. `confirm_empty` adds the readings that were reported and no others, and `forget_clutter` clears every cell. With `clutter: none`, nothing is remembered.
 - A passing peak doesn't hide the next one. If a cell is quiet, and is then reported in fewer than `persistence` frames, and you confirm nothing meanwhile, its next threshold is what it would have been without those frames.
-- The same goes for a burst of fewer than `persistence` frames, whether or not it's reported. A burst is one that would be an alarm on the cell's clutter, on the noise floor, and on the cell's reading just before it. Anything weaker may be learned.
+- The same goes for a burst of fewer than `persistence` frames, whether or not it's reported. A burst is one that would be an alarm on the cell's clutter, on the noise floor, and on the cell's reading just before it, which a ranked detector scales like its clutter. Anything weaker may be learned.
 
 **Correction**
-- A confirmed empty frame with too many alarms never lowers the multiplier, whether they're counted as they were reported or at the current multiplier. One that doesn't have too many at the current multiplier never raises it.
+- A confirmed empty frame with too many alarms never lowers the multiplier, whether they're counted as they were reported, or at the current multiplier on the report's backgrounds. One that doesn't have too many at the current multiplier never raises it.
 - Confirming a report with too many alarms lowers no cell's threshold, on any given background above 0.
 - One confirmation leaves the multiplier between 0.49 and 2.01 times what it was, and the same goes for its margin above 1. No other call changes it.
 
 ## What's only tested
 - That the rate is the chosen one in textbook noise with the clutter memory off, in every cell of a line or a grid, with any quantile.
 - That `confirm_empty` moves the multiplier at all, and that the rate then approaches the chosen one in textbook, spiky and very steady noise.
-- That an estimate is the mean or the chosen quantile, and that detections come in order. Each is compared with a plain version on generated inputs.
+- That at any quantile, the memory costs little sensitivity in textbook noise, holds clutter that fluctuates to near the chosen rate, and stops reporting steady clutter even when the multiplier is near 1.
+- That an estimate is the mean or the chosen quantile, that a scale is as NOTES.md says, and that detections come in order. Each is compared with a plain version on generated inputs.
 - That backgrounds stay finite, and thresholds are numbers, with the most extreme settings and readings.
 - The defaults, and which settings are accepted.
