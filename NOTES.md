@@ -4,28 +4,33 @@
 None.
 
 ## Rules that must always hold
+They hold for each kind of noise.
 1. A cell never contributes to its own neighborhood estimate, not even by rounding, and nor do the guard cells right beside it.
 2. Every cell above its threshold belongs to exactly one detection, and no other cell does.
 3. A confirmed empty frame with too many alarms never lowers the multiplier. If it's confirmed late, that goes for one that had too many when it was reported, and for one that has too many now.
 4. Only a frame that I confirm moves the multiplier, and no single frame can blind the detector by moving it far.
 5. A passing peak or burst isn't remembered as clutter, unless I confirm that its frame was empty, so it doesn't hide the next one.
 6. A frame that's refused changes nothing.
-7. If I keep confirming empty frames, the false alarm rate approaches the one that I chose. Where that conflicts with rule 4, rule 4 wins: each step is limited, so if most alarms come in a few frames, the rate settles above the chosen one.
+7. If I keep confirming empty frames, the false alarm rate approaches the one that I chose. Where that conflicts with rule 4, rule 4 wins: each step is limited, so if most alarms come in a few frames, the rate settles above the chosen one. Rule 10 wins too, so a counter's rate may stay under the chosen one.
 8. Whichever quantile I pick, the memory neither deafens me in plain noise nor lets lasting clutter through.
 9. The memory can only raise a threshold above what the neighborhood and the floor alone would give.
+10. With counts, no run of frames and confirmations takes a threshold under what a new detector, with no first multiplier, would set on the same background.
+11. When I name my noise rightly, the rate is near or under the chosen one without my confirming anything.
 
 ## Other rules
+- Textbook noise is the kind that the settings name: the mean of some number of independent sweeps of exponentially distributed power, or Poisson counts.
 - A reading that equals its threshold isn't an alarm.
-- The multiplier stays from 1.000001 to 1e50, so a reading at or below its background is never an alarm. A rate so high that it would need a lower multiplier is undershot, and one so low that it would need a higher one is refused.
+- The multiplier stays from 1.000001 to 1e50, so a reading at or below its background is never an alarm. A rate so high that it would need a lower multiplier is undershot, and one so low that it would need a higher one is refused. A counter's stays from 2 to 1e50, and no rate is too low for it.
 - Windows stop at the frame's edges, and don't wrap around. Settings that leave any cell without a training cell are refused.
-- Near an edge, the multiplier's margin above 1 is scaled so that the textbook multiplier gives every cell the chosen rate. That factor can be huge if the textbook multiplier is near 1, so a cell's margin is at most the greatest of its textbook margin, the multiplier's margin, and their product.
+- With power, near an edge, the multiplier's margin above 1 is scaled so that the textbook multiplier gives every cell the chosen rate. That factor can be huge if the textbook multiplier is near 1, so a cell's margin is at most the greatest of its textbook margin, the multiplier's margin, and their product.
+- A counter's starting margin is a base plus a multiple of the background's square root. Both follow from the rate and the cell's own number of training cells, and the base is at least 1. A billionth of the background is added, so that rounding can't make a flat frame raise an alarm.
 - A ranked estimate is one of the readings: the one whose rank is the quantile times their number, rounded up.
 - A ranked detector's clutter is the cell's mean times a scale. The full scale is the textbook multiplier for averaging in the middle of the frame, over the cell's own textbook multiplier.
   - If that's under 1, the scale's reciprocal goes in a straight line from 1 to its full value, as the cell's margin goes from 0 to its textbook margin.
-  - If it's over 1, the scale's cube root goes in a straight line from 1 to its full value, as the cell's swing goes from 0 to its mean. The swing is a moving average of how far each learned reading is from the last one, or under the mean if that's more.
+  - If it's over 1, the scale's cube root goes in a straight line from 1 to its full value, as the cell's swing goes from 0 to its mean over the square root of the number of sweeps. The swing is a moving average of how far each learned reading is from the last one, or under the mean if that's more.
 - A reading is a sudden rise if it would be an alarm on each of three backgrounds: the cell's clutter, the noise floor, and the lowest reading since the cell last began a whole run of `persistence` frames above the first two's thresholds. A ranked detector scales that reading as it does the mean. So without a noise floor, a new detector learns nothing before frame `persistence`. Clutter that only ever comes in shorter bursts is learned only from confirmed frames.
-- Clutter starts at 0, and can only raise a background. So with the memory on, the rate in textbook noise starts under the chosen one, at about a third of it for the default line at 0.001. A low quantile's false alarms come mostly from estimates that are far too low, and the memory stops those. So the rate starts at about a sixth at the quantile 0.25, and a hundredth at 0.01.
+- Clutter starts at 0, and can only raise a background. So with the memory on, the rate in single sweeps of textbook noise starts under the chosen one, at about a third of it for the default line at 0.001. A low quantile's false alarms come mostly from estimates that are far too low, and the memory stops those. So the rate starts at about a sixth at the quantile 0.25, and a hundredth at 0.01.
 - A signal that never goes away becomes clutter, since the readings alone can't tell the two apart. The user sets how long that takes, or turns the memory off.
 - A report may be confirmed late or out of order. Its alarms are counted again at the current multiplier, on the backgrounds that it reported. One that's confirmed twice counts twice, and one with another number of cells is refused. Nothing else checks that it came from this detector.
-- An alarm on a background of 0 counts toward a frame's having too many, but doesn't raise the multiplier, since no multiplier would stop it.
-- With no noise floor, stray counts among zeros may raise the multiplier, since a cell's clutter fades toward 0 without reaching it. It's for the user to set the floor, which depends on the readings' units.
+- With power, an alarm on a background of 0 counts toward a frame's having too many, but doesn't raise the multiplier, since no multiplier would stop it. With counts, it raises the multiplier like any other.
+- With power and no noise floor, stray readings among zeros may raise the multiplier, since a cell's clutter fades toward 0 without reaching it. It's for the user to set the floor, which depends on the readings' units.
