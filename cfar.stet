@@ -25,6 +25,7 @@ pub type BadSettings = settings.BadSettings
 pub type Clutter = clutter.Clutter
 pub type Method = neighborhood.Method
 pub type Multiplier = multiplier.Multiplier
+pub type Noise = settings.Noise
 pub type Settings = settings.Settings
 
 // A whole frame of such readings can be added up without overflow.
@@ -90,7 +91,7 @@ pub type Detector {
   claim @pasts.size == @edges.size
   claim @shape.rows == @settings.rows and @shape.columns == @settings.columns
   claim @shape.trains_every_cell()
-  claim settings.are_edges(@edges, @shape, @settings.method, @settings.false_alarm_rate)
+  claim settings.are_edges(@edges, @shape, @settings)
   claim if @settings.clutter is none { are_blank(@pasts) }
   // Clutter is only scaled for a detector that ranks.
   claim @scales.size

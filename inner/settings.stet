@@ -5,7 +5,15 @@ import ./multiplier { Edge, Multiplier }
 import ./neighborhood { Method }
 import ./rank
 import ./scale { Scale }
+import ./sweeps
 import ./theory
+
+// What a reading is when there's nothing there. With `power`, it's the mean of that many
+// independent sweeps, each exponentially distributed. The number needn't be whole, since sweeps may
+// overlap.
+pub type Noise = power(F64)
+
+const most_sweeps = 10_000.0
 
 // Start from `Settings.line` or `Settings.grid`.
 pub data Settings {
@@ -14,6 +22,7 @@ pub data Settings {
 
   // The share of cells that may raise an alarm when there's nothing there.
   false_alarm_rate: F64,
+  noise: Noise = :power(1.0),
   method: Method = :average,
 
   // With none, a cell's threshold doesn't depend on its past readings.
@@ -24,7 +33,7 @@ pub data Settings {
   noise_floor: F64 = 0.0,
 
   // A multiplier to carry on from, such as an earlier detector's. With none, it starts at the one
-  // that suits noise whose power is exponentially distributed.
+  // that suits the noise.
   first_multiplier: Multiplier? = none,
 }
 
@@ -53,6 +62,7 @@ pub type BadSettings =
   | bad_quantile
   | bad_clutter
   | bad_noise_floor
+  | bad_sweeps
 
 pub BadSettings is Shown {
   fn text(self) -> Text {
@@ -65,6 +75,7 @@ pub BadSettings is Shown {
       :bad_quantile => "the quantile has to be above 0, and at most 1"
       :bad_clutter => "the clutter's persistence and memory have to be at least 1 frame"
       :bad_noise_floor => "the noise floor has to be finite, and not negative"
+      :bad_sweeps => "the number of sweeps has to be from 1 to {most_sweeps}"
     }
   }
 }
@@ -91,9 +102,7 @@ pub fn start(settings: Settings) -> Start fails BadSettings {
       and if settings.clutter is some(rule) { rule.memory > 0 }
   }
 
-  claim if succeeds {
-    are_edges(result.edges, result.layout, settings.method, settings.false_alarm_rate)
-  }
+  claim if succeeds { are_edges(result.edges, result.layout, settings) }
 
   claim if succeeds and settings.first_multiplier is some(first) {
     identical(result.multiplier, first)
@@ -112,46 +121,52 @@ pub fn start(settings: Settings) -> Start fails BadSettings {
   if method is :ranked(quantile) and not (0.0 < quantile <= 1.0) { fail :bad_quantile }
   if clutter is some(rule) and (rule.persistence == 0 or rule.memory == 0) { fail :bad_clutter }
   if not (noise_floor >= 0.0 and noise_floor.is_finite()) { fail :bad_noise_floor }
+  :power(sweep_count) = settings.noise
+  if not (1.0 <= sweep_count <= most_sweeps) { fail :bad_sweeps }
 
   layout = Layout { rows, columns }
-  (in_middle, edges, most) = textbook_thresholds(layout, method, false_alarm_rate)
+  textbook = Textbook { sweeps: sweep_count, method, rate: false_alarm_rate }
+  (in_middle, edges, most) = textbook_thresholds(layout, textbook)
   var scales = List<Scale>()
   if method is :ranked(_) and clutter is not none {
-    for_mean = max(theory.average_multiplier(most, false_alarm_rate), multiplier.least)
+    for_mean = max(Textbook { ..textbook, method: :average }.exact(most), multiplier.least)
     scales = edges.map(edge => Scale.new(for_mean, edge))
   }
 
   Start { layout, multiplier: settings.first_multiplier else in_middle, edges, scales }
 }
 
+// What a textbook multiplier depends on, apart from the number of training cells.
+data Textbook { sweeps: F64, method: Method, rate: F64 }
+
 // Returns the multiplier for the cells that have the most training cells, each cell's edge
 // adjustment, and how many training cells that is.
-fn textbook_thresholds(layout: Layout, method: Method, rate: F64) -> (Multiplier, List<Edge>, Size)
+fn textbook_thresholds(layout: Layout, textbook: Textbook) -> (Multiplier, List<Edge>, Size)
     fails BadSettings {
   claim if succeeds {
     layout.trains_every_cell() and result.1.size == layout.cell_count()
   }
 
-  claim if succeeds { are_edges(result.1, layout, method, rate) }
+  claim if succeeds { are_power_edges(result.1, layout, textbook) }
 
   counts = training_counts(layout)
   if counts.find(0) is some(cell) { fail :no_training_cells(cell) }
   most = counts.max() else never
   prove counts == layout.training_areas()
-  in_middle = textbook_multiplier(method, rate, most) else fail :rate_too_low
+  in_middle = textbook.multiplier(most) else fail :rate_too_low
 
   // Many cells have the same count, and a ranked multiplier is slow to work out.
   var by_count = List<Edge?>.filled(most + 1, none), edges = List<Edge>()
   for cell, count in counts {
     invariant edges.size == cell and by_count.size == most + 1
-    invariant every at, known in edges { is_edge(known, method, rate, counts[at], most) }
+    invariant every at, known in edges { is_edge(known, textbook, counts[at], most) }
 
     invariant every at, entry in by_count {
-      if entry is some(known) { is_edge(known, method, rate, at, most) }
+      if entry is some(known) { is_edge(known, textbook, at, most) }
     }
 
     edge = by_count[count] else {
-      at_edge = textbook_multiplier(method, rate, count) else fail :rate_too_low
+      at_edge = textbook.multiplier(count) else fail :rate_too_low
       Edge.new(at_edge, in_middle)
     }
 
@@ -162,18 +177,29 @@ fn textbook_thresholds(layout: Layout, method: Method, rate: F64) -> (Multiplier
   (in_middle, edges, most)
 }
 
+pub spec fn are_edges(edges: [Edge], layout: Layout, settings: Settings) -> Bool {
+  :power(sweep_count) = settings.noise
+  textbook = Textbook {
+    sweeps: sweep_count,
+    method: settings.method,
+    rate: settings.false_alarm_rate,
+  }
+
+  are_power_edges(edges, layout, textbook)
+}
+
 // Each cell's edge follows from its own number of training cells, and the most that any cell has.
-pub spec fn are_edges(edges: [Edge], layout: Layout, method: Method, rate: F64) -> Bool {
+spec fn are_power_edges(edges: [Edge], layout: Layout, textbook: Textbook) -> Bool {
   counts = layout.training_areas()
   edges.size == counts.size
     and counts.max() is some(most)
-    and every cell, edge in edges { is_edge(edge, method, rate, counts[cell], most) }
+    and every cell, edge in edges { is_edge(edge, textbook, counts[cell], most) }
 }
 
-spec fn is_edge(edge: Edge, method: Method, rate: F64, count: Int, most: Int) -> Bool {
+spec fn is_edge(edge: Edge, textbook: Textbook, count: Int, most: Int) -> Bool {
   0 < count <= most <= max_cells
-    and textbook_multiplier(method, rate, count) is some(at_edge)
-    and textbook_multiplier(method, rate, most) is some(in_middle)
+    and textbook.multiplier(count) is some(at_edge)
+    and textbook.multiplier(most) is some(in_middle)
     and identical(edge.margin, at_edge - 1.0)
     and identical(edge.factor, edge.margin / (in_middle - 1.0))
 }
@@ -190,14 +216,22 @@ fn training_counts(layout: Layout) -> List<Size> {
 }
 
 // Returns none if the rate needs more than the greatest multiplier.
-fn textbook_multiplier(method: Method, rate: F64, count: Size) -> Multiplier? {
+fn Textbook.multiplier(self, count: Size) -> Multiplier? {
   require count > 0
 
-  exact = match method {
-    :average => theory.average_multiplier(count, rate)
-    :ranked(quantile) => theory.ranked_multiplier(count, rank.rank_of(quantile, count), rate)
-  }
-
   // A very high rate would put the threshold under the background. A lower rate is tolerable too.
-  Multiplier.of(max(exact, multiplier.least))
+  Multiplier.of(max(@exact(count), multiplier.least))
+}
+
+fn Textbook.exact(self, count: Size) -> F64 {
+  require count > 0
+
+  match @method {
+    :average if @sweeps == 1.0 => theory.average_multiplier(count, @rate)
+    :average => sweeps.average_multiplier(@sweeps, count, @rate)
+    :ranked(quantile) if @sweeps == 1.0 =>
+      theory.ranked_multiplier(count, rank.rank_of(quantile, count), @rate)
+    :ranked(quantile) =>
+      sweeps.ranked_multiplier(@sweeps, count, rank.rank_of(quantile, count), @rate)
+  }
 }

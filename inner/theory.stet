@@ -1,5 +1,5 @@
-// The multipliers that give a false alarm rate in textbook noise, whose power is exponentially
-// distributed and independent from cell to cell.
+// The multipliers that give a false alarm rate in one sweep of textbook noise, whose power is
+// exponentially distributed and independent from cell to cell.
 
 // For the mean of `count` cells, the rate is (1 + multiplier / count) ^ -count.
 pub fn average_multiplier(count: Int, rate: F64) -> F64 {

@@ -126,6 +126,7 @@ test "the default settings are those in README.md" {
     rows: Axis { cells: 20, guard: 2, training: 4 },
     columns: Axis { cells: 30, guard: 2, training: 4 },
     false_alarm_rate: 1e-3,
+    noise: :power(1.0),
     method: :average,
     clutter: Clutter { persistence: 8, memory: 32 },
     noise_floor: 0.0,

@@ -14,6 +14,23 @@ pub fn noise(edit rng: random.Rng, cells: Size) -> List<F64> {
   List.filled_by(cells, _ => -(1.0 - rng.float()).ln())
 }
 
+// The mean of that many sweeps of textbook noise, which needn't be whole (Marsaglia and Tsang,
+// 2000).
+pub fn mean_of_sweeps(edit rng: random.Rng, sweeps: F64) -> F64 {
+  center = sweeps - 1.0 / 3.0
+  loop {
+    normal = rng.normal()
+    cube = (1.0 + normal / (9.0 * center).sqrt()).powi(3)
+    if cube > 0.0 and rng.float().ln() < 0.5 * normal * normal + center * (1.0 - cube + cube.ln()) {
+      return center * cube / sweeps
+    }
+  }
+}
+
+pub fn averaged_noise(edit rng: random.Rng, cells: Size, sweeps: F64) -> List<F64> {
+  List.filled_by(cells, _ => mean_of_sweeps(edit rng, sweeps))
+}
+
 pub type Noise = textbook | spiky | steady
 
 pub fn frame_of(kind: Noise, edit rng: random.Rng, cells: Size) -> List<F64> {

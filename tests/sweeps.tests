@@ -1,0 +1,73 @@
+// A detector that's told how many sweeps each reading is the mean of.
+import cfar { Axis, Detector, Method, Settings }
+import random
+import ./frames { averaged_noise, flat_with }
+
+const methods: List<Method> = [:average, :ranked(0.25), :ranked(0.5), :ranked(0.75), :ranked(1.0)]
+
+fn line_of(sweeps: F64, method: Method, rate: F64 = 1e-3) -> Settings {
+  Settings { ..Settings.line(256, rate), noise: :power(sweeps), method }
+}
+
+// The thresholds in the middle of the line and at its end, when every cell reads 1.
+fn first_thresholds(sweeps: F64, method: Method) -> (Text, Text) {
+  var detector = Detector.new(line_of(sweeps, method, 1e-6))
+  thresholds = detector.detect(flat_with(256, [])).thresholds
+  (thresholds[100].to_fixed(3), thresholds[0].to_fixed(3))
+}
+
+test "the first thresholds suit the number of sweeps" {
+  expect first_thresholds(16.0, :average) == ("2.736", "2.810")
+  expect first_thresholds(16.0, :ranked(0.5)) == ("2.864", "3.014")
+  expect first_thresholds(2.5, :average).0 == "7.965"
+  expect first_thresholds(10_000.0, :average).0 == "1.049"
+  expect first_thresholds(1.0, :average).0 == "17.278"
+}
+
+test "with the memory off, 16 sweeps raise alarms at the chosen rate" {
+  set_time_limit(120s)
+  var detector = Detector.new(Settings { ..line_of(16.0, each(methods)), clutter: none })
+  var rng = random.new(1), alarms = 0
+  for frame_number in 0..4000 {
+    report = detector.detect(averaged_noise(edit rng, 256, 16.0))
+    if frame_number >= 500 { alarms += report.alarm_count() }
+  }
+
+  expect 0.0008 <= F64(alarms) / (256.0 * 3500.0) <= 0.0012
+}
+
+test "any number of sweeps gives the chosen rate all over a grid, even in its corners" {
+  set_time_limit(120s)
+  sweeps = each(2.5, 10_000.0)
+  var detector = Detector.new(Settings {
+    rows: Axis { cells: 5, guard: 0, training: 2 },
+    columns: Axis { cells: 6, guard: 1, training: 1 },
+    false_alarm_rate: 0.02,
+    noise: :power(sweeps),
+    method: each(Method.average, Method.ranked(0.75)),
+    clutter: none,
+  })
+
+  var rng = random.new(1), alarms = List.filled(30, 0)
+  for _ in 0..20_000 {
+    for detection in detector.detect(averaged_noise(edit rng, 30, sweeps)).detections {
+      for cell in detection.cells { alarms[cell] += 1 }
+    }
+  }
+
+  // Each cell should have 400, with a standard deviation of 20, and so 110 for all of them.
+  for count in alarms { expect 330 <= count <= 470 }
+  expect 11_600 <= alarms.sum() <= 12_400
+}
+
+test "a number of sweeps that's out of range is refused" {
+  sweeps = each(0.5, 10_001.0, F64.nan(), F64.infinity(), -1.0)
+  expect Detector.new(line_of(sweeps, :average)) fails :bad_sweeps
+  expect "{cfar.BadSettings.bad_sweeps}" == "the number of sweeps has to be from 1 to 10000"
+}
+
+test "a rate that needs too great a multiplier is refused" {
+  settings = Settings { ..Settings.line(6, 5e-324), method: each(methods) }
+  expect Detector.new(Settings { ..settings, noise: :power(1.5) }) fails :rate_too_low
+  expect Detector.new(Settings { ..settings, noise: :power(10_000.0) }).multiplier < 2.0
+}
