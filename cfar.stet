@@ -246,7 +246,7 @@ pub fn Detector.forget_clutter(edit self) {
   claim are_blank(@pasts) and are_still(@scales)
 
   @pasts.fill(Past {})
-  @scales = @scales.map(scale => Scale { up: scale.up, down: scale.down })
+  @scales = @scales.map(scale => Scale { ..scale, swing: 0.0, last: 0.0 })
 }
 
 fn Detector.background(self, cell: Size, estimate: F64) -> F64 {

@@ -15,16 +15,23 @@ pub data Scale {
   up: Amount,
   down: Amount,
 
+  // The mean of textbook noise over its standard deviation, which is the sweeps' square root.
+  steadiness: Amount,
+
   // A moving average of how far each learned reading moved, and the last of those readings. The
-  // swing is 0 if they're steady, and a little over their mean in textbook noise.
+  // swing is 0 if they're steady, and a little over their standard deviation in textbook noise.
   swing: Amount = 0.0,
   last: F64 = 0.0,
 }
 
 // `for_mean` is an averaging detector's textbook multiplier.
-pub fn Scale.new(for_mean: F64, edge: Edge) -> Scale {
+pub fn Scale.new(for_mean: F64, edge: Edge, sweeps: F64) -> Scale {
   in_textbook = for_mean / (1.0 + edge.margin)
-  Scale { up: max(in_textbook.cbrt() - 1.0, 0.0), down: max(1.0 / in_textbook - 1.0, 0.0) }
+  Scale {
+    up: max(in_textbook.cbrt() - 1.0, 0.0),
+    down: max(1.0 / in_textbook - 1.0, 0.0),
+    steadiness: sweeps.sqrt(),
+  }
 }
 
 // `ratio` is that of the cell's threshold to its background.
@@ -46,7 +53,8 @@ fn Scale.lowered(self, edge: Edge, ratio: F64) -> F64 {
 // to say. The cube root of a noisy power is close to normal (Wilson and Hilferty, 1931), so a
 // quantile's cube root grows about in step with the swing.
 fn Scale.raised(self, level: F64) -> F64 {
-  share = if @swing < level { @swing / level } else { 1.0 }
+  swing = @swing * @steadiness
+  share = if swing < level { swing / level } else { 1.0 }
   root = 1.0 + @up * share
   root * root * root
 }

@@ -130,7 +130,7 @@ pub fn start(settings: Settings) -> Start fails BadSettings {
   var scales = List<Scale>()
   if method is :ranked(_) and clutter is not none {
     for_mean = max(Textbook { ..textbook, method: :average }.exact(most), multiplier.least)
-    scales = edges.map(edge => Scale.new(for_mean, edge))
+    scales = edges.map(edge => Scale.new(for_mean, edge, sweep_count))
   }
 
   Start { layout, multiplier: settings.first_multiplier else in_middle, edges, scales }

@@ -2,6 +2,9 @@
 import cfar { Report }
 import random
 
+// The cells of a 256-cell line in which tests put peaks or clutter.
+pub const marked: List<Int> = [20, 60, 100, 140, 180, 220]
+
 // A frame of ones, but for the given cells.
 pub fn flat_with(cells: Size, peaks: [(Int, F64)]) -> List<F64> {
   var frame = List.filled(cells, 1.0)

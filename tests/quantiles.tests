@@ -1,10 +1,9 @@
 // The clutter memory serves a ranked detector as it does an averaging one, at any quantile.
 import cfar { Axis, Clutter, Detector, Method, Settings }
 import random
-import ./frames { Noise, flat_with, found, frame_of, noise }
+import ./frames { Noise, flat_with, found, frame_of, marked, noise }
 
 const quantiles: List<F64> = [0.25, 0.5, 0.75, 0.95, 1.0]
-const marked: List<Int> = [20, 60, 100, 140, 180, 220]
 
 fn ranked_line(cells: Size, quantile: F64) -> Settings {
   Settings { ..Settings.line(cells, 1e-3), method: :ranked(quantile) }

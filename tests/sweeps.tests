@@ -1,7 +1,7 @@
 // A detector that's told how many sweeps each reading is the mean of.
 import cfar { Axis, Detector, Method, Settings }
 import random
-import ./frames { averaged_noise, flat_with }
+import ./frames { averaged_noise, flat_with, found, marked }
 
 const methods: List<Method> = [:average, :ranked(0.25), :ranked(0.5), :ranked(0.75), :ranked(1.0)]
 
@@ -70,4 +70,59 @@ test "a rate that needs too great a multiplier is refused" {
   settings = Settings { ..Settings.line(6, 5e-324), method: each(methods) }
   expect Detector.new(Settings { ..settings, noise: :power(1.5) }) fails :rate_too_low
   expect Detector.new(Settings { ..settings, noise: :power(10_000.0) }).multiplier < 2.0
+}
+
+// The share of the marked cells that raise an alarm in every `period`th frame, where `mark` is
+// applied to their noise. The first 500 of 4000 frames are left out.
+fn marked_share(settings: Settings, sweeps: F64, period: Int, mark: fn(F64) -> F64) -> F64 {
+  var detector = Detector.new(settings), rng = random.new(2), alarms = 0
+  for frame_number in 0..4000 {
+    var frame = averaged_noise(edit rng, 256, sweeps)
+    is_marked = frame_number % period == 0
+    if is_marked {
+      for cell in marked { frame[cell] = mark(frame[cell]) }
+    }
+
+    report = detector.detect(frame)
+    if is_marked and frame_number >= 500 {
+      alarms += marked.count(cell => frame[cell] > report.thresholds[cell])
+    }
+  }
+
+  F64(alarms) / F64(marked.size * 3500 / period)
+}
+
+test "clutter that fluctuates like the noise raises an alarm in at most one frame of a hundred" {
+  set_time_limit(120s)
+  sweeps = each(2.5, 16.0, 10_000.0)
+  expect marked_share(line_of(sweeps, each(methods)), sweeps, 1, reading => reading * 1000.0)
+    <= 0.01
+}
+
+// Each peak is 6 standard deviations high.
+test "the memory misses few of the plain peaks that are found without it" {
+  set_time_limit(120s)
+  (sweeps, peak) = each((16.0, 1.5), (10_000.0, 0.06))
+  settings = line_of(sweeps, each(methods))
+  without = marked_share(Settings { ..settings, clutter: none }, sweeps, 20, x => x + peak)
+  expect without >= 0.8
+  expect marked_share(settings, sweeps, 20, x => x + peak) >= without - 0.1
+}
+
+test "steady clutter stops being reported, however narrow the margin" {
+  var detector = Detector.new(line_of(each(16.0, 10_000.0), each(methods)))
+  reports =
+    List.filled_by(400, _ => found(detector.detect(flat_with(256, [(50, 100.0)]))).has([50]))
+  expect not reports[..8].has(false) and not reports[300..].has(true)
+}
+
+test "a detector that has forgotten its clutter answers like a new one" {
+  var used = Detector.new(line_of(16.0, each(methods))), rng = random.new(3)
+  var fresh = copy used
+  for _ in 0..50 { _ = used.detect(averaged_noise(edit rng, 256, 16.0)) }
+  used.forget_clutter()
+  for _ in 0..150 {
+    frame = averaged_noise(edit rng, 256, 16.0)
+    expect used.detect(frame).thresholds == fresh.detect(frame).thresholds
+  }
 }
