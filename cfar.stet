@@ -13,9 +13,10 @@ must terminate
 part rules
 
 import ./inner/clutter { Past, Sample }
+import ./inner/curve { Edges }
 import ./inner/groups
 import ./inner/layout
-import ./inner/multiplier { Edge }
+import ./inner/multiplier
 import ./inner/neighborhood
 import ./inner/scale { Scale }
 import ./inner/settings
@@ -81,21 +82,21 @@ pub type Detector {
   // A threshold is this many times its cell's background, with an adjustment near an edge.
   pub readonly multiplier: Multiplier,
   internal readonly shape: layout.Layout,
-  internal readonly edges: List<Edge>,
+  internal readonly edges: Edges,
   internal readonly pasts: List<Past>,
   internal readonly scales: List<Scale>,
 }
   claim 0.0 < @settings.false_alarm_rate < 1.0 and @settings.noise_floor >= 0.0
   claim if @settings.clutter is some(rule) { rule.memory > 0 }
-  claim @edges.size == @settings.rows.cells * @settings.columns.cells
-  claim @pasts.size == @edges.size
+  claim @edges.size() == @settings.rows.cells * @settings.columns.cells
+  claim @pasts.size == @edges.size()
   claim @shape.rows == @settings.rows and @shape.columns == @settings.columns
   claim @shape.trains_every_cell()
   claim settings.are_edges(@edges, @shape, @settings)
   claim if @settings.clutter is none { are_blank(@pasts) }
   // Clutter is only scaled for a detector that ranks.
   claim @scales.size
-    == if @settings.method is :average or @settings.clutter is none { 0 } else { @edges.size }
+    == if @settings.method is :average or @settings.clutter is none { 0 } else { @edges.size() }
   // Only a confirmed frame moves the multiplier, and nothing changes the settings.
   claim every method except [confirm_empty] { identical(@multiplier, old @multiplier) }
   claim every method {
@@ -117,7 +118,7 @@ pub fn Detector.new(chosen: Settings) -> Detector fails BadSettings {
   }
 
   start = settings.start(chosen)
-  pasts = List.filled(start.edges.size, Past {})
+  pasts = List.filled(start.edges.size(), Past {})
   Detector {
     settings: chosen,
     multiplier: start.multiplier,
@@ -130,7 +131,7 @@ pub fn Detector.new(chosen: Settings) -> Detector fails BadSettings {
 
 // Finds the peaks in the next frame, and learns its clutter. A grid's readings go a row at a time.
 pub fn Detector.detect(edit self, frame: [F64]) -> Report fails BadFrame {
-  claim fails == (frame.size != old @edges.size or not frame.all(x => 0.0 <= x <= 1e290))
+  claim fails == (frame.size != old @edges.size() or not frame.all(x => 0.0 <= x <= 1e290))
   claim if fails { identical(self, old self) }
   claim identical(self, Detector { ..old self, pasts: @pasts, scales: @scales })
   claim if succeeds { identical(result.readings, frame) }
@@ -165,7 +166,7 @@ pub fn Detector.detect(edit self, frame: [F64]) -> Report fails BadFrame {
     }
   }
 
-  cell_count = @edges.size
+  cell_count = @edges.size()
   if frame.size != cell_count { fail :wrong_size(cell_count) }
   if frame.find_where(reading => not (0.0 <= reading <= max_reading)) is some(cell) {
     fail :bad_reading(cell)
@@ -195,7 +196,7 @@ pub fn Detector.confirm_empty(edit self, report: Report) fails BadFrame {
   spec alarms_then = cells_above(report.readings, report.thresholds)
   spec alarms_now = cells_above(report.readings, (old self).thresholds_by_rule(report.backgrounds))
 
-  claim fails == (report.readings.size != old @edges.size)
+  claim fails == (report.readings.size != old @edges.size())
   claim if fails { identical(self, old self) }
 
   // Too many alarms never lower the multiplier, and only too many can raise it.
@@ -222,7 +223,7 @@ pub fn Detector.confirm_empty(edit self, report: Report) fails BadFrame {
     }
   }
 
-  if report.readings.size != @edges.size { fail :wrong_size(@edges.size) }
+  if report.readings.size != @edges.size() { fail :wrong_size(@edges.size()) }
 
   // The alarms are counted again, so that a batch of old reports doesn't correct one error many
   // times over.
@@ -238,7 +239,7 @@ pub fn Detector.confirm_empty(edit self, report: Report) fails BadFrame {
 }
 
 // How many cells of an empty frame may raise an alarm, on average. Any more are too many.
-pub fn Detector.allowed_alarms(self) -> F64 { @settings.false_alarm_rate * F64(@edges.size) }
+pub fn Detector.allowed_alarms(self) -> F64 { @settings.false_alarm_rate * F64(@edges.size()) }
 
 // Forgets every cell's past, as after the sensor has been moved or retuned. The multiplier stays.
 pub fn Detector.forget_clutter(edit self) {
@@ -257,26 +258,27 @@ fn Detector.background(self, cell: Size, estimate: F64) -> F64 {
 
 // What a cell's clutter level is multiplied by, to make a background.
 internal fn Detector.scale(self, cell: Size) -> F64 {
-  require cell < @edges.size
+  require cell < @edges.size()
   claim identical(result, @scale_by_rule(cell))
 
   if @scales.is_empty() { return 1.0 }
-  edge = @edges[cell]
+  :power(edges) = @edges
+  edge = edges[cell]
   @scales[cell].factor(@pasts[cell].level, edge, multiplier.threshold_ratio(@multiplier, edge))
 }
 
 fn Detector.thresholds(self, backgrounds: [F64]) -> List<F64> {
-  require backgrounds.size == @edges.size
+  require backgrounds.size == @edges.size()
   claim identical(result, @thresholds_by_rule(backgrounds))
 
   List.filled_by(backgrounds.size, cell => @threshold(cell, backgrounds[cell]))
 }
 
 internal fn Detector.threshold(self, cell: Size, background: F64) -> F64 {
-  require cell < @edges.size
+  require cell < @edges.size()
   claim identical(result, @threshold_by_rule(cell, background))
 
-  multiplier.threshold(background, @multiplier, @edges[cell])
+  @edges.curve(cell, @multiplier).threshold(background)
 }
 
 inline fn Detector.remember(edit self, frame: [F64], thresholds: [F64], is_scaled: Bool) {
@@ -297,7 +299,7 @@ inline fn Detector.remember(edit self, frame: [F64], thresholds: [F64], is_scale
     sample = Sample {
       reading,
       is_alarm: reading > thresholds[cell],
-      ratio: multiplier.threshold_ratio(@multiplier, @edges[cell]),
+      curve: @edges.curve(cell, @multiplier),
       scale: if is_scaled { @scale(cell) } else { 1.0 },
       noise_floor: @settings.noise_floor,
     }

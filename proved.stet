@@ -2,8 +2,8 @@
 import ./cfar { Detector, Report, Settings }
 import ./inner/average
 import ./inner/clutter
+import ./inner/curve
 import ./inner/layout { differ_only_near }
-import ./inner/multiplier
 import ./inner/rank
 
 // A cell never contributes to its own neighborhood estimate. Whatever it and its guard cells read,
@@ -48,11 +48,10 @@ pub fn thresholds_with_and_without_clutter(
 
   report = detector.detect(frame)
   alone = max(report.neighborhoods[cell], detector.settings.noise_floor)
-  proof multiplier.background_raises(
+  proof curve.background_raises(
+    detector.edges.curve(cell, detector.multiplier),
     alone,
     report.backgrounds[cell],
-    detector.multiplier,
-    detector.edges[cell],
   )
   (report.thresholds[cell], detector.threshold(cell, alone))
 }

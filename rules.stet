@@ -44,28 +44,25 @@ spec fn are_placed(detections: [Detection], width: Int) -> Bool {
   }
 }
 
-// A threshold is its background times the multiplier, whose margin above 1 is scaled near an edge.
+// A threshold follows from its background, the multiplier and the cell's place.
 spec fn Detector.threshold_by_rule(self, cell: Int, background: F64) -> F64 {
-  require 0 <= cell < @edges.size
+  require 0 <= cell < @edges.size()
 
-  background * multiplier.ratio(@multiplier, @edges[cell])
+  @edges.curve(cell, @multiplier).by_rule(background)
 }
 
 internal spec fn Detector.thresholds_by_rule(self, backgrounds: [F64]) -> [F64] {
-  range_list(0, min(backgrounds.size, @edges.size))
+  range_list(0, min(backgrounds.size, @edges.size()))
     .map(cell => @threshold_by_rule(cell, backgrounds[cell]))
 }
 
 // Only a ranked detector scales its clutter.
 spec fn Detector.scale_by_rule(self, cell: Int) -> F64 {
-  require 0 <= cell < @edges.size
+  require 0 <= cell < @edges.size()
 
   if @settings.method is :average or @settings.clutter is none { return 1.0 }
-  @scales[cell].factor(
-    @pasts[cell].level,
-    @edges[cell],
-    multiplier.ratio(@multiplier, @edges[cell]),
-  )
+  :power(edges) = @edges
+  @scales[cell].factor(@pasts[cell].level, edges[cell], multiplier.ratio(@multiplier, edges[cell]))
 }
 
 // A cell's scale takes in just the readings that its level does.
@@ -94,13 +91,12 @@ internal spec fn Detector.sample_by_rule(
   reading: clutter.Reading,
   threshold: F64,
 ) -> Sample {
-  require 0 <= cell < @edges.size
+  require 0 <= cell < @edges.size()
 
-  ratio = multiplier.ratio(@multiplier, @edges[cell])
   Sample {
     reading,
     is_alarm: reading > threshold,
-    ratio,
+    curve: @edges.curve(cell, @multiplier),
     scale: @scale_by_rule(cell),
     noise_floor: @settings.noise_floor,
   }
@@ -109,7 +105,7 @@ internal spec fn Detector.sample_by_rule(
 // No cell has a lower threshold than in the other detector, on the same background.
 spec fn Detector.is_as_strict_as(self, other: Detector) -> Bool {
   opaque
-  @edges.size == other.edges.size and every cell in 0..@edges.size {
+  @edges.size() == other.edges.size() and every cell in 0..@edges.size() {
     every background: F64 {
       if background > 0.0 {
         @threshold_by_rule(cell, background) >= other.threshold_by_rule(cell, background)
@@ -125,14 +121,14 @@ proof fn higher_is_stricter(high: Detector, low: Detector) {
 
   claim high.is_as_strict_as(low)
 
-  prove every cell in 0..low.edges.size {
+  prove every cell in 0..low.edges.size() {
     every background: F64 {
       if background > 0.0 {
         high.threshold_by_rule(cell, background) >= low.threshold_by_rule(cell, background)
       }
     }
   } by {
-    multiplier.threshold_rises(background, low.multiplier, high.multiplier, low.edges[cell])
+    curve.multiplier_raises(low.edges, cell, background, low.multiplier, high.multiplier)
   }
 }
 

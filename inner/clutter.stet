@@ -1,6 +1,8 @@
 // What each cell remembers of its own past.
 part proofs/clutter
 
+import ./curve { Curve }
+
 // A cell's clutter level is a moving average of its readings, over about `memory` frames. A reading
 // above the threshold is left out, until the cell has been above it `persistence` frames in a row.
 // So is one that's far above the cell's own past, until the cell has stayed that high for as long.
@@ -17,12 +19,12 @@ pub data Past { level: F64 = 0.0, streak: Size = 0, rise: Rise = Rise {} }
 // run that was completed, so a burst that's shorter than a run can't raise it.
 pub data Rise { frames: Size = 0, lowest: Reading = 0.0, lasting: Reading = 0.0 }
 
-// What the detector makes of one cell in one frame. `ratio` is that of its threshold to its
+// What the detector makes of one cell in one frame. `curve` gives its threshold on any
 // background, and `scale` turns a level from its past into a background.
-pub data Sample { reading: Reading, is_alarm: Bool, ratio: F64, scale: F64, noise_floor: F64 }
+pub data Sample { reading: Reading, is_alarm: Bool, curve: Curve, scale: F64, noise_floor: F64 }
 
 // The reading would be an alarm on this background, whatever the cell's neighbors read.
-fn Sample.is_far_above(self, background: F64) -> Bool { @reading > background * @ratio }
+fn Sample.is_far_above(self, background: F64) -> Bool { @reading > @curve.threshold(background) }
 
 // Returns the cell's new past, and whether it learned the reading.
 pub fn after_frame(past: Past, rule: Clutter, sample: Sample) -> (Past, Bool) {
@@ -77,8 +79,8 @@ pub spec fn follows_frame(now: Past, was: Past, rule: Clutter, sample: Sample) -
 
 pub spec fn is_learned(now: Past, was: Past, rule: Clutter, sample: Sample) -> Bool {
   in_a_row = alarms_in_a_row(was, sample)
-  is_sudden =
-    reads_high(was, sample) and sample.reading > now.rise.lasting * sample.scale * sample.ratio
+  is_sudden = reads_high(was, sample)
+    and sample.reading > sample.curve.by_rule(now.rise.lasting * sample.scale)
   (in_a_row == 0 or in_a_row >= rule.persistence) and not is_sudden
 }
 
@@ -87,8 +89,8 @@ spec fn alarms_in_a_row(was: Past, sample: Sample) -> Int {
 }
 
 spec fn reads_high(was: Past, sample: Sample) -> Bool {
-  Sample { reading, ratio, scale, noise_floor, .. } = sample
-  reading > was.level * scale * ratio and reading > noise_floor * ratio
+  sample.reading > sample.curve.by_rule(was.level * sample.scale)
+    and sample.reading > sample.curve.by_rule(sample.noise_floor)
 }
 
 // The rule for what it does if the frame is then confirmed to have been empty.

@@ -1,5 +1,6 @@
 // What a user chooses for a detector, and what follows from it before any frame is seen.
 import ./clutter { Clutter }
+import ./curve { Edges }
 import ./layout { Axis, Layout, max_cells }
 import ./multiplier { Edge, Multiplier }
 import ./neighborhood { Method }
@@ -84,7 +85,7 @@ pub BadSettings is Shown {
 pub data Start {
   layout: Layout,
   multiplier: Multiplier,
-  edges: List<Edge>,
+  edges: Edges,
 
   // This is empty unless the detector ranks and remembers clutter.
   scales: List<Scale>,
@@ -96,7 +97,7 @@ pub fn start(settings: Settings) -> Start fails BadSettings {
     result.layout.rows == settings.rows
       and result.layout.columns == settings.columns
       and result.layout.trains_every_cell()
-      and result.edges.size == result.layout.cell_count()
+      and result.edges.size() == result.layout.cell_count()
       and 0.0 < settings.false_alarm_rate < 1.0
       and settings.noise_floor >= 0.0
       and if settings.clutter is some(rule) { rule.memory > 0 }
@@ -110,7 +111,7 @@ pub fn start(settings: Settings) -> Start fails BadSettings {
 
   claim if succeeds {
     is_scaled = settings.method is :ranked(_) and settings.clutter is not none
-    result.scales.size == (if is_scaled { result.edges.size } else { 0 })
+    result.scales.size == (if is_scaled { result.edges.size() } else { 0 })
       and every scale in result.scales { scale.swing == 0.0 and scale.last == 0.0 }
   }
 
@@ -133,7 +134,12 @@ pub fn start(settings: Settings) -> Start fails BadSettings {
     scales = edges.map(edge => Scale.new(for_mean, edge, sweep_count))
   }
 
-  Start { layout, multiplier: settings.first_multiplier else in_middle, edges, scales }
+  Start {
+    layout,
+    multiplier: settings.first_multiplier else in_middle,
+    edges: :power(edges),
+    scales,
+  }
 }
 
 // What a textbook multiplier depends on, apart from the number of training cells.
@@ -177,7 +183,8 @@ fn textbook_thresholds(layout: Layout, textbook: Textbook) -> (Multiplier, List<
   (in_middle, edges, most)
 }
 
-pub spec fn are_edges(edges: [Edge], layout: Layout, settings: Settings) -> Bool {
+pub spec fn are_edges(all: Edges, layout: Layout, settings: Settings) -> Bool {
+  :power(edges) = all
   :power(sweep_count) = settings.noise
   textbook = Textbook {
     sweeps: sweep_count,

@@ -22,16 +22,17 @@ pub proof fn burst_is_sudden(
   before: F64,
   count: Int,
 ) {
-  require follows_frame(now, was, rule, sample), 1.0 <= sample.ratio <= 1.0 + 1e108
+  require follows_frame(now, was, rule, sample)
   require not (sample.scale < 0.0)
   require was.rise.goes_back_to(before, count), 0 <= count, count + 1 < rule.persistence
-  require sample.reading > before * sample.scale * sample.ratio
-  require sample.reading > was.level * sample.scale * sample.ratio,
-    sample.reading > sample.noise_floor * sample.ratio
+  require sample.reading > sample.curve.by_rule(before * sample.scale)
+  require sample.reading > sample.curve.by_rule(was.level * sample.scale),
+    sample.reading > sample.curve.by_rule(sample.noise_floor)
   claim now.rise.goes_back_to(before, count + 1) and identical(now.level, was.level)
   claim not is_learned(now, was, rule, sample)
 
   prove 0.0 <= now.rise.lasting <= before
   prove 0.0 <= now.rise.lasting * sample.scale <= before * sample.scale
-  prove now.rise.lasting * sample.scale * sample.ratio <= before * sample.scale * sample.ratio
+
+  curve.background_raises(sample.curve, now.rise.lasting * sample.scale, before * sample.scale)
 }

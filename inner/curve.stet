@@ -1,0 +1,34 @@
+// How a background becomes a threshold, for each kind of noise.
+part proofs/curve
+
+import ./multiplier { Edge, Multiplier }
+
+// What each cell's threshold needs, for its number of training cells.
+pub type Edges = power(List<Edge>)
+
+pub fn Edges.size(self) -> Size {
+  match self {
+    :power(edges) => edges.size
+  }
+}
+
+// One cell's threshold, as a function of its background.
+pub type Curve = power(Multiplier, Edge)
+
+pub inline fn Edges.curve(self, cell: Size, at: Multiplier) -> Curve {
+  require cell < @size()
+
+  match self {
+    :power(edges) => :power(at, edges[cell])
+  }
+}
+
+pub inline fn Curve.threshold(self, background: F64) -> F64 {
+  claim identical(result, @by_rule(background))
+  claim if background >= 0.0 { result >= background }
+  claim if background.is_nan() { result.is_nan() }
+
+  match self {
+    :power(at, edge) => multiplier.threshold(background, at, edge)
+  }
+}
