@@ -1,8 +1,9 @@
 // Finds small peaks on a background that varies from place to place, at a constant false alarm
 // rate (CFAR).
 //
-// Each cell of a line or a grid gets its own threshold, which is a multiple of its background.
-// Readings are on a linear scale, such as power or counts, and not in decibels.
+// Each cell of a line or a grid gets its own threshold, which is a multiple of its background, or
+// for counts, its background plus a margin. Readings are on a linear scale, such as power or
+// counts, and not in decibels.
 
 pub module
 
@@ -79,7 +80,8 @@ pub fn Report.alarm_count(self) -> Int { count_above(@readings, @thresholds) }
 pub type Detector {
   pub readonly settings: Settings,
 
-  // A threshold is this many times its cell's background, with an adjustment near an edge.
+  // A threshold is this many times its cell's background, with an adjustment near an edge. For
+  // counts, a threshold's margin is its starting size times this less 1.
   pub readonly multiplier: Multiplier,
   internal readonly shape: layout.Layout,
   internal readonly edges: Edges,
@@ -94,6 +96,7 @@ pub type Detector {
   claim @shape.trains_every_cell()
   claim settings.are_edges(@edges, @shape, @settings)
   claim if @settings.clutter is none { are_blank(@pasts) }
+  claim if @settings.noise is :counts { @settings.method is :average }
   // Clutter is only scaled for a detector that ranks.
   claim @scales.size
     == if @settings.method is :average or @settings.clutter is none { 0 } else { @edges.size() }
@@ -262,7 +265,7 @@ internal fn Detector.scale(self, cell: Size) -> F64 {
   claim identical(result, @scale_by_rule(cell))
 
   if @scales.is_empty() { return 1.0 }
-  :power(edges) = @edges
+  :power(edges) = @edges else never
   edge = edges[cell]
   @scales[cell].factor(@pasts[cell].level, edge, multiplier.threshold_ratio(@multiplier, edge))
 }

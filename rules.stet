@@ -61,7 +61,7 @@ spec fn Detector.scale_by_rule(self, cell: Int) -> F64 {
   require 0 <= cell < @edges.size()
 
   if @settings.method is :average or @settings.clutter is none { return 1.0 }
-  :power(edges) = @edges
+  :power(edges) = @edges else return 1.0
   @scales[cell].factor(@pasts[cell].level, edges[cell], multiplier.ratio(@multiplier, edges[cell]))
 }
 

@@ -2,24 +2,27 @@
 part proofs/curve
 
 import ./multiplier { Edge, Multiplier }
+import ./poisson { Margin }
 
 // What each cell's threshold needs, for its number of training cells.
-pub type Edges = power(List<Edge>)
+pub type Edges = power(List<Edge>) | counts(List<Margin>)
 
 pub fn Edges.size(self) -> Size {
   match self {
     :power(edges) => edges.size
+    :counts(margins) => margins.size
   }
 }
 
 // One cell's threshold, as a function of its background.
-pub type Curve = power(Multiplier, Edge)
+pub type Curve = power(Multiplier, Edge) | counts(Multiplier, Margin)
 
 pub inline fn Edges.curve(self, cell: Size, at: Multiplier) -> Curve {
   require cell < @size()
 
   match self {
     :power(edges) => :power(at, edges[cell])
+    :counts(margins) => :counts(at, margins[cell])
   }
 }
 
@@ -30,5 +33,6 @@ pub inline fn Curve.threshold(self, background: F64) -> F64 {
 
   match self {
     :power(at, edge) => multiplier.threshold(background, at, edge)
+    :counts(at, margin) => background + (at - 1.0) * margin.above(background)
   }
 }

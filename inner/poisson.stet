@@ -53,7 +53,11 @@ fn Margin.new(training_count: Size, rate: F64, deviations: Deviations) -> Margin
 // Above about 1e30, a square root is less than the rounding in an average. The last term keeps a
 // flat frame from raising an alarm there, and is too small to matter for any real count.
 pub fn Margin.above(self, background: F64) -> F64 {
-  @base + @spread * background.sqrt() + 1e-9 * background
+  @base + @spread * background.sqrt() + background * 1e-9
+}
+
+pub spec fn starting_margin(margin: Margin, background: F64) -> F64 {
+  margin.base + margin.spread * background.sqrt() + background * 1e-9
 }
 
 // A rate of a half or more would put the threshold under the background, so it's undershot.

@@ -4,6 +4,7 @@ import ./curve { Edges }
 import ./layout { Axis, Layout, max_cells }
 import ./multiplier { Edge, Multiplier }
 import ./neighborhood { Method }
+import ./poisson
 import ./rank
 import ./scale { Scale }
 import ./sweeps
@@ -12,7 +13,8 @@ import ./theory
 // What a reading is when there's nothing there. With `power`, it's the mean of that many
 // independent sweeps, each exponentially distributed. The number needn't be whole, since sweeps may
 // overlap.
-pub type Noise = power(F64)
+// With `counts`, it's a number of independent random events.
+pub type Noise = power(F64) | counts
 
 const most_sweeps = 10_000.0
 
@@ -29,12 +31,12 @@ pub data Settings {
   // With none, a cell's threshold doesn't depend on its past readings.
   clutter: Clutter? = Clutter {},
 
-  // The least that a background is taken to be. Without one, any reading at all raises an alarm
-  // where the background is 0, so set it to 1 for counts.
+  // The least that a background is taken to be. Without one, any power at all raises an alarm
+  // where the background is 0. Counts don't need one.
   noise_floor: F64 = 0.0,
 
   // A multiplier to carry on from, such as an earlier detector's. With none, it starts at the one
-  // that suits the noise.
+  // that suits the noise. For counts that's 2, which is also the least that it may be.
   first_multiplier: Multiplier? = none,
 }
 
@@ -64,6 +66,8 @@ pub type BadSettings =
   | bad_clutter
   | bad_noise_floor
   | bad_sweeps
+  | ranked_counts
+  | first_multiplier_too_low
 
 pub BadSettings is Shown {
   fn text(self) -> Text {
@@ -77,6 +81,9 @@ pub BadSettings is Shown {
       :bad_clutter => "the clutter's persistence and memory have to be at least 1 frame"
       :bad_noise_floor => "the noise floor has to be finite, and not negative"
       :bad_sweeps => "the number of sweeps has to be from 1 to {most_sweeps}"
+      :ranked_counts => "counts can't be ranked, since sparse ones mostly tie at 0"
+      :first_multiplier_too_low =>
+        "with counts, the first multiplier has to be at least {poisson.least_multiplier}"
     }
   }
 }
@@ -109,6 +116,8 @@ pub fn start(settings: Settings) -> Start fails BadSettings {
     identical(result.multiplier, first)
   }
 
+  claim if succeeds and settings.noise is :counts { settings.method is :average }
+
   claim if succeeds {
     is_scaled = settings.method is :ranked(_) and settings.clutter is not none
     result.scales.size == (if is_scaled { result.edges.size() } else { 0 })
@@ -122,12 +131,30 @@ pub fn start(settings: Settings) -> Start fails BadSettings {
   if method is :ranked(quantile) and not (0.0 < quantile <= 1.0) { fail :bad_quantile }
   if clutter is some(rule) and (rule.persistence == 0 or rule.memory == 0) { fail :bad_clutter }
   if not (noise_floor >= 0.0 and noise_floor.is_finite()) { fail :bad_noise_floor }
-  :power(sweep_count) = settings.noise
-  if not (1.0 <= sweep_count <= most_sweeps) { fail :bad_sweeps }
+  match settings.noise {
+    :power(sweep_count) => if not (1.0 <= sweep_count <= most_sweeps) { fail :bad_sweeps }
+    :counts => {
+      if method is :ranked(_) { fail :ranked_counts }
+      if settings.first_multiplier is some(first) and first < poisson.least_multiplier {
+        fail :first_multiplier_too_low
+      }
+    }
+  }
 
   layout = Layout { rows, columns }
+  counts = training_counts(layout)
+  if counts.find(0) is some(cell) { fail :no_training_cells(cell) }
+  prove counts == layout.training_areas()
+
+  :power(sweep_count) = settings.noise else return Start {
+    layout,
+    multiplier: settings.first_multiplier else poisson.least_multiplier,
+    edges: :counts(poisson.margins(counts, false_alarm_rate)),
+    scales: [],
+  }
+
   textbook = Textbook { sweeps: sweep_count, method, rate: false_alarm_rate }
-  (in_middle, edges, most) = textbook_thresholds(layout, textbook)
+  (in_middle, edges, most) = textbook_thresholds(counts, textbook)
   var scales = List<Scale>()
   if method is :ranked(_) and clutter is not none {
     for_mean = max(Textbook { ..textbook, method: :average }.exact(most), multiplier.least)
@@ -147,18 +174,12 @@ data Textbook { sweeps: F64, method: Method, rate: F64 }
 
 // Returns the multiplier for the cells that have the most training cells, each cell's edge
 // adjustment, and how many training cells that is.
-fn textbook_thresholds(layout: Layout, textbook: Textbook) -> (Multiplier, List<Edge>, Size)
+fn textbook_thresholds(counts: [Size], textbook: Textbook) -> (Multiplier, List<Edge>, Size)
     fails BadSettings {
-  claim if succeeds {
-    layout.trains_every_cell() and result.1.size == layout.cell_count()
-  }
+  proved require 0 < counts.size <= max_cells and every count in counts { 0 < count < counts.size }
+  claim if succeeds { are_power_edges(result.1, counts, textbook) and result.2 > 0 }
 
-  claim if succeeds { are_power_edges(result.1, layout, textbook) }
-
-  counts = training_counts(layout)
-  if counts.find(0) is some(cell) { fail :no_training_cells(cell) }
   most = counts.max() else never
-  prove counts == layout.training_areas()
   in_middle = textbook.multiplier(most) else fail :rate_too_low
 
   // Many cells have the same count, and a ranked multiplier is slow to work out.
@@ -183,21 +204,22 @@ fn textbook_thresholds(layout: Layout, textbook: Textbook) -> (Multiplier, List<
   (in_middle, edges, most)
 }
 
+// The edges are for the kind of noise that was chosen.
 pub spec fn are_edges(all: Edges, layout: Layout, settings: Settings) -> Bool {
-  :power(edges) = all
-  :power(sweep_count) = settings.noise
-  textbook = Textbook {
-    sweeps: sweep_count,
-    method: settings.method,
-    rate: settings.false_alarm_rate,
+  counts = layout.training_areas()
+  rate = settings.false_alarm_rate
+  match settings.noise {
+    :power(sweep_count) => all is :power(edges) and are_power_edges(edges, counts, Textbook {
+      sweeps: sweep_count,
+      method: settings.method,
+      rate,
+    })
+    :counts => all is :counts(margins) and poisson.are_margins(margins, counts, rate)
   }
-
-  are_power_edges(edges, layout, textbook)
 }
 
 // Each cell's edge follows from its own number of training cells, and the most that any cell has.
-spec fn are_power_edges(edges: [Edge], layout: Layout, textbook: Textbook) -> Bool {
-  counts = layout.training_areas()
+spec fn are_power_edges(edges: [Edge], counts: [Int], textbook: Textbook) -> Bool {
   edges.size == counts.size
     and counts.max() is some(most)
     and every cell, edge in edges { is_edge(edge, textbook, counts[cell], most) }

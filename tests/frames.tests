@@ -34,6 +34,31 @@ pub fn averaged_noise(edit rng: random.Rng, cells: Size, sweeps: F64) -> List<F6
   List.filled_by(cells, _ => mean_of_sweeps(edit rng, sweeps))
 }
 
+// A Poisson count. A large mean is split at the time of an event, which has a gamma distribution.
+pub fn count_with_mean(edit rng: random.Rng, mean: F64) -> F64 {
+  var left = mean, count = 0.0
+  while left > 30.0 {
+    // The chance that these events take longer than what's left is under 1e-12.
+    events = (left - 7.0 * left.sqrt()).floor()
+    if events < 1.0 { break }
+    left -= events * mean_of_sweeps(edit rng, events)
+    count += events
+  }
+
+  var chance = (-left).exp(), draw = rng.float(), more = 0.0
+  while draw > chance > 0.0 {
+    draw -= chance
+    more += 1.0
+    chance *= left / more
+  }
+
+  count + more
+}
+
+pub fn counts(edit rng: random.Rng, means: [F64]) -> List<F64> {
+  means.map(mean => count_with_mean(edit rng, mean))
+}
+
 pub type Noise = textbook | spiky | steady
 
 pub fn frame_of(kind: Noise, edit rng: random.Rng, cells: Size) -> List<F64> {
