@@ -19,6 +19,7 @@ import ./inner/groups
 import ./inner/layout
 import ./inner/multiplier
 import ./inner/neighborhood
+import ./inner/poisson
 import ./inner/scale { Scale }
 import ./inner/settings
 
@@ -96,7 +97,7 @@ pub type Detector {
   claim @shape.trains_every_cell()
   claim settings.are_edges(@edges, @shape, @settings)
   claim if @settings.clutter is none { are_blank(@pasts) }
-  claim if @settings.noise is :counts { @settings.method is :average }
+  claim if @settings.noise is :counts { @settings.method is :average and @multiplier >= 2.0 }
   // Clutter is only scaled for a detector that ranks.
   claim @scales.size
     == if @settings.method is :average or @settings.clutter is none { 0 } else { @edges.size() }
@@ -233,7 +234,8 @@ pub fn Detector.confirm_empty(edit self, report: Report) fails BadFrame {
   thresholds = @thresholds(report.backgrounds)
   allowed = @allowed_alarms()
   alarms = curable_alarms(report.readings, thresholds)
-  next = multiplier.corrected(@multiplier, alarms, allowed, @settings.false_alarm_rate)
+  var next = multiplier.corrected(@multiplier, alarms, allowed, @settings.false_alarm_rate)
+  if @settings.noise is :counts { next = max(next, poisson.least_multiplier) }
 
   had_too_many = F64(report.alarm_count()) > allowed
   has_too_many = F64(count_above(report.readings, thresholds)) > allowed
@@ -349,7 +351,7 @@ fn count_above(readings: [F64], thresholds: [F64]) -> Size {
 }
 
 // Counts the alarms that a higher multiplier could stop. It can't lift a threshold of 0, and
-// chasing those alarms would blind every other cell.
+// chasing those alarms would blind every other cell. A counter has no such threshold.
 fn curable_alarms(readings: [F64], thresholds: [F64]) -> Size {
   require thresholds.size == readings.size
   claim result <= cells_above(readings, thresholds)

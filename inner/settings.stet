@@ -116,7 +116,9 @@ pub fn start(settings: Settings) -> Start fails BadSettings {
     identical(result.multiplier, first)
   }
 
-  claim if succeeds and settings.noise is :counts { settings.method is :average }
+  claim if succeeds and settings.noise is :counts {
+    settings.method is :average and result.multiplier >= 2.0
+  }
 
   claim if succeeds {
     is_scaled = settings.method is :ranked(_) and settings.clutter is not none

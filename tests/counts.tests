@@ -146,3 +146,37 @@ test "a burst that's too wide to raise an alarm is judged by the counter's own m
 
   expect detector.detect(flat).thresholds == undisturbed.detect(flat).thresholds
 }
+
+test "confirming leaves the multiplier at 2 among zeros, and raises it for particles in pairs" {
+  set_time_limit(120s)
+  var detector = Detector.new(counter()), rng = random.new(6), alarms = 0
+  for _ in 0..1000 {
+    detector.confirm_empty(detector.detect(List.filled(256, 0.0)))
+  }
+
+  expect detector.multiplier == 2.0
+
+  for frame_number in 0..4000 {
+    report = detector.detect(counts(edit rng, List.filled(256, 10.0)).map(pairs => 2.0 * pairs))
+    detector.confirm_empty(report)
+    if frame_number >= 1000 { alarms += report.alarm_count() }
+  }
+
+  expect 0.0007 <= F64(alarms) / (256.0 * 3000.0) <= 0.0013
+  expect detector.multiplier > 2.0
+}
+
+test "alarms on a background of 0 raise the multiplier, and it comes back no further than 2" {
+  var detector = Detector.new(without_memory())
+  clump = List.filled_by(256, cell => if cell == 100 { 10.0 } else { 0.0 })
+  first = detector.detect(clump)
+  expect first.backgrounds[100] == 0.0 and first.alarm_count() == 1
+  for _ in 0..300 { detector.confirm_empty(detector.detect(clump)) }
+  expect detector.multiplier > 5.0
+
+  for _ in 0..1000 {
+    detector.confirm_empty(detector.detect(List.filled(256, 0.0)))
+  }
+
+  expect detector.detect(clump).thresholds == first.thresholds
+}
