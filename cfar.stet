@@ -181,8 +181,11 @@ pub fn Detector.detect(edit self, frame: [F64]) -> Report fails BadFrame {
   thresholds = @thresholds(backgrounds)
   detections = detections_in(@shape, frame, thresholds)
 
-  // Each call is compiled by itself, so that averaging doesn't pay for the scales.
-  if @scales.is_empty() {
+  // Each call is compiled by itself, so that power doesn't pay for counts, nor averaging for
+  // scales.
+  if @edges is :counts(_) {
+    @remember(frame, thresholds, is_scaled: false)
+  } else if @scales.is_empty() {
     @remember(frame, thresholds, is_scaled: false)
   } else {
     @remember(frame, thresholds, is_scaled: true)
