@@ -97,6 +97,7 @@ pub type Detector {
   claim @shape.trains_every_cell()
   claim settings.are_edges(@edges, @shape, @settings)
   claim if @settings.clutter is none { are_blank(@pasts) }
+  claim (@edges is :counts(_)) == (@settings.noise is :counts)
   claim if @settings.noise is :counts { @settings.method is :average and @multiplier >= 2.0 }
   // Clutter is only scaled for a detector that ranks.
   claim @scales.size
@@ -119,6 +120,10 @@ pub fn Detector.new(chosen: Settings) -> Detector fails BadSettings {
 
   claim if succeeds and chosen.first_multiplier is some(first) {
     identical(result.multiplier, first)
+  }
+
+  claim if succeeds and chosen.noise is :counts and chosen.first_multiplier is none {
+    result.multiplier == 2.0
   }
 
   start = settings.start(chosen)
@@ -158,6 +163,11 @@ pub fn Detector.detect(edit self, frame: [F64]) -> Report fails BadFrame {
 
   claim if succeeds {
     identical(result.thresholds, @thresholds_by_rule(result.backgrounds))
+  }
+
+  // A lone count is never an alarm.
+  claim if succeeds and @settings.noise is :counts {
+    every threshold in result.thresholds { not (threshold < 1.0) }
   }
 
   // Each cell learns from its own reading, and from whether that was reported.
@@ -237,8 +247,9 @@ pub fn Detector.confirm_empty(edit self, report: Report) fails BadFrame {
   thresholds = @thresholds(report.backgrounds)
   allowed = @allowed_alarms()
   alarms = curable_alarms(report.readings, thresholds)
-  var next = multiplier.corrected(@multiplier, alarms, allowed, @settings.false_alarm_rate)
-  if @settings.noise is :counts { next = max(next, poisson.least_multiplier) }
+  corrected = multiplier.corrected(@multiplier, alarms, allowed, @settings.false_alarm_rate)
+  is_too_low = @settings.noise is :counts and corrected < poisson.least_multiplier
+  next = if is_too_low { poisson.least_multiplier } else { corrected }
 
   had_too_many = F64(report.alarm_count()) > allowed
   has_too_many = F64(count_above(report.readings, thresholds)) > allowed
@@ -278,6 +289,9 @@ internal fn Detector.scale(self, cell: Size) -> F64 {
 fn Detector.thresholds(self, backgrounds: [F64]) -> List<F64> {
   require backgrounds.size == @edges.size()
   claim identical(result, @thresholds_by_rule(backgrounds))
+  claim if @settings.noise is :counts {
+    every threshold in result { not (threshold < 1.0) }
+  }
 
   List.filled_by(backgrounds.size, cell => @threshold(cell, backgrounds[cell]))
 }
@@ -285,6 +299,7 @@ fn Detector.thresholds(self, backgrounds: [F64]) -> List<F64> {
 internal fn Detector.threshold(self, cell: Size, background: F64) -> F64 {
   require cell < @edges.size()
   claim identical(result, @threshold_by_rule(cell, background))
+  claim if @settings.noise is :counts { not (result < 1.0) }
 
   @edges.curve(cell, @multiplier).threshold(background)
 }

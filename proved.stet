@@ -34,7 +34,21 @@ pub fn carry_on(saved: Detector, backgrounds: [F64]) -> Detector {
     identical(result.thresholds_by_rule(backgrounds), saved.thresholds_by_rule(backgrounds))
   }
 
-  Detector.new(Settings { ..saved.settings, first_multiplier: saved.multiplier })
+  resumed = Detector.new(Settings { ..saved.settings, first_multiplier: saved.multiplier })
+  prove identical(resumed.edges, saved.edges)
+  resumed
+}
+
+// Whatever frames and confirmations a counter has been through, no threshold is under the one that
+// a new counter, with no first multiplier, would set on the same background.
+pub fn thresholds_when_used_and_new(used: Detector, cell: Size, background: F64) -> (F64, F64) {
+  require used.settings.noise is :counts, cell < used.edges.size(), background >= 0.0
+  claim if succeeds { result.0 >= result.1 }
+
+  fresh = Detector.new(Settings { ..used.settings, first_multiplier: none })
+  prove identical(fresh.edges, used.edges)
+  proof curve.multiplier_raises(used.edges, cell, background, fresh.multiplier, used.multiplier)
+  (used.threshold(cell, background), fresh.threshold(cell, background))
 }
 
 // The memory can only raise a threshold above what the neighborhood and the floor alone would give.

@@ -24,3 +24,18 @@ test "a real burst meets the law's conditions at any quantile" {
   for _ in 0..100 { _ = detector.detect(flat) }
   expect thresholds_after_burst(edit detector, flat, List.filled(7, burst), flat, 50) is not none
 }
+
+test "a counter meets the conditions of each law" {
+  var detector = Detector.new(Settings { ..Settings.line(100, 1e-3), noise: :counts })
+  (flat, peak) = (with_peak(1.0), with_peak(20.0))
+  detector.confirm_empty(detector.detect(peak))
+  (used, fresh) = thresholds_when_used_and_new(detector, 50, 0.0)
+  expect used > fresh
+
+  expect estimate_twice(edit detector, flat, peak, 50) == (1.0, 1.0)
+  expect carry_on(detector, flat).multiplier == detector.multiplier
+  expect thresholds_after_peak(edit detector, flat, List.filled(7, peak), flat, 50) is not none
+
+  burst = List.filled(100, 20.0)
+  expect thresholds_after_burst(edit detector, flat, List.filled(7, burst), flat, 50) is not none
+}

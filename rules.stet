@@ -107,7 +107,7 @@ spec fn Detector.is_as_strict_as(self, other: Detector) -> Bool {
   opaque
   @edges.size() == other.edges.size() and every cell in 0..@edges.size() {
     every background: F64 {
-      if background > 0.0 {
+      if background >= 0.0 {
         @threshold_by_rule(cell, background) >= other.threshold_by_rule(cell, background)
       }
     }
@@ -123,7 +123,7 @@ proof fn higher_is_stricter(high: Detector, low: Detector) {
 
   prove every cell in 0..low.edges.size() {
     every background: F64 {
-      if background > 0.0 {
+      if background >= 0.0 {
         high.threshold_by_rule(cell, background) >= low.threshold_by_rule(cell, background)
       }
     }

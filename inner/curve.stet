@@ -19,6 +19,8 @@ pub type Curve = power(Multiplier, Edge) | counts(Multiplier, Margin)
 
 pub inline fn Edges.curve(self, cell: Size, at: Multiplier) -> Curve {
   require cell < @size()
+  claim if self is :power(edges) { identical(result, Curve.power(at, edges[cell])) }
+  claim if self is :counts(margins) { identical(result, Curve.counts(at, margins[cell])) }
 
   match self {
     :power(edges) => :power(at, edges[cell])
@@ -30,6 +32,7 @@ pub inline fn Curve.threshold(self, background: F64) -> F64 {
   claim identical(result, @by_rule(background))
   claim if background >= 0.0 { result >= background }
   claim if background.is_nan() { result.is_nan() }
+  claim if self is :counts(at, _) and at >= 2.0 { not (result < 1.0) }
 
   match self {
     :power(at, edge) => multiplier.threshold(background, at, edge)

@@ -67,6 +67,8 @@ spec fn Axis.count_near(self, at: Int, distance: Int) -> Int {
 }
 
 pub spec fn Layout.training_areas(self) -> [Int] {
+  claim every area in result { 0 <= area <= max_cells }
+
   width = @columns.cells
   range_list(0, @rows.cells * width).map(cell => @training_area(cell / width, cell % width))
 }

@@ -2,6 +2,7 @@
 //
 // Whatever their mean, the events in a cell and its training cells fall on each of them alike. So
 // given their total, the cell's share is binomial, and the margin is that distribution's quantile.
+part proofs/poisson
 
 // A counter's multiplier starts here, where each margin has its starting size, and never goes
 // under. Sparse counts can't reach the chosen rate, and chasing it would let a lone count through.
@@ -12,7 +13,7 @@ type Deviations = F64 where 1e-6 <= it <= 40.0
 
 // The base keeps a lone count among zeros from being an alarm.
 type Base = F64 where it >= 1.0
-type Spread = F64 where it > 0.0
+type Spread = F64 where 1e-6 <= it <= 60.0
 
 // The starting margin is `base + spread * sqrt(background)`.
 pub data Margin { base: Base, spread: Spread }
@@ -47,17 +48,19 @@ fn Margin.new(training_count: Size, rate: F64, deviations: Deviations) -> Margin
   // miss them is (count + 1) ^ -n.
   for_none = -rate.ln() / count.log1p() - 0.5
   base = max(for_many, for_none).max_ignoring_nan(1.0)
+  prove count >= 1.0
+  prove 1.0 <= 1.0 + 1.0 / count <= 2.0
+  prove 1.0 <= (1.0 + 1.0 / count).sqrt() <= 1.5
   Margin { base, spread: deviations * (1.0 + 1.0 / count).sqrt() }
 }
 
 // Above about 1e30, a square root is less than the rounding in an average. The last term keeps a
 // flat frame from raising an alarm there, and is too small to matter for any real count.
 pub fn Margin.above(self, background: F64) -> F64 {
-  @base + @spread * background.sqrt() + background * 1e-9
-}
+  claim identical(result, starting_margin(self, background))
+  claim if background >= 0.0 { result >= 1.0 }
 
-pub spec fn starting_margin(margin: Margin, background: F64) -> F64 {
-  margin.base + margin.spread * background.sqrt() + background * 1e-9
+  @base + @spread * background.sqrt() + background * 1e-9
 }
 
 // A rate of a half or more would put the threshold under the background, so it's undershot.
@@ -65,6 +68,7 @@ fn normal_deviations(rate: F64) -> Deviations {
   var low: Deviations = 1e-6, high: Deviations = 40.0
   for _ in 0..50 {
     middle = 0.5 * (low + high)
+    prove 2e-6 <= low + high <= 80.0
     if 0.5 * (middle / (2.0).sqrt()).erfc() > rate { low = middle } else { high = middle }
   }
 

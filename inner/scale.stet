@@ -26,6 +26,9 @@ pub data Scale {
 
 // `for_mean` is an averaging detector's textbook multiplier.
 pub fn Scale.new(for_mean: F64, edge: Edge, sweeps: F64) -> Scale {
+  require sweeps >= 1.0
+
+  prove sweeps.sqrt() >= 0.0
   in_textbook = for_mean / (1.0 + edge.margin)
   Scale {
     up: max(in_textbook.cbrt() - 1.0, 0.0),

@@ -120,6 +120,10 @@ pub fn start(settings: Settings) -> Start fails BadSettings {
     settings.method is :average and result.multiplier >= 2.0
   }
 
+  claim if succeeds and settings.noise is :counts and settings.first_multiplier is none {
+    result.multiplier == 2.0
+  }
+
   claim if succeeds {
     is_scaled = settings.method is :ranked(_) and settings.clutter is not none
     result.scales.size == (if is_scaled { result.edges.size() } else { 0 })
@@ -144,19 +148,15 @@ pub fn start(settings: Settings) -> Start fails BadSettings {
   }
 
   layout = Layout { rows, columns }
-  counts = training_counts(layout)
-  if counts.find(0) is some(cell) { fail :no_training_cells(cell) }
-  prove counts == layout.training_areas()
-
   :power(sweep_count) = settings.noise else return Start {
     layout,
     multiplier: settings.first_multiplier else poisson.least_multiplier,
-    edges: :counts(poisson.margins(counts, false_alarm_rate)),
+    edges: :counts(poisson.margins(training_counts(layout), false_alarm_rate)),
     scales: [],
   }
 
   textbook = Textbook { sweeps: sweep_count, method, rate: false_alarm_rate }
-  (in_middle, edges, most) = textbook_thresholds(counts, textbook)
+  (in_middle, edges, most) = textbook_thresholds(layout, textbook)
   var scales = List<Scale>()
   if method is :ranked(_) and clutter is not none {
     for_mean = max(Textbook { ..textbook, method: :average }.exact(most), multiplier.least)
@@ -176,11 +176,15 @@ data Textbook { sweeps: F64, method: Method, rate: F64 }
 
 // Returns the multiplier for the cells that have the most training cells, each cell's edge
 // adjustment, and how many training cells that is.
-fn textbook_thresholds(counts: [Size], textbook: Textbook) -> (Multiplier, List<Edge>, Size)
+fn textbook_thresholds(layout: Layout, textbook: Textbook) -> (Multiplier, List<Edge>, Size)
     fails BadSettings {
-  proved require 0 < counts.size <= max_cells and every count in counts { 0 < count < counts.size }
-  claim if succeeds { are_power_edges(result.1, counts, textbook) and result.2 > 0 }
+  claim if succeeds {
+    layout.trains_every_cell() and result.1.size == layout.cell_count()
+  }
 
+  claim if succeeds { are_power_edges(result.1, layout, textbook) }
+
+  counts = training_counts(layout)
   most = counts.max() else never
   in_middle = textbook.multiplier(most) else fail :rate_too_low
 
@@ -208,20 +212,20 @@ fn textbook_thresholds(counts: [Size], textbook: Textbook) -> (Multiplier, List<
 
 // The edges are for the kind of noise that was chosen.
 pub spec fn are_edges(all: Edges, layout: Layout, settings: Settings) -> Bool {
-  counts = layout.training_areas()
-  rate = settings.false_alarm_rate
+  (method, rate) = (settings.method, settings.false_alarm_rate)
   match settings.noise {
-    :power(sweep_count) => all is :power(edges) and are_power_edges(edges, counts, Textbook {
-      sweeps: sweep_count,
-      method: settings.method,
-      rate,
-    })
-    :counts => all is :counts(margins) and poisson.are_margins(margins, counts, rate)
+    :power(sweep_count) => {
+      textbook = Textbook { sweeps: sweep_count, method, rate }
+      all is :power(edges) and are_power_edges(edges, layout, textbook)
+    }
+    :counts =>
+      all is :counts(margins) and poisson.are_margins(margins, layout.training_areas(), rate)
   }
 }
 
 // Each cell's edge follows from its own number of training cells, and the most that any cell has.
-spec fn are_power_edges(edges: [Edge], counts: [Int], textbook: Textbook) -> Bool {
+spec fn are_power_edges(edges: [Edge], layout: Layout, textbook: Textbook) -> Bool {
+  counts = layout.training_areas()
   edges.size == counts.size
     and counts.max() is some(most)
     and every cell, edge in edges { is_edge(edge, textbook, counts[cell], most) }
@@ -235,15 +239,21 @@ spec fn is_edge(edge: Edge, textbook: Textbook, count: Int, most: Int) -> Bool {
     and identical(edge.factor, edge.margin / (in_middle - 1.0))
 }
 
-fn training_counts(layout: Layout) -> List<Size> {
-  claim result.size == layout.cell_count()
-  claim every cell, count in result {
-    count == layout.training_area(cell / layout.columns.cells, cell % layout.columns.cells)
-      and count < result.size
+fn training_counts(layout: Layout) -> List<Size> fails BadSettings {
+  claim if succeeds {
+    result.size == layout.cell_count() and layout.trains_every_cell()
+  }
+
+  claim if succeeds { result == layout.training_areas() }
+  claim if succeeds {
+    every count in result { 0 < count < result.size }
   }
 
   width = layout.columns.cells
-  List.filled_by(layout.cell_count(), cell => layout.training_count(cell / width, cell % width))
+  counts =
+    List.filled_by(layout.cell_count(), cell => layout.training_count(cell / width, cell % width))
+  if counts.find(0) is some(cell) { fail :no_training_cells(cell) }
+  counts
 }
 
 // Returns none if the rate needs more than the greatest multiplier.

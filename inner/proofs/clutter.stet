@@ -35,4 +35,6 @@ pub proof fn burst_is_sudden(
   prove 0.0 <= now.rise.lasting * sample.scale <= before * sample.scale
 
   curve.background_raises(sample.curve, now.rise.lasting * sample.scale, before * sample.scale)
+  curve.is_a_number(sample.curve, now.rise.lasting * sample.scale)
+  prove not sample.curve.by_rule(now.rise.lasting * sample.scale).is_nan()
 }

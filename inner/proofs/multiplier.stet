@@ -41,7 +41,7 @@ pub proof fn background_raises(low: F64, high: F64, multiplier: Multiplier, edge
 }
 
 pub proof fn threshold_rises(background: F64, low: Multiplier, high: Multiplier, edge: Edge) {
-  require background > 0.0, low <= high
+  require background >= 0.0, low <= high
   claim background * ratio(high, edge) >= background * ratio(low, edge)
 
   ratio_is_finite(low, edge)
