@@ -1,5 +1,5 @@
-// Times each method on a line and a grid of a million cells.
-import cfar { Detector, Method, Settings }
+// Times each method and kind of noise on a line and a grid of a million cells.
+import cfar { Detector, Method, Noise, Settings }
 import random
 
 fn time(name: Str, settings: Settings, frame: [F64]) {
@@ -9,16 +9,26 @@ fn time(name: Str, settings: Settings, frame: [F64]) {
   report = detector.detect(frame)
   took = Clock.monotonic() - ready
   Console.print(
-    "{name}, {settings.method}: {(ready - start).ms()} ms to set up, {took.ms()} ms a frame, "
-      + "{report.alarm_count()} alarms"
+    "{name}, {settings.noise}, {settings.method}: {(ready - start).ms()} ms to set up, "
+      + "{took.ms()} ms a frame, {report.alarm_count()} alarms"
   )
+}
+
+fn time_shapes(noise: Noise, method: Method, frame: [F64]) {
+  time("line", Settings { ..Settings.line(1_000_000, 1e-3), noise, method }, frame)
+  time("grid", Settings { ..Settings.grid(1000, 1000, 1e-3), noise, method }, frame)
 }
 
 fn main() {
   var rng = random.new(1)
-  noise = List.filled_by(1_000_000, _ => -(1.0 - rng.float()).ln())
+  single = List.filled_by(1_000_000, _ => -(1.0 - rng.float()).ln())
+
+  // Counts this large are close to normal, and so is the mean of as many sweeps.
+  steady = List.filled_by(1_000_000, _ => 10_000.0 + 100.0 * rng.normal())
   for method in [Method.average, Method.ranked(0.75)] {
-    time("line", Settings { ..Settings.line(1_000_000, 1e-3), method }, noise)
-    time("grid", Settings { ..Settings.grid(1000, 1000, 1e-3), method }, noise)
+    time_shapes(:power(1.0), method, single)
+    time_shapes(:power(10_000.0), method, steady)
   }
+
+  time_shapes(:counts, :average, steady)
 }
