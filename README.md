@@ -26,14 +26,45 @@ That prints `cells [80, 81], with a peak at 81`. demo/main.stet is a small spect
 
 Readings are on a linear scale, such as power or counts, so convert decibels first. A grid's frame is one list, a row at a time. `detect` fails on a frame of the wrong size, or with a reading that isn't from 0 to 1e290.
 
+## Which kind of noise
+Say what your readings are, with the setting `noise`. The rate is then near or under the one that you chose, without your confirming anything.
+
+| Each reading is | Pick |
+|-|-|
+| The power in one sweep | `:power(1.0)`, which is the default |
+| The mean of 16 sweeps' power | `:power(16.0)`. Any number from 1 to 10,000 will do, and it needn't be whole. If sweeps overlap, give the number of independent ones that they're worth. |
+| A number of independent random events, such as particles | `:counts`. Pass the counts themselves, and not counts per second. They needn't be whole. |
+
+Below, *textbook noise* is the kind that you picked: exponentially distributed power in each sweep, or Poisson counts. Here's a counter:
+
+```stet
+import signal/cfar { Detector, Settings }
+
+fn main() {
+  var counter = Detector.new(Settings { ..Settings.line(200, 0.001), noise: :counts })
+
+  var counts = List.filled(200, 100.0)
+  counts[50] = 125.0
+  counts[150] = 140.0
+  for detection in counter.detect(counts).detections {
+    Console.print("cell {detection.peak.cell} is over {detection.peak.threshold.to_fixed(1)}")
+  }
+}
+```
+That prints `cell 150 is over 133.4`.
+
+With counts, at any steady mean and with the memory off, no cell's rate is over 1.3 times the chosen one. **That's for rates from 1e-9 to 0.01, and cells with at least 8 training cells.** Other settings are accepted, without that promise. Whole numbers can't hit a rate exactly, so it's well under for sparse counts: at 0.001 on the default line, it's about 0.4 of the chosen rate at a mean of 2, and 0.02 at a mean of 0.05. Counts can't be ranked, since sparse ones mostly tie at 0.
+
+**With narrow margins, a background that slopes up to an edge needs the memory on.** Many sweeps and large counts both give narrow margins. A cell at the top of such a slope only has lower cells to train on, so without the memory it raises alarms far too often. The memory starts from 0, so it can take a hundred frames or more to catch up.
+
 ## How it works
 1. **Neighborhood.** The *guard* cells right beside a cell are skipped, and the *training* cells beyond them are averaged or ranked. Make the guard as wide as your peaks, or they'll raise their own thresholds.
 2. **Clutter.** Each cell keeps a moving average of its own readings. Two kinds of reading are left out. One is an alarm, until the cell has raised one in `persistence` frames in a row. The other is a sudden rise, even one that's too wide to raise an alarm, until it has lasted as long. Alarms in a frame that you confirm was empty are always learned. **So a signal that stays in one cell stops being reported,** after 8 frames or more. To keep seeing it, set `clutter: none`.
 
    A ranked detector's multiplier suits its quantile and not a mean, so the cell's average is *scaled* before it enters the background: down for a low quantile, and up for a high one. In textbook noise, clutter then gets about the threshold that an averaging detector would give it, at any quantile. The scale is nearer 1 in steadier noise. A low quantile goes by how near the multiplier is to 1, and a high one by how little the cell's readings move from frame to frame. So from about 0.95 up, clutter that takes tens of frames to fade looks steadier than it is, and raises more alarms: 5 to 12 times the chosen rate on the default line at 0.001, and more with a larger window.
-3. **Threshold.** A cell's background is the greatest of its neighborhood, its clutter and the noise floor, and its threshold is that times the multiplier. Near an edge there are fewer training cells, and the threshold is adjusted to make up for that.
+3. **Threshold.** A cell's background is the greatest of its neighborhood, its clutter and the noise floor, and with power, its threshold is that times the multiplier. With counts, it's the background plus a margin, which grows about as the background's square root, and is its starting size times the multiplier less 1. Near an edge there are fewer training cells, and the threshold is adjusted to make up for that.
 4. **Detections.** Cells above their thresholds that touch, even at a corner, are one detection. The report also has every cell's neighborhood, background and threshold.
-5. **Correction.** The multiplier starts at the textbook value for exponentially distributed power. `confirm_empty` raises it if the frame had more alarms than the rate times its cells, and lowers it if there were fewer. Confirm empty frames whether or not they had alarms, or it will only ever rise.
+5. **Correction.** The multiplier starts at the textbook value for your noise. `confirm_empty` raises it if the frame had more alarms than the rate times its cells, and lowers it if there were fewer. Confirm empty frames whether or not they had alarms, or it will only ever rise. With counts it starts at 2, and rises if particles come in clumps. It never goes under 2, even if the rate then stays under the chosen one.
 
 Correction learns by counting alarms, so if your noise is far from the textbook's, it needs enough empty frames to be allowed a thousand alarms or so, and a few hundred frames at least. If most of the alarms come in a few frames, the rate can settle at several times the chosen one, since each step is limited. Save `detector.multiplier`, and pass it as `first_multiplier` to carry on from there. Read it back with `cfar.Multiplier.of(number)`, which gives none if it's out of range, where a plain number would panic. `forget_clutter()` clears the cells' pasts, as after retuning.
 
@@ -43,15 +74,16 @@ Start from `Settings.line(cells, rate)` or `Settings.grid(rows, columns, rate)`,
 | Field | Default | Meaning |
 |-|-|-|
 | `rows`, `columns` | 2 guard cells, and 16 training cells on a line or 4 on a grid | An `Axis { cells, guard, training }`. The last two are counted on each side of a cell. |
-| `method` | `:average` | `:ranked(0.75)` takes that quantile. It's slower, but a strong peak doesn't hide a weak one near it. |
+| `noise` | `:power(1.0)` | `:power(sweeps)` or `:counts`, as above. |
+| `method` | `:average` | `:ranked(0.75)` takes that quantile. It's slower, but a strong peak doesn't hide a weak one near it. It's only for power. |
 | `clutter` | `Clutter { persistence: 8, memory: 32 }` | How many frames a peak lasts before it's learned, and about how many are averaged. |
-| `noise_floor` | 0 | The least background. **Set it to 1 for counts,** or a single count among zeros is an alarm, and confirming such frames can raise the multiplier until real peaks are missed. |
-| `first_multiplier` | none | The multiplier to start with, from 1.000001 to 1e50. |
+| `noise_floor` | 0 | The least background. **Set it if your power can read 0,** or any reading among zeros is an alarm, and confirming such frames can raise the multiplier until real peaks are missed. Counts don't need one. |
+| `first_multiplier` | none | The multiplier to start with, from 1.000001 to 1e50, or from 2 for counts. |
 
-With the default windows, a frame of a million cells takes about 0.1 s or less, or 0.6 s for a ranked grid (bench/main.stet). Ranking slows down with the window's area. With a large window, a grid that slopes steeply along its rows, or is striped, can take ten times as long as even noise.
+With the default windows, a frame of a million cells takes about 0.1 s or less, or 0.6 s for a ranked grid (bench/main.stet), with any kind of noise. Setting up takes up to about 0.1 s. With thousands of sweeps, ranking and a window that's thousands of cells wide, it takes seconds. Ranking slows down with the window's area. With a large window, a grid that slopes steeply along its rows, or is striped, can take ten times as long as even noise.
 
 ## What's proved
-These hold for all settings and frames. The claims are in cfar.stet and proved.stet, and rules.stet defines their terms.
+These hold for all settings and frames, with each kind of noise. The claims are in cfar.stet and proved.stet, and rules.stet and inner/proofs/ define their terms.
 
 **Running**
 - No call panics, and every call ends. That doesn't cover running out of memory, or say how long a call takes. Settings for more cells than your machine can hold will still stop the program. To have it proved again in your own program, put `claim never panics` and `claim terminates` on the function that calls the detector. A `must not panic` line in your file is refused for now.
@@ -59,10 +91,12 @@ These hold for all settings and frames. The claims are in cfar.stet and proved.s
 
 **Thresholds**
 - Whatever a cell and its guard cells read, its neighborhood estimate is the same, to the last bit.
-- A cell's background is the greatest of that estimate, its clutter before this frame and the noise floor. With averaging, its clutter is its moving average, unscaled. Its threshold is `background * (1 + (multiplier - 1) * edge_factor)`, up to the limit for edges that NOTES.md gives.
+- A cell's background is the greatest of that estimate, its clutter before this frame and the noise floor. With averaging, its clutter is its moving average, unscaled. With power, its threshold is `background * (1 + (multiplier - 1) * edge_factor)`, up to the limit for edges that NOTES.md gives. With counts, it's `background + (multiplier - 1) * starting_margin`.
 - A reading at or below its background is never an alarm.
 - The memory never puts a threshold under what the neighborhood and the floor alone would give.
-- A cell's edge factor follows from the textbook multipliers for its own number of training cells, and for the most that any cell has. Their values are only tested.
+- A cell's edge factor follows from the textbook multipliers for its own number of training cells, and for the most that any cell has. With counts, its starting margin follows from the rate, its own number of training cells and its background. Their values are only tested.
+- With counts, no threshold is under 1, so a lone count is never an alarm.
+- With counts, the multiplier starts at 2 unless you give one, and is never under 2. No run of frames and confirmations takes a threshold under what a new detector, with no first multiplier, would set on the same background.
 - A detector that carries on from a saved multiplier sets the same thresholds as the one that saved it, on the same backgrounds.
 
 **Detections**
@@ -77,13 +111,14 @@ These hold for all settings and frames. The claims are in cfar.stet and proved.s
 
 **Correction**
 - A confirmed empty frame with too many alarms never lowers the multiplier, whether they're counted as they were reported, or at the current multiplier on the report's backgrounds. One that doesn't have too many at the current multiplier never raises it.
-- Confirming a report with too many alarms lowers no cell's threshold, on any given background above 0.
+- Confirming a report with too many alarms lowers no cell's threshold, on any given background.
 - One confirmation leaves the multiplier between 0.49 and 2.01 times what it was, and the same goes for its margin above 1. No other call changes it.
 
 ## What's only tested
-- That the rate is the chosen one in textbook noise with the clutter memory off, in every cell of a line or a grid, with any quantile.
-- That `confirm_empty` moves the multiplier at all, and that the rate then approaches the chosen one in textbook, spiky and very steady noise.
-- That at any quantile, the memory costs little sensitivity in textbook noise, holds clutter that fluctuates to near the chosen rate, and stops reporting steady clutter even when the multiplier is near 1.
+- That the rate is the chosen one in textbook power with the clutter memory off, in every cell of a line or a grid, with any quantile and any number of sweeps.
+- That the rate for counts is at most 1.3 times the chosen one. It's worked out exactly for many means, rates and numbers of training cells, and measured on lines and grids, and with the memory on, along a slope.
+- That `confirm_empty` moves the multiplier at all, and that the rate then approaches the chosen one in textbook, spiky and very steady noise, and for particles that come in pairs.
+- That at any quantile, the memory costs little sensitivity in textbook noise, holds clutter that fluctuates to near the chosen rate, and stops reporting steady clutter even when the multiplier is near 1. A counter's hot cells stop being reported too.
 - That an estimate is the mean or the chosen quantile, that a scale is as NOTES.md says, and that detections come in order. Each is compared with a plain version on generated inputs.
 - That backgrounds stay finite, and thresholds are numbers, with the most extreme settings and readings.
 - The defaults, and which settings are accepted.
