@@ -46,6 +46,8 @@ pub fn thresholds_when_used_and_new(used: Detector, cell: Size, background: F64)
   claim if succeeds { result.0 >= result.1 }
 
   fresh = Detector.new(Settings { ..used.settings, first_multiplier: none })
+
+  // Their starting margins are the same, so only their multipliers differ.
   prove identical(fresh.edges, used.edges)
   proof curve.multiplier_raises(used.edges, cell, background, fresh.multiplier, used.multiplier)
   (used.threshold(cell, background), fresh.threshold(cell, background))
@@ -119,6 +121,8 @@ pub fn thresholds_after_burst(
   for count, frame in during {
     invariant identical(detector.pasts[cell].level, undisturbed.pasts[cell].level)
     invariant identical(detector.scales.get(cell), undisturbed.scales.get(cell))
+
+    // Nothing higher than the reading before the burst has lasted yet.
     invariant detector.pasts[cell].rise.goes_back_to(before[cell], count)
 
     spec was = detector

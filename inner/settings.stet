@@ -192,6 +192,8 @@ fn textbook_thresholds(layout: Layout, textbook: Textbook) -> (Multiplier, List<
   var by_count = List<Edge?>.filled(most + 1, none), edges = List<Edge>()
   for cell, count in counts {
     invariant edges.size == cell and by_count.size == most + 1
+
+    // Each edge so far is right for its cell, and each that's kept is right for its count.
     invariant every at, known in edges { is_edge(known, textbook, counts[at], most) }
 
     invariant every at, entry in by_count {

@@ -24,5 +24,4 @@ pub proof fn adding_keeps_order(low: F64, high: F64, less: F64, more: F64) {
   claim low <= low + less <= high + more
 
   prove low + less <= high + less
-  prove high + less <= high + more
 }
