@@ -12,8 +12,7 @@ import ./theory
 
 // What a reading is when there's nothing there. With `power`, it's the mean of that many
 // independent sweeps, each exponentially distributed. The number needn't be whole, since sweeps may
-// overlap.
-// With `counts`, it's a number of independent random events.
+// overlap. With `counts`, it's a number of independent random events.
 pub type Noise = power(F64) | counts
 
 const most_sweeps = 10_000.0
