@@ -5,7 +5,7 @@ None.
 
 ## Rules that must always hold
 They hold for each kind of noise.
-1. A cell never contributes to its own neighborhood estimate, not even by rounding, and nor do the guard cells right beside it.
+1. A cell never contributes to its own neighborhood estimate, not even by rounding, and nor do the guard cells right beside it, on either side of a seam.
 2. Every cell above its threshold belongs to exactly one detection, and no other cell does.
 3. A confirmed empty frame with too many alarms never lowers the multiplier. If it's confirmed late, that goes for one that had too many when it was reported, and for one that has too many now.
 4. Only a frame that I confirm moves the multiplier, and no single frame can blind the detector by moving it far.
@@ -16,12 +16,16 @@ They hold for each kind of noise.
 9. The memory can only raise a threshold above what the neighborhood and the floor alone would give.
 10. With counts, no run of frames and confirmations takes a threshold under what a new detector, with no first multiplier, would set on the same background.
 11. When I name my noise rightly, the rate is near or under the chosen one without my confirming anything.
+12. It doesn't matter where a seam falls. If I turn every frame by the same number of cells along an axis that wraps, the thresholds turn with them, apart from rounding, and the same cells are grouped together.
 
 ## Other rules
 - Textbook noise is the kind that the settings name: the mean of some number of independent sweeps of exponentially distributed power, or Poisson counts.
 - A reading that equals its threshold isn't an alarm.
 - The multiplier stays from 1.000001 to 1e50, so a reading at or below its background is never an alarm. A rate so high that it would need a lower multiplier is undershot, and one so low that it would need a higher one is refused. A counter's stays from 2 to 1e50, and no rate is too low for it.
-- Windows stop at the frame's edges, and don't wrap around. Settings that leave any cell without a training cell are refused.
+- Windows stop at the edges of an axis that doesn't wrap. Settings that leave any cell without a training cell are refused.
+- On an axis that wraps, the distance between two cells is the shorter way around. So a window that's longer than the axis takes each cell once, and a cell that's a guard cell one way around is never a training cell the other way.
+- Settings that are accepted without wrapping are accepted with it.
+- With the default windows, a frame takes at most twice as long with wrapping as without.
 - With power, near an edge, the multiplier's margin above 1 is scaled so that the textbook multiplier gives every cell the chosen rate. That factor can be huge if the textbook multiplier is near 1, so a cell's margin is at most the greatest of its textbook margin, the multiplier's margin, and their product.
 - A counter's starting margin is a base plus a multiple of the background's square root. Both follow from the rate and the cell's own number of training cells, and the base is at least 1. A billionth of the background is added, so that rounding can't make a flat frame raise an alarm.
 - A ranked estimate is one of the readings: the one whose rank is the quantile times their number, rounded up.
