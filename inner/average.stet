@@ -45,14 +45,24 @@ fn row_means(layout: Layout, frame: [F64], row: Int) -> List<F64> {
 
   // Columns that cross a cell's guard area add just their ends.
   axis = layout.columns
-  reach = min(axis.guard + axis.training, axis.cells)
+  offsets = axis.offsets()
   var sums = List.filled(axis.cells, 0.0)
-  for offset in -reach..reach + 1 {
+  for offset in offsets.start..offsets.end {
     invariant every column, sum in sums {
-      identical(sum, window_sum(layout, frame, row, column, -reach, offset))
+      identical(sum, window_sum(layout, frame, row, column, offsets.start, offset))
     }
 
-    add_shifted(edit sums, if offset.abs() <= axis.guard { ends } else { whole }, offset)
+    values = if offset.abs() <= axis.guard { ends } else { whole }
+    add_shifted(edit sums, values, offset)
+
+    // The cells for which that was past an end get their value from across the seam.
+    if axis.wraps {
+      add_shifted(
+        edit sums,
+        values,
+        if offset < 0 { offset + axis.cells } else { offset - axis.cells },
+      )
+    }
   }
 
   List.filled_by(sums.size, column => sums[column] / F64(layout.training_count(row, column)))
@@ -74,7 +84,7 @@ fn column_sums(layout: Layout, frame: [F64], row: Int, skips_guard: Bool = false
     }
 
     if not (skips_guard and layout.rows.guarded(row).has(other)) {
-      add_shifted(edit sums, layout.row_of(frame, other), 0)
+      add_shifted(edit sums, layout.row_of(frame, layout.rows.cell_at(other)), 0)
     }
   }
 

@@ -13,6 +13,12 @@ test "a line's estimates skip the guard cells, and stop at the edges" {
   expect means == [6.0, 12.0, 49.0 / 3.0, 24.75, 70.0 / 3.0, 6.0, 12.0]
 }
 
+test "on a line that wraps, they carry on across the seam, and take each cell once" {
+  ring = Layout { ..line(6), columns: Axis { ..line(6).columns, wraps: true } }
+  means = estimates(ring, [3.0, 6.0, 12.0, 24.0, 48.0, 96.0])
+  expect means == [28.0, 56.0, 49.0, 35.0, 7.0, 14.0]
+}
+
 test "a huge peak doesn't round away the noise in its own estimate" {
   expect estimates(line(7), [1.0, 1.0, 1e200, 1e280, 1e200, 1.0, 1.0])[3] == 1.0
 }

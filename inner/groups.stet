@@ -88,8 +88,10 @@ fn take_adjacent(layout: Layout, edit ungrouped: [Bool], edit group: List<Size>,
 
   rows = layout.rows.around(cell / layout.columns.cells, 1)
   columns = layout.columns.around(cell % layout.columns.cells, 1)
-  for row in rows.start..rows.end {
-    for column in columns.start..columns.end {
+  for down in rows.start..rows.end {
+    row = layout.rows.cell_at(down)
+    for across in columns.start..columns.end {
+      column = layout.columns.cell_at(across)
       other = row * layout.columns.cells + column
       prove other / width == row and other % width == column
       if ungrouped[other] {

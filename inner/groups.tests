@@ -1,6 +1,6 @@
 import random
 import ./layout { Axis }
-import ./samples { Length }
+import ./samples { SmallAxis, small_layout, steps_between }
 
 fn grid(rows: Size, columns: Size) -> Layout {
   Layout {
@@ -24,14 +24,16 @@ test "the end of a row doesn't touch the start of the next" {
 }
 
 // Gives each alarm the lowest number of any alarm that it touches, until nothing changes.
-fn plain_groups(columns: Int, alarms: [Bool]) -> List<List<Size>> {
+fn plain_groups(layout: Layout, alarms: [Bool]) -> List<List<Size>> {
+  width = layout.columns.cells
   cells = List.filled_by(alarms.size, cell => Size(cell)).filter(cell => alarms[cell])
   var labels = List.filled_by(alarms.size, cell => cell), is_settled = false
   while not is_settled {
     is_settled = true
     for a in cells {
       for b in cells {
-        touch = (a / columns - b / columns).abs() <= 1 and (a % columns - b % columns).abs() <= 1
+        touch = steps_between(layout.rows, a / width, b / width) <= 1
+          and steps_between(layout.columns, a % width, b % width) <= 1
         if touch and labels[b] < labels[a] {
           labels[a] = labels[b]
           is_settled = false
@@ -44,9 +46,10 @@ fn plain_groups(columns: Int, alarms: [Bool]) -> List<List<Size>> {
   firsts.map(first => cells.filter(cell => labels[cell] == first))
 }
 
-test "the groups are the connected alarms" (rows: Length, columns: Length, seed: Int) {
+test "the groups are the connected alarms" (rows: SmallAxis, columns: SmallAxis, seed: Int) {
   var rng = random.new(seed)
   density = rng.float()
-  alarms = List.filled_by(rows * columns, _ => rng.chance(density))
-  expect touching(grid(rows, columns), alarms) == plain_groups(columns, alarms)
+  layout = small_layout(rows, columns)
+  alarms = List.filled_by(layout.cell_count(), _ => rng.chance(density))
+  expect touching(layout, alarms) == plain_groups(layout, alarms)
 }

@@ -1,14 +1,20 @@
 // The shape of a frame, and which cells surround each of its cells.
 //
-// A cell's window is a rectangle around it, cut off at the frame's edges. The middle of the window
-// is the guard area, which is skipped. The rest are the cell's training cells.
+// A cell's window is a rectangle around it, cut off at the frame's edges, or carried on across the
+// seam of an axis that wraps. The middle of the window is the guard area, which is skipped. The
+// rest are the cell's training cells.
 
 // One direction of a frame. Going outward from a cell either way, `guard` cells are skipped, and
-// the next `training` cells are used to estimate its background.
-pub data Axis { cells: Size, guard: Size, training: Size }
+// the next `training` cells are used to estimate its background. If the axis `wraps`, it's a
+// circle, and its last cell is next to its first.
+pub data Axis { cells: Size, guard: Size, training: Size, wraps: Bool = false }
+
+// A place along an axis. Where the axis wraps, positions carry on past both ends, so -1 is the last
+// cell.
+type Position = Int where -(1 << 57) <= it <= 1 << 57
 
 // The positions from `start` up to, but not including, `end`.
-pub data Span { start: Size, end: Size }
+pub data Span { start: Position, end: Position }
 
 pub fn Span.size(self) -> Int { @end - @start }
 
@@ -19,12 +25,36 @@ internal fn Axis.around(self, at: Size, distance: Int) -> Span {
   require 0 <= distance <= 1 << 57  // That's any two Sizes added together.
   claim result.size() == @count_near(at, distance)
 
-  Span { start: max(at - distance, 0), end: min(at + distance + 1, @cells) }
+  if not @wraps {
+    return Span { start: max(at - distance, 0), end: min(at + distance + 1, @cells) }
+  }
+
+  // Each side stops halfway around, so that no cell is met twice.
+  Span { start: at - min(distance, (@cells - 1) / 2), end: at + min(distance, @cells / 2) + 1 }
+}
+
+// The cell at a position that's less than one turn past either end.
+internal fn Axis.cell_at(self, position: Int) -> Size {
+  require -@cells <= position < 2 * @cells
+
+  if position < 0 {
+    position + @cells
+  } else if position < @cells {
+    position
+  } else {
+    position - @cells
+  }
 }
 
 internal fn Axis.guarded(self, at: Size) -> Span { @around(at, @guard) }
 
 internal fn Axis.window(self, at: Size) -> Span { @around(at, @guard + @training) }
+
+// How far from its own cell a position in any window can be.
+internal fn Axis.offsets(self) -> Span {
+  reach = min(@guard + @training, @cells)
+  if @wraps { @window(0) } else { Span { start: -reach, end: reach + 1 } }
+}
 
 // The most items that a list can hold.
 pub const max_cells = 1 << 48
@@ -63,6 +93,7 @@ pub spec fn Layout.training_area(self, row: Int, column: Int) -> Int {
 
 // Counts a position, and those up to `distance` before it and after it.
 spec fn Axis.count_near(self, at: Int, distance: Int) -> Int {
+  if @wraps { return min(2 * distance + 1, @cells) }
   min(distance, at) + 1 + min(distance, @cells - 1 - at)
 }
 

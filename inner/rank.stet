@@ -76,14 +76,24 @@ fn gather(
       == (other - rows.start) * window.size()
         - (other.clamp(guarded_rows.start, guarded_rows.end) - guarded_rows.start) * guarded.size()
 
-    line = layout.row_of(keys, other)
+    line = layout.row_of(keys, layout.rows.cell_at(other))
     if guarded_rows.has(other) {
-      training.extend(line[window.start..guarded.start])
-      training.extend(line[guarded.end..window.end])
+      add_stretch(edit training, line, window.start, guarded.start)
+      add_stretch(edit training, line, guarded.end, window.end)
     } else {
-      training.extend(line[window.start..window.end])
+      add_stretch(edit training, line, window.start, window.end)
     }
   }
+}
+
+// Adds a row's keys from the position `from` up to `to`, which may cross the seam.
+inline fn add_stretch(edit training: List<u64>, line: [u64], from: Int, to: Int) {
+  require -line.size <= from <= to <= 2 * line.size
+
+  size = line.size
+  if from < 0 { training.extend(line[from + size..min(to, 0) + size]) }
+  training.extend(line[from.clamp(0, size)..to.clamp(0, size)])
+  if to > size { training.extend(line[max(from, size) - size..to - size]) }
 }
 
 // Returns the key that a sort would put at `rank`, by stepping from a guess through the keys.

@@ -34,7 +34,7 @@ spec fn keys_in_rows(
 }
 
 spec fn keys_in_row(layout: Layout, frame: [F64], row: Int, column: Int, other: Int) -> [u64] {
-  Axis { cells, guard, training } = layout.columns
+  Axis { cells, guard, training, .. } = layout.columns
   start = max(column - guard - training, 0)
   end = min(column + guard + training + 1, cells)
   if (other - row).abs() > layout.rows.guard { return stretch(cells, frame, other, start, end) }
