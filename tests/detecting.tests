@@ -123,8 +123,8 @@ test "an edge isn't blinded where the middle needs almost no margin in textbook 
 
 test "the default settings are those in README.md" {
   expect Settings.grid(20, 30, 1e-3) == Settings {
-    rows: Axis { cells: 20, guard: 2, training: 4 },
-    columns: Axis { cells: 30, guard: 2, training: 4 },
+    rows: Axis { cells: 20, guard: 2, training: 4, wraps: false },
+    columns: Axis { cells: 30, guard: 2, training: 4, wraps: false },
     false_alarm_rate: 1e-3,
     noise: :power(1.0),
     method: :average,

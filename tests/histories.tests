@@ -251,6 +251,31 @@ test "so does every report on counts" (
   expect_rules(settings, steps)
 }
 
+test "so does every report where an axis wraps" (
+  rows: Few,
+  persistence: Few,
+  memory: Few,
+  steps: List<Step>,
+) {
+  set_time_limit(120s)
+  (noise, method) = each(
+    (Noise.power(1.0), Method.average),
+    (Noise.power(1.0), Method.ranked(0.75)),
+    (Noise.counts, Method.average),
+  )
+
+  cut = small_grid(rows, persistence, memory)
+  settings = Settings {
+    ..cut,
+    rows: Axis { ..cut.rows, wraps: each(false, true) },
+    columns: Axis { ..cut.columns, wraps: true },
+    noise,
+    method,
+  }
+
+  expect_rules(settings, steps)
+}
+
 // A threshold that isn't a number would silence its cell, and no call would fail.
 fn expect_numbers(fresh: Detector, seeds: [Int]) {
   var detector = copy fresh

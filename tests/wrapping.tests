@@ -1,6 +1,7 @@
-// Axes that wrap around. The rate is 0.001, and the memory is off, unless a test says otherwise.
-import cfar { Axis, Detector, Settings }
+// Axes that wrap around.
+import cfar { Axis, Clutter, Detector, Method, Noise, Settings }
 import random
+import ../inner/samples { SmallAxis }
 import ./frames { flat_with, found, noise }
 
 fn wrapped(settings: Settings, rows: Bool, columns: Bool) -> Settings {
@@ -100,4 +101,102 @@ fn rate_before_north(settings: Settings) -> F64 {
 test "a background that slopes through north raises no extra alarms" {
   expect rate_before_north(bearings()) <= 0.0013
   expect rate_before_north(bearings(wraps: false)) > 0.01
+}
+
+fn is_accepted(settings: Settings) -> Bool {
+  _ = Detector.new(settings) catch _ { return false }
+  true
+}
+
+// The lower rate is refused where a cell has very few training cells.
+test "settings that are accepted without wrapping are accepted with it" (
+  rows: SmallAxis,
+  columns: SmallAxis,
+) {
+  settings = Settings {
+    rows: rows.axis(),
+    columns: columns.axis(),
+    false_alarm_rate: each(1e-3, 1e-160),
+    method: each(Method.average, Method.ranked(0.5)),
+  }
+
+  if is_accepted(wrapped(settings, rows: false, columns: false)) { expect is_accepted(settings) }
+}
+
+test "a window may go around its axis many times" {
+  axis = Axis { cells: each(3, 4), guard: 0, training: 1 << 56, wraps: true }
+  method = each(Method.average, Method.ranked(1.0))
+  report =
+    report_on(Settings { rows: axis, columns: axis, false_alarm_rate: 1e-3, method }, [(5, 100.0)])
+  expect found(report) == [[5]] and report.neighborhoods[5] == 1.0
+}
+
+test "textbook noise raises alarms at the chosen rate on a circle that's shorter than its window" {
+  method = each(Method.average, Method.ranked(0.75))
+  settings = Settings { ..Settings.line(12, 0.02), method, clutter: none }
+  var detector = Detector.new(wrapped(settings, rows: false, columns: true))
+  var rng = random.new(1), alarms = List.filled(12, 0)
+  for _ in 0..20_000 {
+    for cell in found(detector.detect(noise(edit rng, 12))).join([]) { alarms[cell] += 1 }
+  }
+
+  // Each cell should have 400, with a standard deviation of 20.
+  for count in alarms { expect 330 <= count <= 470 }
+}
+
+// Where each cell goes, when the frame is turned at random along each axis that wraps.
+fn random_turn(edit rng: random.Rng, rows: Axis, columns: Axis) -> List<Size> {
+  down = if rows.wraps { rng.below(rows.cells) } else { 0 }
+  across = if columns.wraps { rng.below(columns.cells) } else { 0 }
+  width = columns.cells
+  List.filled_by(rows.cells * width, cell => {
+    Size((cell / width + down) % rows.cells * width + (cell + across) % width)
+  })
+}
+
+fn turned(values: [F64], places: [Size]) -> List<F64> {
+  var moved = List.filled(values.size, 0.0)
+  for cell, value in values { moved[places[cell]] = value }
+  moved
+}
+
+test "it doesn't matter where the seam falls, with the memory on and frames confirmed" (
+  rows: SmallAxis,
+  columns: SmallAxis,
+  seed: Int,
+) {
+  set_time_limit(120s)
+  (kind, method) = each(
+    (Noise.power(1.0), Method.average),
+    (Noise.power(1.0), Method.ranked(0.75)),
+    (Noise.power(2.5), Method.average),
+    (Noise.power(2.5), Method.ranked(0.25)),
+    (Noise.counts, Method.average),
+  )
+
+  settings = Settings {
+    rows: rows.axis(),
+    columns: columns.axis(),
+    false_alarm_rate: 0.1,
+    noise: kind,
+    method,
+    clutter: Clutter { persistence: 2, memory: 3 },
+  }
+
+  var detector = Detector.new(settings) catch :no_training_cells(_) { return }
+  var other = copy detector, rng = random.new(seed)
+  places = random_turn(edit rng, settings.rows, settings.columns)
+  for _ in 0..8 {
+    frame = noise(edit rng, places.size).map(power => power * power)
+    report = detector.detect(frame)
+    moved = other.detect(turned(frame, places))
+    expect moved.thresholds == turned(report.thresholds, places)
+    expect found(moved)
+      == found(report).map(cells => cells.map(cell => places[cell]).sorted()).sorted()
+
+    if rng.chance(0.5) {
+      detector.confirm_empty(report)
+      other.confirm_empty(moved)
+    }
+  }
 }
