@@ -1,5 +1,6 @@
-// Times each method and kind of noise on a line and a grid of a million cells.
-import cfar { Detector, Method, Noise, Settings }
+// Times each method and kind of noise on a line and a grid of a million cells, with and without
+// wrapping.
+import cfar { Axis, Detector, Method, Noise, Settings }
 import random
 
 fn time(name: Str, settings: Settings, frame: [F64]) {
@@ -15,8 +16,20 @@ fn time(name: Str, settings: Settings, frame: [F64]) {
 }
 
 fn time_shapes(noise: Noise, method: Method, frame: [F64]) {
-  time("line", Settings { ..Settings.line(1_000_000, 1e-3), noise, method }, frame)
-  time("grid", Settings { ..Settings.grid(1000, 1000, 1e-3), noise, method }, frame)
+  line = Settings { ..Settings.line(1_000_000, 1e-3), noise, method }
+  grid = Settings { ..Settings.grid(1000, 1000, 1e-3), noise, method }
+  time("line", line, frame)
+  time("wrapped line", wrapped(line), frame)
+  time("grid", grid, frame)
+  time("wrapped grid", wrapped(grid), frame)
+}
+
+fn wrapped(settings: Settings) -> Settings {
+  Settings {
+    ..settings,
+    rows: Axis { ..settings.rows, wraps: true },
+    columns: Axis { ..settings.columns, wraps: true },
+  }
 }
 
 fn main() {

@@ -8,7 +8,7 @@ part proofs/average
 
 import ./layout { Layout, differ_only_near, reading_at }
 
-pub fn estimates(layout: Layout, frame: [F64]) -> List<F64> {
+pub inline fn estimates(layout: Layout, frame: [F64]) -> List<F64> {
   require frame.size == layout.cell_count()
   spec width = layout.columns.cells
   claim result.size == frame.size
@@ -30,7 +30,7 @@ pub fn estimates(layout: Layout, frame: [F64]) -> List<F64> {
   means
 }
 
-fn row_means(layout: Layout, frame: [F64], row: Int) -> List<F64> {
+inline fn row_means(layout: Layout, frame: [F64], row: Int) -> List<F64> {
   require frame.size == layout.cell_count(), 0 <= row < layout.rows.cells
   claim result.size == layout.columns.cells
   claim every column, mean in result {
@@ -69,7 +69,12 @@ fn row_means(layout: Layout, frame: [F64], row: Int) -> List<F64> {
 }
 
 // Adds up each column, over the rows that are in this row's window.
-fn column_sums(layout: Layout, frame: [F64], row: Int, skips_guard: Bool = false) -> List<F64> {
+inline fn column_sums(
+  layout: Layout,
+  frame: [F64],
+  row: Int,
+  skips_guard: Bool = false,
+) -> List<F64> {
   require frame.size == layout.cell_count(), 0 <= row < layout.rows.cells
   claim result.size == layout.columns.cells
   claim every column, sum in result {

@@ -64,7 +64,12 @@ fn take_group(layout: Layout, edit ungrouped: [Bool], first: Size) -> List<Size>
 
     if visited >= group.size { break }
     spec before = group
-    take_adjacent(layout, edit ungrouped, edit group, group[visited])
+    if layout.wraps() {
+      take_adjacent(layout, edit ungrouped, edit group, group[visited])
+    } else {
+      take_adjacent(layout.cut_open(), edit ungrouped, edit group, group[visited])
+    }
+
     proof stays_connected(width, before, group, before[visited])
   }
 
@@ -75,7 +80,12 @@ fn take_group(layout: Layout, edit ungrouped: [Bool], first: Size) -> List<Size>
 }
 
 // Moves the ungrouped cells that touch `cell` into the group.
-fn take_adjacent(layout: Layout, edit ungrouped: [Bool], edit group: List<Size>, cell: Size) {
+inline fn take_adjacent(
+  layout: Layout,
+  edit ungrouped: [Bool],
+  edit group: List<Size>,
+  cell: Size,
+) {
   require ungrouped.size == layout.cell_count()
   spec width = layout.columns.cells
   claim only_moved(old ungrouped, old group, ungrouped, group)

@@ -21,37 +21,61 @@ pub fn Span.size(self) -> Int { @end - @start }
 pub fn Span.has(self, at: Int) -> Bool { @start <= at < @end }
 
 // The positions within `distance` of `at`.
-internal fn Axis.around(self, at: Size, distance: Int) -> Span {
+internal inline fn Axis.around(self, at: Size, distance: Int) -> Span {
+  require at < @cells
   require 0 <= distance <= 1 << 57  // That's any two Sizes added together.
   claim result.size() == @count_near(at, distance)
+  claim result.start <= at < result.end and result.end - result.start <= @cells
 
-  if not @wraps {
-    return Span { start: max(at - distance, 0), end: min(at + distance + 1, @cells) }
+  if @wraps {
+    // Each side stops halfway around, so that no cell is met twice.
+    Span { start: at - min(distance, (@cells - 1) / 2), end: at + min(distance, @cells / 2) + 1 }
+  } else {
+    Span { start: max(at - distance, 0), end: min(at + distance + 1, @cells) }
   }
-
-  // Each side stops halfway around, so that no cell is met twice.
-  Span { start: at - min(distance, (@cells - 1) / 2), end: at + min(distance, @cells / 2) + 1 }
 }
 
 // The cell at a position that's less than one turn past either end.
 internal fn Axis.cell_at(self, position: Int) -> Size {
-  require -@cells <= position < 2 * @cells
+  require if @wraps { -@cells <= position < 2 * @cells } else { 0 <= position < @cells }
+  claim result < @cells
 
-  if position < 0 {
-    position + @cells
-  } else if position < @cells {
+  if not @wraps or 0 <= position < @cells {
     position
+  } else if position < 0 {
+    position + @cells
   } else {
     position - @cells
   }
 }
 
-internal fn Axis.guarded(self, at: Size) -> Span { @around(at, @guard) }
+internal inline fn Axis.guarded(self, at: Size) -> Span {
+  require at < @cells
 
-internal fn Axis.window(self, at: Size) -> Span { @around(at, @guard + @training) }
+  @around(at, @guard)
+}
+
+internal inline fn Axis.window(self, at: Size) -> Span {
+  require at < @cells
+
+  @around(at, @guard + @training)
+}
+
+// The positions that are in any cell's window.
+internal inline fn Axis.reached(self) -> Span {
+  require @cells > 0
+
+  if @wraps {
+    Span { start: @window(0).start, end: @window(@cells - 1).end }
+  } else {
+    Span { start: 0, end: @cells }
+  }
+}
 
 // How far from its own cell a position in any window can be.
-internal fn Axis.offsets(self) -> Span {
+internal inline fn Axis.offsets(self) -> Span {
+  require @cells > 0
+
   reach = min(@guard + @training, @cells)
   if @wraps { @window(0) } else { Span { start: -reach, end: reach + 1 } }
 }
@@ -65,6 +89,16 @@ pub data Layout { rows: Axis, columns: Axis }
 
 pub fn Layout.cell_count(self) -> Int { @rows.cells * @columns.cells }
 
+pub fn Layout.wraps(self) -> Bool { @rows.wraps or @columns.wraps }
+
+// The same layout, with no wrapping. An inline function that's given this is compiled without the
+// code for seams, so that frames which have none don't pay for it.
+pub inline fn Layout.cut_open(self) -> Layout {
+  claim if not @wraps() { result == self }
+
+  Layout { rows: Axis { ..@rows, wraps: false }, columns: Axis { ..@columns, wraps: false } }
+}
+
 // Returns one row of a frame.
 pub fn Layout.row_of<T: Any>(self, frame: [T], row: Int) -> [T] {
   require frame.size == @cell_count(), 0 <= row < @rows.cells
@@ -77,9 +111,21 @@ pub fn Layout.training_count(self, row: Int, column: Int) -> Size {
   claim result == @training_area(row, column) and result < @cell_count()
 
   (height, width) = (@rows.window(row).size(), @columns.window(column).size())
-  prove height * width <= @rows.cells * @columns.cells
+  (guard_height, guard_width) = (@rows.guarded(row).size(), @columns.guarded(column).size())
+  @area_between(height, width, guard_height, guard_width)
+}
 
-  height * width - @rows.guarded(row).size() * @columns.guarded(column).size()
+// This is apart so that its `require` spares averaging a test for overflow at each cell.
+fn Layout.area_between(
+  self,
+  height: Size,
+  width: Size,
+  guard_height: Size,
+  guard_width: Size,
+) -> Size {
+  require guard_height <= height <= @rows.cells, guard_width <= width <= @columns.cells
+
+  height * width - guard_height * guard_width
 }
 
 // The number of cells that are in a cell's window, and outside its guard area.

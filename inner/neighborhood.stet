@@ -14,7 +14,9 @@ pub fn estimates(layout: Layout, method: Method, frame: [F64]) -> List<F64> {
   claim result.size == frame.size
 
   match method {
-    :average => average.estimates(layout, frame)
-    :ranked(quantile) => rank.estimates(layout, frame, quantile)
+    :average if layout.wraps() => average.estimates(layout, frame)
+    :average => average.estimates(layout.cut_open(), frame)
+    :ranked(quantile) if layout.wraps() => rank.estimates(layout, frame, quantile)
+    :ranked(quantile) => rank.estimates(layout.cut_open(), frame, quantile)
   }
 }

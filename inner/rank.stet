@@ -15,14 +15,14 @@ pub fn rank_of(quantile: F64, count: Int) -> Int {
   (quantile * F64(count) * (1.0 - 1e-15)).ceil().to_int_clamped(1, count)
 }
 
-pub fn estimates(layout: Layout, frame: [F64], quantile: F64) -> List<F64> {
+pub inline fn estimates(layout: Layout, frame: [F64], quantile: F64) -> List<F64> {
   require frame.size == layout.cell_count()
   proved require layout.trains_every_cell()
 
   ranked_keys(layout, frame, quantile).map(key => F64.from_ordered_bits(key))
 }
 
-pub fn ranked_keys(layout: Layout, frame: [F64], quantile: F64) -> List<u64> {
+pub inline fn ranked_keys(layout: Layout, frame: [F64], quantile: F64) -> List<u64> {
   require frame.size == layout.cell_count()
   proved require layout.trains_every_cell()
   spec width = layout.columns.cells
@@ -32,7 +32,7 @@ pub fn ranked_keys(layout: Layout, frame: [F64], quantile: F64) -> List<u64> {
     1 <= around.size <= 1 << 48 and has_rank(around, rank_of(quantile, around.size), key)
   }
 
-  keys = frame.map(reading => reading.ordered_bits())
+  keys = unrolled_keys(layout, frame)
   var levels = List<u64>(), training = List<u64>(), level: u64 = 0
   for cell in 0..frame.size {
     gather(
@@ -43,15 +43,43 @@ pub fn ranked_keys(layout: Layout, frame: [F64], quantile: F64) -> List<u64> {
       edit training,
       proof_only(frame),
     )
-    level = key_of_rank(training, rank_of(quantile, training.size), level)
+    rank = rank_of(quantile, training.size)
+    if layout.wraps() {
+      level = close_guess(levels, layout.columns.cells, training, rank)
+    }
+
+    level = key_of_rank(training, rank, level)
     levels.push(level)
   }
 
   levels
 }
 
+// Returns each row's key at each position that a window can reach. Keys near a seam are repeated
+// past the row's other end, so that a window which crosses it can still be copied in one piece.
+inline fn unrolled_keys(layout: Layout, frame: [F64]) -> List<u64> {
+  require frame.size == layout.cell_count()
+  claim result.size == layout.rows.cells * layout.columns.reached().size()
+
+  keys = frame.map(reading => reading.ordered_bits())
+  if not layout.columns.wraps { return keys }
+
+  reached = layout.columns.reached()
+  var unrolled = List<u64>()
+  for row in 0..layout.rows.cells {
+    invariant unrolled.size == row * reached.size()
+
+    line = layout.row_of(keys, row)
+    unrolled.extend(line[line.size + reached.start..])
+    unrolled.extend(line)
+    unrolled.extend(line[..reached.end - line.size])
+  }
+
+  unrolled
+}
+
 // Replaces `training` with the keys of a cell's training cells.
-fn gather(
+inline fn gather(
   layout: Layout,
   keys: [u64],
   row: Int,
@@ -60,8 +88,7 @@ fn gather(
   frame: ProofOnly<List<F64>>,
 ) {
   require 0 <= row < layout.rows.cells, 0 <= column < layout.columns.cells
-  require keys.size == layout.cell_count()
-  proved require keys == frame.map(reading => reading.ordered_bits())
+  require keys.size == layout.rows.cells * layout.columns.reached().size()
   claim training == training_keys(layout, frame, row, column)
   claim training.size == layout.training_area(row, column)
 
@@ -69,6 +96,8 @@ fn gather(
   guarded_rows = layout.rows.guarded(row)
   window = layout.columns.window(column)
   guarded = layout.columns.guarded(column)
+  reached = layout.columns.reached()
+  (first, stride) = (reached.start, reached.size())
   training.clear()
   for other in rows.start..rows.end {
     invariant training == keys_in_rows(layout, frame, row, column, rows.start, other)
@@ -76,24 +105,29 @@ fn gather(
       == (other - rows.start) * window.size()
         - (other.clamp(guarded_rows.start, guarded_rows.end) - guarded_rows.start) * guarded.size()
 
-    line = layout.row_of(keys, layout.rows.cell_at(other))
+    line_at = layout.rows.cell_at(other) * stride
+    line = keys[line_at..line_at + stride]
     if guarded_rows.has(other) {
-      add_stretch(edit training, line, window.start, guarded.start)
-      add_stretch(edit training, line, guarded.end, window.end)
+      training.extend(line[window.start - first..guarded.start - first])
+      training.extend(line[guarded.end - first..window.end - first])
     } else {
-      add_stretch(edit training, line, window.start, window.end)
+      training.extend(line[window.start - first..window.end - first])
     }
   }
 }
 
-// Adds a row's keys from the position `from` up to `to`, which may cross the seam.
-inline fn add_stretch(edit training: List<u64>, line: [u64], from: Int, to: Int) {
-  require -line.size <= from <= to <= 2 * line.size
+// Guesses the next cell's key from the `levels` before it. No edge cuts a wrapped window short, so
+// on a small grid it holds nearly twice the keys, and the search has to start closer to keep up.
+fn close_guess(levels: [u64], width: Size, training: [u64], rank: Int) -> u64 {
+  require 1 <= rank <= training.size, width > 0
 
-  size = line.size
-  if from < 0 { training.extend(line[from + size..min(to, 0) + size]) }
-  training.extend(line[from.clamp(0, size)..to.clamp(0, size)])
-  if to > size { training.extend(line[max(from, size) - size..to - size]) }
+  cell = levels.size
+  if cell == 0 { return training.sorted()[rank - 1] }
+  if cell <= width { return levels[cell - 1] }
+
+  // Go by the direction in which the estimates change least, as they do along a stripe.
+  (left, above, corner) = (levels[cell - 1], levels[cell - width], levels[cell - width - 1])
+  if (i128(left) - i128(corner)).abs() < (i128(above) - i128(corner)).abs() { above } else { left }
 }
 
 // Returns the key that a sort would put at `rank`, by stepping from a guess through the keys.
