@@ -144,7 +144,7 @@ pub fn Detector.detect(edit self, frame: [F64]) -> Report fails BadFrame {
   claim if fails { identical(self, old self) }
   claim identical(self, Detector { ..old self, pasts: @pasts, scales: @scales })
   claim if succeeds { identical(result.readings, frame) }
-  claim if succeeds { are_whole(result.detections, @settings.columns.cells) }
+  claim if succeeds { are_whole(result.detections, @shape) }
   claim if succeeds { are_placed(result.detections, @settings.columns.cells) }
 
   // proved.stet builds on this to show that a cell has no part in its own estimate.
@@ -386,7 +386,7 @@ fn detections_in(shape: layout.Layout, frame: [F64], thresholds: [F64]) -> List<
     is_peak_of(detection.peak, detection.cells, frame, thresholds)
   }
 
-  claim are_whole(result, shape.columns.cells) and are_placed(result, shape.columns.cells)
+  claim are_whole(result, shape) and are_placed(result, shape.columns.cells)
 
   alarms = List.filled_by(frame.size, cell => frame[cell] > thresholds[cell])
   groups.touching(shape, alarms).map(cells => {

@@ -3,7 +3,7 @@ import ./cfar { Detector, Report, Settings }
 import ./inner/average
 import ./inner/clutter
 import ./inner/curve
-import ./inner/layout { differ_only_near }
+import ./inner/layout { Spot, differ_only_near }
 import ./inner/rank
 
 // A cell never contributes to its own neighborhood estimate. Whatever it and its guard cells read,
@@ -20,8 +20,9 @@ pub fn estimate_twice(edit detector: Detector, a: [F64], b: [F64], cell: Size) -
   prove if differ_only_near(shape, a, b, row, column) {
     identical(first.neighborhoods[cell], second.neighborhoods[cell])
   } by {
-    average.sum_ignores_guard(shape, a, b, row, column)
-    rank.keys_ignore_guard(shape, a, b, row, column)
+    layout.guard_is_ignored(shape, a, b, row, column)
+    average.same_sum(shape, Spot { frame: a, row, column }, Spot { frame: b, row, column })
+    rank.same_keys(shape, Spot { frame: a, row, column }, Spot { frame: b, row, column })
   }
 
   (first.neighborhoods[cell], second.neighborhoods[cell])

@@ -28,10 +28,10 @@ pub spec fn is_peak_of(peak: Peak, cells: [Size], readings: [F64], thresholds: [
 }
 
 // Each detection is in one piece, and no two of them touch.
-spec fn are_whole(detections: [Detection], width: Int) -> Bool {
+spec fn are_whole(detections: [Detection], shape: layout.Layout) -> Bool {
   every at, detection in detections {
-    groups.is_connected(width, detection.cells) and every earlier in 0..at {
-      groups.are_apart(width, detections[earlier].cells, detection.cells)
+    groups.is_connected(shape, detection.cells) and every earlier in 0..at {
+      groups.are_apart(shape, detections[earlier].cells, detection.cells)
     }
   }
 }

@@ -6,7 +6,7 @@
 // a cell grows with the window's width plus its height, and not with its area.
 part proofs/average
 
-import ./layout { Layout, differ_only_near, reading_at }
+import ./layout { Axis, Layout, Spot, reading_at, train_alike }
 
 pub inline fn estimates(layout: Layout, frame: [F64]) -> List<F64> {
   require frame.size == layout.cell_count()

@@ -1,7 +1,7 @@
 // Gathers the cells that raised an alarm into groups of cells that touch.
 part proofs/groups
 
-import ./layout { Layout }
+import ./layout { Axis, Layout }
 
 // Returns the groups in order of their first cells. Cells touch at a side or at a corner, and each
 // group's cells are in ascending order.
@@ -16,11 +16,9 @@ pub fn touching(layout: Layout, alarms: [Bool]) -> List<List<Size>> {
     every cell in group { cell < alarms.size }
   }
 
-  claim every group in result { is_connected(layout.columns.cells, group) }
+  claim every group in result { is_connected(layout, group) }
   claim every later in 0..result.size {
-    every earlier in 0..later {
-      are_apart(layout.columns.cells, result[earlier], result[later])
-    }
+    every earlier in 0..later { are_apart(layout, result[earlier], result[later]) }
   }
 
   var ungrouped = copy alarms, groups = List<List<Size>>()
@@ -30,7 +28,7 @@ pub fn touching(layout: Layout, alarms: [Bool]) -> List<List<Size>> {
       groups.sum(group => times_in(group, other)) + flag(ungrouped, other) == flag(alarms, other)
     }
 
-    invariant every group in groups { is_finished(layout.columns.cells, group, ungrouped) }
+    invariant every group in groups { is_finished(layout, group, ungrouped) }
 
     if ungrouped[cell] { groups.push(take_group(layout, edit ungrouped, cell)) }
   }
@@ -42,8 +40,9 @@ pub fn touching(layout: Layout, alarms: [Bool]) -> List<List<Size>> {
 fn take_group(layout: Layout, edit ungrouped: [Bool], first: Size) -> List<Size> {
   require ungrouped.size == layout.cell_count(), first < ungrouped.size and ungrouped[first]
   claim ungrouped.size == old ungrouped.size and not ungrouped[first] and result.size > 0
-  spec width = layout.columns.cells
-  claim result.is_sorted() and is_connected(width, result) and is_finished(width, result, ungrouped)
+  claim result.is_sorted()
+    and is_connected(layout, result)
+    and is_finished(layout, result, ungrouped)
   claim every cell in result { flag(old ungrouped, cell) == 1 }
   claim every cell: Int { flag(ungrouped, cell) <= flag(old ungrouped, cell) }
   claim every cell in result { cell < ungrouped.size }
@@ -60,7 +59,7 @@ fn take_group(layout: Layout, edit ungrouped: [Bool], first: Size) -> List<Size>
       and group.size + ungrouped.count(is_left => is_left) <= ungrouped.size
 
     // No ungrouped cell touches a member that's been visited, so the group ends up complete.
-    invariant every at in 0..visited { has_none_left(width, group[at], ungrouped) }
+    invariant every at in 0..visited { has_none_left(layout, group[at], ungrouped) }
 
     if visited >= group.size { break }
     spec before = group
@@ -70,12 +69,12 @@ fn take_group(layout: Layout, edit ungrouped: [Bool], first: Size) -> List<Size>
       take_adjacent(layout.cut_open(), edit ungrouped, edit group, group[visited])
     }
 
-    proof stays_connected(width, before, group, before[visited])
+    proof stays_connected(layout, before, group, before[visited])
   }
 
   spec unsorted = group
   group.sort()
-  proof stays_connected(width, unsorted, group, unsorted[0])
+  proof stays_connected(layout, unsorted, group, unsorted[0])
   group
 }
 
@@ -87,23 +86,31 @@ inline fn take_adjacent(
   cell: Size,
 ) {
   require ungrouped.size == layout.cell_count()
+  proved require cell < ungrouped.size
   spec width = layout.columns.cells
   claim only_moved(old ungrouped, old group, ungrouped, group)
   claim (old group).is_prefix_of(group)
   claim every at in old group.size..group.size {
-    flag(old ungrouped, group[at]) == 1 and touch(width, cell, group[at])
+    flag(old ungrouped, group[at]) == 1 and touch(layout, cell, group[at])
   }
 
-  claim has_none_left(width, cell, ungrouped)
+  claim has_none_left(layout, cell, ungrouped)
 
   rows = layout.rows.around(cell / layout.columns.cells, 1)
   columns = layout.columns.around(cell % layout.columns.cells, 1)
   for down in rows.start..rows.end {
+    invariant has_none_before(layout, cell, ungrouped, down, columns.start)
+    invariant every at in old group.size..group.size { touch(layout, cell, group[at]) }
+
     row = layout.rows.cell_at(down)
     for across in columns.start..columns.end {
+      invariant has_none_before(layout, cell, ungrouped, down, across)
+      invariant every at in old group.size..group.size { touch(layout, cell, group[at]) }
+
       column = layout.columns.cell_at(across)
       other = row * layout.columns.cells + column
       prove other / width == row and other % width == column
+      prove touch(layout, cell, other)
       if ungrouped[other] {
         ungrouped[other] = false
         group.push(other)
@@ -112,22 +119,24 @@ inline fn take_adjacent(
   }
 }
 
-// Two cells meet at a side or a corner.
-pub spec fn touch(width: Int, a: Int, b: Int) -> Bool {
-  width > 0 and (a / width - b / width).abs() <= 1 and (a % width - b % width).abs() <= 1
+// Two cells meet at a side or a corner, which may be across a seam.
+pub spec fn touch(layout: Layout, a: Int, b: Int) -> Bool {
+  width = layout.columns.cells
+  layout.rows.distance(a / width, b / width) <= 1
+    and layout.columns.distance(a % width, b % width) <= 1
 }
 
-pub spec fn are_apart(width: Int, one: [Size], other: [Size]) -> Bool {
+pub spec fn are_apart(layout: Layout, one: [Size], other: [Size]) -> Bool {
   every a in one {
-    every b in other { not touch(width, a, b) }
+    every b in other { not touch(layout, a, b) }
   }
 }
 
 // The group can't be split into two parts that don't touch.
-pub spec fn is_connected(width: Int, group: [Size]) -> Bool {
+pub spec fn is_connected(layout: Layout, group: [Size]) -> Bool {
   opaque
   every side: List<Bool> {
-    if splits_no_pair(width, group, side) {
+    if splits_no_pair(layout, group, side) {
       every a in group {
         every b in group { flag(side, a) == flag(side, b) }
       }
@@ -135,10 +144,10 @@ pub spec fn is_connected(width: Int, group: [Size]) -> Bool {
   }
 }
 
-spec fn splits_no_pair(width: Int, group: [Size], side: [Bool]) -> Bool {
+spec fn splits_no_pair(layout: Layout, group: [Size], side: [Bool]) -> Bool {
   every a in group {
     every b in group {
-      if touch(width, a, b) { flag(side, a) == flag(side, b) }
+      if touch(layout, a, b) { flag(side, a) == flag(side, b) }
     }
   }
 }

@@ -25,6 +25,7 @@ internal inline fn Axis.around(self, at: Size, distance: Int) -> Span {
   require at < @cells
   require 0 <= distance <= 1 << 57  // That's any two Sizes added together.
   claim result.size() == @count_near(at, distance)
+  claim result.start == @start_near(at, distance) and result.end == @end_near(at, distance)
   claim result.start <= at < result.end and result.end - result.start <= @cells
 
   if @wraps {
@@ -38,7 +39,7 @@ internal inline fn Axis.around(self, at: Size, distance: Int) -> Span {
 // The cell at a position that's less than one turn past either end.
 internal fn Axis.cell_at(self, position: Int) -> Size {
   require if @wraps { -@cells <= position < 2 * @cells } else { 0 <= position < @cells }
-  claim result < @cells
+  claim result < @cells and result == @wound(position)
 
   if not @wraps or 0 <= position < @cells {
     position
@@ -156,13 +157,43 @@ pub spec fn Layout.trains_every_cell(self) -> Bool {
   every cell in 0..@rows.cells * width { @training_area(cell / width, cell % width) > 0 }
 }
 
+// How many steps apart two cells are, which on a circle is the shorter way around.
+pub spec fn Axis.distance(self, a: Int, b: Int) -> Int {
+  if @wraps { min((a - b).abs(), @cells - (a - b).abs()) } else { (a - b).abs() }
+}
+
+// The first position within `distance` of `at`, and the one after the last.
+pub spec fn Axis.start_near(self, at: Int, distance: Int) -> Int {
+  at - min(distance, if @wraps { (@cells - 1) / 2 } else { at })
+}
+
+pub spec fn Axis.end_near(self, at: Int, distance: Int) -> Int {
+  at + 1 + min(distance, if @wraps { @cells / 2 } else { @cells - 1 - at })
+}
+
+pub spec fn Axis.window_start(self, at: Int) -> Int { @start_near(at, @guard + @training) }
+
+pub spec fn Axis.window_end(self, at: Int) -> Int { @end_near(at, @guard + @training) }
+
+// The cell that a position stands for.
+pub spec fn Axis.wound(self, position: Int) -> Int {
+  if not @wraps { return position }
+  if position < 0 {
+    position + @cells
+  } else if position >= @cells {
+    position - @cells
+  } else {
+    position
+  }
+}
+
 // Two frames are the same, apart from one cell and its guard area.
 pub spec fn differ_only_near(layout: Layout, a: [F64], b: [F64], row: Int, column: Int) -> Bool {
-  width = layout.columns.cells
-  a.size == b.size and every r in 0..layout.rows.cells {
-    every c in 0..width {
-      if (r - row).abs() > layout.rows.guard or (c - column).abs() > layout.columns.guard {
-        identical(reading_at(width, a, r, c), reading_at(width, b, r, c))
+  Layout { rows, columns } = layout
+  a.size == b.size and every r in 0..rows.cells {
+    every c in 0..columns.cells {
+      if rows.distance(r, row) > rows.guard or columns.distance(c, column) > columns.guard {
+        identical(reading_at(columns.cells, a, r, c), reading_at(columns.cells, b, r, c))
       }
     }
   }
@@ -171,4 +202,39 @@ pub spec fn differ_only_near(layout: Layout, a: [F64], b: [F64], row: Int, colum
 pub spec fn reading_at(width: Int, frame: [F64], row: Int, column: Int) -> F64 {
   at = row * width + column
   if 0 <= at < frame.size { frame[at] } else { 0.0 }
+}
+
+// The same, for positions that may be across a seam.
+pub spec fn Layout.reading(self, frame: [F64], row: Int, column: Int) -> F64 {
+  reading_at(@columns.cells, frame, @rows.wound(row), @columns.wound(column))
+}
+
+// One cell of one frame.
+pub spec data Spot { frame: [F64], row: Int, column: Int }
+
+// Two cells have windows of the same shape, and their training cells read the same.
+pub spec fn train_alike(layout: Layout, a: Spot, b: Spot) -> Bool {
+  Layout { rows, columns } = layout
+  rows.has_same_view(a.row, b.row)
+    and columns.has_same_view(a.column, b.column)
+    and every r in rows.window_start(a.row)..rows.window_end(a.row) {
+      every c in columns.window_start(a.column)..columns.window_end(a.column) {
+        if (r - a.row).abs() > rows.guard or (c - a.column).abs() > columns.guard {
+          identical(
+            layout.reading(a.frame, r, c),
+            layout.reading(b.frame, r - a.row + b.row, c - a.column + b.column),
+          )
+        }
+      }
+    }
+}
+
+spec fn Axis.has_same_view(self, a: Int, b: Int) -> Bool {
+  0 <= a < @cells and 0 <= b < @cells and (@wraps or a == b)
+}
+
+pub proof fn guard_is_ignored(layout: Layout, a: [F64], b: [F64], row: Int, column: Int) {
+  require 0 <= row < layout.rows.cells, 0 <= column < layout.columns.cells
+  require differ_only_near(layout, a, b, row, column)
+  claim train_alike(layout, Spot { frame: a, row, column }, Spot { frame: b, row, column })
 }

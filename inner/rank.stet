@@ -5,7 +5,7 @@
 // keys, which are integers in the same order as the readings.
 part proofs/rank
 
-import ./layout { Axis, Layout, differ_only_near, reading_at }
+import ./layout { Layout, Spot, train_alike }
 
 // The position in ascending order, from 1, that has `quantile` of `count` readings at or below it.
 pub fn rank_of(quantile: F64, count: Int) -> Int {
@@ -60,6 +60,7 @@ pub inline fn ranked_keys(layout: Layout, frame: [F64], quantile: F64) -> List<u
 inline fn unrolled_keys(layout: Layout, frame: [F64]) -> List<u64> {
   require frame.size == layout.cell_count()
   claim result.size == layout.rows.cells * layout.columns.reached().size()
+  claim are_unrolled(layout, frame, result, layout.rows.cells)
 
   keys = frame.map(reading => reading.ordered_bits())
   if not layout.columns.wraps { return keys }
@@ -67,7 +68,7 @@ inline fn unrolled_keys(layout: Layout, frame: [F64]) -> List<u64> {
   reached = layout.columns.reached()
   var unrolled = List<u64>()
   for row in 0..layout.rows.cells {
-    invariant unrolled.size == row * reached.size()
+    invariant unrolled.size == row * reached.size() and are_unrolled(layout, frame, unrolled, row)
 
     line = layout.row_of(keys, row)
     unrolled.extend(line[line.size + reached.start..])
@@ -89,6 +90,7 @@ inline fn gather(
 ) {
   require 0 <= row < layout.rows.cells, 0 <= column < layout.columns.cells
   require keys.size == layout.rows.cells * layout.columns.reached().size()
+  proved require are_unrolled(layout, frame, keys, layout.rows.cells)
   claim training == training_keys(layout, frame, row, column)
   claim training.size == layout.training_area(row, column)
 
@@ -107,6 +109,14 @@ inline fn gather(
 
     line_at = layout.rows.cell_at(other) * stride
     line = keys[line_at..line_at + stride]
+    prove has_row(layout, frame, keys, layout.rows.wound(other))
+    prove line == stretch(layout, frame, other, first, reached.end)
+    prove line[window.start - first..window.end - first]
+      == stretch(layout, frame, other, window.start, window.end)
+    prove line[window.start - first..guarded.start - first]
+      == stretch(layout, frame, other, window.start, guarded.start)
+    prove line[guarded.end - first..window.end - first]
+      == stretch(layout, frame, other, guarded.end, window.end)
     if guarded_rows.has(other) {
       training.extend(line[window.start - first..guarded.start - first])
       training.extend(line[guarded.end - first..window.end - first])

@@ -1,4 +1,4 @@
-// What a cell's ranked estimate is, and the proof that its guard area has no part in it.
+// What a cell's ranked estimate is, and the proof that only its training cells have a part in it.
 part of rank
 
 // A sort of `keys` would put `key` at `rank`, counting from 1.
@@ -7,14 +7,13 @@ pub spec fn has_rank(keys: [u64], rank: Int, key: u64) -> Bool {
 }
 
 pub spec fn training_keys(layout: Layout, frame: [F64], row: Int, column: Int) -> [u64] {
-  reach = layout.rows.guard + layout.rows.training
   keys_in_rows(
     layout,
     frame,
     row,
     column,
-    max(row - reach, 0),
-    min(row + reach + 1, layout.rows.cells),
+    layout.rows.window_start(row),
+    layout.rows.window_end(row),
   )
 }
 
@@ -34,34 +33,58 @@ spec fn keys_in_rows(
 }
 
 spec fn keys_in_row(layout: Layout, frame: [F64], row: Int, column: Int, other: Int) -> [u64] {
-  Axis { cells, guard, training, .. } = layout.columns
-  start = max(column - guard - training, 0)
-  end = min(column + guard + training + 1, cells)
-  if (other - row).abs() > layout.rows.guard { return stretch(cells, frame, other, start, end) }
-  stretch(cells, frame, other, start, max(column - guard, 0))
-    + stretch(cells, frame, other, min(column + guard + 1, cells), end)
+  axis = layout.columns
+  (start, end) = (axis.window_start(column), axis.window_end(column))
+  if (other - row).abs() > layout.rows.guard { return stretch(layout, frame, other, start, end) }
+  stretch(layout, frame, other, start, axis.start_near(column, axis.guard))
+    + stretch(layout, frame, other, axis.end_near(column, axis.guard), end)
 }
 
-spec fn stretch(width: Int, frame: [F64], row: Int, from: Int, to: Int) -> [u64] {
-  range_list(from, to).map(column => reading_at(width, frame, row, column).ordered_bits())
+spec fn stretch(layout: Layout, frame: [F64], row: Int, from: Int, to: Int) -> [u64] {
+  range_list(from, to).map(column => layout.reading(frame, row, column).ordered_bits())
 }
 
-pub proof fn keys_ignore_guard(layout: Layout, a: [F64], b: [F64], row: Int, column: Int) {
-  require 0 <= column < layout.columns.cells, differ_only_near(layout, a, b, row, column)
-  claim training_keys(layout, a, row, column) == training_keys(layout, b, row, column)
-
-  reach = layout.rows.guard + layout.rows.training
-  same_keys(layout, a, b, row, column, max(row - reach, 0), min(row + reach + 1, layout.rows.cells))
+// `keys` starts with this many rows, each with a key for every position that a window can reach.
+spec fn are_unrolled(layout: Layout, frame: [F64], keys: [u64], rows: Int) -> Bool {
+  every row in 0..rows { has_row(layout, frame, keys, row) }
 }
 
-proof fn same_keys(layout: Layout, a: [F64], b: [F64], row: Int, column: Int, from: Int, to: Int) {
-  require 0 <= column < layout.columns.cells, differ_only_near(layout, a, b, row, column)
-  require 0 <= from, to <= layout.rows.cells
-  decreases to - from
-  claim keys_in_rows(layout, a, row, column, from, to)
-    == keys_in_rows(layout, b, row, column, from, to)
+spec fn has_row(layout: Layout, frame: [F64], keys: [u64], row: Int) -> Bool {
+  (start, end) =
+    (layout.columns.window_start(0), layout.columns.window_end(layout.columns.cells - 1))
+  at = row * (end - start)
+  0 <= at <= at + end - start <= keys.size
+    and keys[at..at + end - start] == stretch(layout, frame, row, start, end)
+}
 
-  if to > from { same_keys(layout, a, b, row, column, from, to - 1) }
+pub proof fn same_keys(layout: Layout, a: Spot, b: Spot) {
+  require train_alike(layout, a, b)
+  claim training_keys(layout, a.frame, a.row, a.column)
+    == training_keys(layout, b.frame, b.row, b.column)
+
+  same_rows(layout, a, b, layout.rows.window_end(a.row))
+}
+
+proof fn same_rows(layout: Layout, a: Spot, b: Spot, to: Int) {
+  require train_alike(layout, a, b), to <= layout.rows.window_end(a.row)
+  decreases to - layout.rows.window_start(a.row)
+
+  spec from = layout.rows.window_start(a.row)
+  spec down = b.row - a.row
+  claim keys_in_rows(layout, a.frame, a.row, a.column, from, to)
+    == keys_in_rows(layout, b.frame, b.row, b.column, from + down, to + down)
+
+  if to > from {
+    same_rows(layout, a, b, to - 1)
+    same_row(layout, a, b, to - 1)
+  }
+}
+
+proof fn same_row(layout: Layout, a: Spot, b: Spot, other: Int) {
+  require train_alike(layout, a, b)
+  require layout.rows.window_start(a.row) <= other < layout.rows.window_end(a.row)
+  claim keys_in_row(layout, a.frame, a.row, a.column, other)
+    == keys_in_row(layout, b.frame, b.row, b.column, other - a.row + b.row)
 }
 
 pub proof fn one_key_has_rank(keys: [u64], rank: Int, a: u64, b: u64) {
