@@ -1,10 +1,9 @@
 // Laws about more than one call. This file is only here for its proofs, and users can't import it.
 import ./cfar { Detector, Report, Settings }
-import ./inner/average
 import ./inner/clutter
 import ./inner/curve
-import ./inner/layout { Spot, differ_only_near }
-import ./inner/rank
+import ./inner/layout { differ_only_near, is_turned }
+import ./inner/neighborhood
 
 // A cell never contributes to its own neighborhood estimate. Whatever it and its guard cells read,
 // in this frame or the next, the estimate is the same to the last bit.
@@ -21,11 +20,59 @@ pub fn estimate_twice(edit detector: Detector, a: [F64], b: [F64], cell: Size) -
     identical(first.neighborhoods[cell], second.neighborhoods[cell])
   } by {
     layout.guard_is_ignored(shape, a, b, row, column)
-    average.same_sum(shape, Spot { frame: a, row, column }, Spot { frame: b, row, column })
-    rank.same_keys(shape, Spot { frame: a, row, column }, Spot { frame: b, row, column })
+    neighborhood.same_estimate(shape, detector.settings.method, a, b, cell, cell)
   }
 
   (first.neighborhoods[cell], second.neighborhoods[cell])
+}
+
+// It doesn't matter where a seam falls. If a frame is turned, so that `cell` goes to `moved`, its
+// estimate goes with it, to the last bit. With the memory off, so does its threshold.
+pub fn detect_turned(
+  edit detector: Detector,
+  frame: [F64],
+  turned: [F64],
+  cell: Size,
+  moved: Size,
+) -> (Report, Report) {
+  require cell < frame.size, moved < turned.size
+  spec shape = old detector.shape
+  spec from = shape.spot(frame, cell)
+  spec to = shape.spot(turned, moved)
+  spec down = (to.row - from.row).floor_mod(shape.rows.cells)
+  spec across = (to.column - from.column).floor_mod(shape.columns.cells)
+  claim if succeeds and is_turned(shape, frame, turned, down, across) {
+    identical(result.0.neighborhoods[cell], result.1.neighborhoods[moved])
+  }
+
+  claim if succeeds
+      and is_turned(shape, frame, turned, down, across)
+      and detector.settings.clutter is none {
+    identical(result.0.thresholds[cell], result.1.thresholds[moved])
+  }
+
+  first = detector.detect(frame)
+  second = detector.detect(turned)
+  prove if is_turned(shape, frame, turned, down, across) {
+    identical(first.neighborhoods[cell], second.neighborhoods[moved])
+      and shape.training_areas()[cell] == shape.training_areas()[moved]
+  } by {
+    layout.turn_is_ignored(shape, from, to, down, across)
+    neighborhood.same_estimate(shape, detector.settings.method, frame, turned, cell, moved)
+  }
+
+  prove if is_turned(shape, frame, turned, down, across) {
+    identical(
+      detector.edges.curve(cell, detector.multiplier),
+      detector.edges.curve(moved, detector.multiplier),
+    )
+  }
+
+  prove if is_turned(shape, frame, turned, down, across) and detector.settings.clutter is none {
+    identical(first.backgrounds[cell], second.backgrounds[moved])
+  }
+
+  (first, second)
 }
 
 // A detector that carries on from a saved multiplier sets the same thresholds as the one that saved

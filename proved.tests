@@ -1,5 +1,5 @@
 // A law would hold trivially if no call could meet its conditions.
-import ./cfar { Method }
+import ./cfar { Axis, Method }
 
 fn with_peak(reading: F64) -> List<F64> {
   List.filled_by(100, cell => if cell == 50 { reading } else { 1.0 })
@@ -15,6 +15,14 @@ test "a real peak meets the conditions of each law" {
 
   burst = List.filled(100, 1e200)
   expect thresholds_after_burst(edit detector, flat, List.filled(7, burst), flat, 50) == (9.0, 9.0)
+}
+
+test "a turned frame meets the conditions of its law" {
+  line = Settings { ..Settings.line(100, 1e-3), clutter: none, first_multiplier: 9.0 }
+  var detector = Detector.new(Settings { ..line, columns: Axis { ..line.columns, wraps: true } })
+  frame = with_peak(33.0)
+  (first, second) = detect_turned(edit detector, frame, frame[52..] + frame[..52], 55, 3)
+  expect first.thresholds[55] == 18.0 and second.thresholds[3] == 18.0
 }
 
 test "a real burst meets the law's conditions at any quantile" {

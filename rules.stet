@@ -135,7 +135,10 @@ proof fn higher_is_stricter(high: Detector, low: Detector) {
 // No cell remembers anything.
 spec fn are_blank(pasts: [Past]) -> Bool {
   every past in pasts {
-    past.level == 0.0 and past.streak == 0 and past.rise.frames == 0 and past.rise.lasting == 0.0
+    identical(past.level, 0.0)
+      and past.streak == 0
+      and past.rise.frames == 0
+      and past.rise.lasting == 0.0
   }
 }
 

@@ -199,6 +199,16 @@ pub spec fn differ_only_near(layout: Layout, a: [F64], b: [F64], row: Int, colum
   }
 }
 
+// The second frame is the first, turned by some rows and columns along axes that wrap.
+pub spec fn is_turned(layout: Layout, a: [F64], b: [F64], down: Int, across: Int) -> Bool {
+  Layout { rows, columns } = layout
+  rows.has_same_view(0, down) and columns.has_same_view(0, across) and every r in 0..rows.cells {
+    every c in 0..columns.cells {
+      identical(reading_at(columns.cells, a, r, c), layout.reading(b, r + down, c + across))
+    }
+  }
+}
+
 pub spec fn reading_at(width: Int, frame: [F64], row: Int, column: Int) -> F64 {
   at = row * width + column
   if 0 <= at < frame.size { frame[at] } else { 0.0 }
@@ -211,6 +221,10 @@ pub spec fn Layout.reading(self, frame: [F64], row: Int, column: Int) -> F64 {
 
 // One cell of one frame.
 pub spec data Spot { frame: [F64], row: Int, column: Int }
+
+pub spec fn Layout.spot(self, frame: [F64], cell: Int) -> Spot {
+  Spot { frame, row: cell / @columns.cells, column: cell % @columns.cells }
+}
 
 // Two cells have windows of the same shape, and their training cells read the same.
 pub spec fn train_alike(layout: Layout, a: Spot, b: Spot) -> Bool {
@@ -237,4 +251,12 @@ pub proof fn guard_is_ignored(layout: Layout, a: [F64], b: [F64], row: Int, colu
   require 0 <= row < layout.rows.cells, 0 <= column < layout.columns.cells
   require differ_only_near(layout, a, b, row, column)
   claim train_alike(layout, Spot { frame: a, row, column }, Spot { frame: b, row, column })
+}
+
+pub proof fn turn_is_ignored(layout: Layout, a: Spot, b: Spot, down: Int, across: Int) {
+  require 0 <= a.row < layout.rows.cells, 0 <= a.column < layout.columns.cells
+  require is_turned(layout, a.frame, b.frame, down, across)
+  require b.row == layout.rows.wound(a.row + down),
+    b.column == layout.columns.wound(a.column + across)
+  claim train_alike(layout, a, b)
 }
