@@ -57,6 +57,28 @@ With counts, at any steady mean and with the memory off, no cell's rate is over 
 
 **With narrow margins, a background that slopes up to an edge needs the memory on.** Many sweeps and large counts both give narrow margins. A cell at the top of such a slope only has lower cells to train on, so without the memory it raises alarms far too often. The memory starts from 0, so it can take a hundred frames or more to catch up.
 
+## Axes that wrap
+If an axis is a circle, such as the bearings of a full scan or the Doppler bins of a spectrum, set its `wraps`. Otherwise the circle is cut open: a source that lies across the cut is reported twice, and a background that slopes through it raises too many alarms on one side, and too few on the other. Leave it off where the two ends aren't really neighbors, as with range, or a scan of only a sector.
+
+```stet
+import signal/cfar { Axis, Detector, Settings }
+
+fn main() {
+  line = Settings.line(360, 0.001)
+  var sounder = Detector.new(Settings { ..line, columns: Axis { ..line.columns, wraps: true } })
+
+  var bearings = List.filled(360, 1.0)
+  bearings[359] = 60.0
+  bearings[0] = 50.0
+  for detection in sounder.detect(bearings).detections {
+    Console.print("cells {detection.cells}, with a peak at {detection.peak.cell}")
+  }
+}
+```
+That prints `cells [0, 359], with a peak at 359`. Cells are listed in ascending order, so a detection's first and last cells needn't be its two ends.
+
+A line's cells are its `columns`. On a grid, the `rows`, the `columns` or both may wrap, and an axis that doesn't keeps its edges. Along one that does, the last cell is next to the first, windows and detections carry on across that *seam*, and no threshold is adjusted for an edge. A window that's longer than the circle takes each cell once.
+
 ## How it works
 1. **Neighborhood.** The *guard* cells right beside a cell are skipped, and the *training* cells beyond them are averaged or ranked. Make the guard as wide as your peaks, or they'll raise their own thresholds.
 2. **Clutter.** Each cell keeps a moving average of its own readings. Two kinds of reading are left out. One is an alarm, until the cell has raised one in `persistence` frames in a row. The other is a sudden rise, even one that's too wide to raise an alarm, until it has lasted as long. Alarms in a frame that you confirm was empty are always learned. **So a signal that stays in one cell stops being reported,** after 8 frames or more. To keep seeing it, set `clutter: none`.
@@ -73,24 +95,25 @@ Start from `Settings.line(cells, rate)` or `Settings.grid(rows, columns, rate)`,
 
 | Field | Default | Meaning |
 |-|-|-|
-| `rows`, `columns` | 2 guard cells, and 16 training cells on a line or 4 on a grid | An `Axis { cells, guard, training }`. The last two are counted on each side of a cell. |
+| `rows`, `columns` | 2 guard cells, and 16 training cells on a line or 4 on a grid, with no wrapping | An `Axis { cells, guard, training, wraps }`. Guard and training cells are counted on each side of a cell. |
 | `noise` | `:power(1.0)` | `:power(sweeps)` or `:counts`, as above. |
 | `method` | `:average` | `:ranked(0.75)` takes that quantile. It's slower, but a strong peak doesn't hide a weak one near it. It's only for power. |
 | `clutter` | `Clutter { persistence: 8, memory: 32 }` | How many frames a peak lasts before it's learned, and about how many are averaged. |
 | `noise_floor` | 0 | The least background. **Set it if your power can read 0,** or any reading among zeros is an alarm, and confirming such frames can raise the multiplier until real peaks are missed. Counts don't need one. |
 | `first_multiplier` | none | The multiplier to start with, from 1.000001 to 1e50, or from 2 for counts. |
 
-With the default windows, a frame of a million cells takes about 0.1 s or less, or 0.6 s for a ranked grid (bench/main.stet), with any kind of noise. Setting up takes up to about 0.1 s. With thousands of sweeps, ranking and a window that's thousands of cells wide, it takes seconds. Ranking slows down with the window's area. With a large window, a grid that slopes steeply along its rows, or is striped, can take ten times as long as even noise.
+With the default windows, a frame of a million cells takes about 0.1 s or less, or 0.6 s for a ranked grid (bench/main.stet), with any kind of noise. Wrapping adds little to that, and takes less than twice as long even on a small grid. Setting up takes up to about 0.1 s. With thousands of sweeps, ranking and a window that's thousands of cells wide, it takes seconds. Ranking slows down with the window's area. With a large window, a grid that slopes steeply along its rows, or is striped, can take ten times as long as even noise.
 
 ## What's proved
-These hold for all settings and frames, with each kind of noise. The claims are in cfar.stet and proved.stet, and rules.stet and inner/proofs/ define their terms.
+These hold for all settings and frames, with each kind of noise, and with or without wrapping. The claims are in cfar.stet and proved.stet, and rules.stet and inner/proofs/ define their terms.
 
 **Running**
 - No call panics, and every call ends. That doesn't cover running out of memory, or say how long a call takes. Settings for more cells than your machine can hold will still stop the program. To have it proved again in your own program, put `claim never panics` and `claim terminates` on the function that calls the detector. A `must not panic` line in your file is refused for now.
 - `detect` refuses exactly the frames that are described above, and a refused frame or report changes nothing.
 
 **Thresholds**
-- Whatever a cell and its guard cells read, its neighborhood estimate is the same, to the last bit.
+- Whatever a cell and its guard cells read, its neighborhood estimate is the same, to the last bit. That includes guard cells across a seam.
+- If a frame is turned along axes that wrap, its neighborhood estimates turn with it, to the last bit. With the memory off, so do its thresholds.
 - A cell's background is the greatest of that estimate, its clutter before this frame and the noise floor. With averaging, its clutter is its moving average, unscaled. With power, its threshold is `background * (1 + (multiplier - 1) * edge_factor)`, up to the limit for edges that NOTES.md gives. With counts, it's `background + (multiplier - 1) * starting_margin`.
 - A reading at or below its background is never an alarm.
 - The memory never puts a threshold under what the neighborhood and the floor alone would give.
@@ -101,7 +124,7 @@ These hold for all settings and frames, with each kind of noise. The claims are 
 
 **Detections**
 - Every cell above its threshold is in exactly one detection, and no other cell is in any.
-- Each detection is in one piece, and no two touch.
+- Each detection is in one piece, and no two touch, even across a seam.
 - A peak is the first of its detection's highest cells, and has that cell's row, column, reading and threshold.
 
 **Clutter**
@@ -120,5 +143,6 @@ These hold for all settings and frames, with each kind of noise. The claims are 
 - That `confirm_empty` moves the multiplier at all, and that the rate then approaches the chosen one in textbook, spiky and very steady noise, and for particles that come in pairs.
 - That at any quantile, the memory costs little sensitivity in textbook noise, holds clutter that fluctuates to near the chosen rate, and stops reporting steady clutter even when the multiplier is near 1. A counter's hot cells stop being reported too.
 - That an estimate is the mean or the chosen quantile, that a scale is as NOTES.md says, and that detections come in order. Each is compared with a plain version on generated inputs.
+- That turning every frame turns the thresholds with the memory on and frames confirmed, and that the same cells are grouped together.
 - That backgrounds stay finite, and thresholds are numbers, with the most extreme settings and readings.
-- The defaults, and which settings are accepted.
+- The defaults, and which settings are accepted, including that wrapping refuses none that are accepted without it.
