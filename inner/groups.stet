@@ -87,7 +87,6 @@ inline fn take_adjacent(
 ) {
   require ungrouped.size == layout.cell_count()
   proved require cell < ungrouped.size
-  spec width = layout.columns.cells
   claim only_moved(old ungrouped, old group, ungrouped, group)
   claim (old group).is_prefix_of(group)
   claim every at in old group.size..group.size {
@@ -99,6 +98,7 @@ inline fn take_adjacent(
   rows = layout.rows.around(cell / layout.columns.cells, 1)
   columns = layout.columns.around(cell % layout.columns.cells, 1)
   for down in rows.start..rows.end {
+    // The touching cells are taken in order of position, which across a seam isn't that of number.
     invariant has_none_before(layout, cell, ungrouped, down, columns.start)
     invariant every at in old group.size..group.size { touch(layout, cell, group[at]) }
 
@@ -109,8 +109,6 @@ inline fn take_adjacent(
 
       column = layout.columns.cell_at(across)
       other = row * layout.columns.cells + column
-      prove other / width == row and other % width == column
-      prove touch(layout, cell, other)
       if ungrouped[other] {
         ungrouped[other] = false
         group.push(other)

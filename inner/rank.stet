@@ -102,6 +102,7 @@ inline fn gather(
   (first, stride) = (reached.start, reached.size())
   training.clear()
   for other in rows.start..rows.end {
+    // The window's rows above this one have been gathered.
     invariant training == keys_in_rows(layout, frame, row, column, rows.start, other)
     invariant training.size
       == (other - rows.start) * window.size()
@@ -110,7 +111,6 @@ inline fn gather(
     line_at = layout.rows.cell_at(other) * stride
     line = keys[line_at..line_at + stride]
     prove has_row(layout, frame, keys, layout.rows.wound(other))
-    prove line == stretch(layout, frame, other, first, reached.end)
     prove line[window.start - first..window.end - first]
       == stretch(layout, frame, other, window.start, window.end)
     prove line[window.start - first..guarded.start - first]

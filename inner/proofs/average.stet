@@ -123,13 +123,5 @@ proof fn same_column_sum(layout: Layout, a: Spot, b: Spot, offset: Int, to: Int)
     ),
   )
 
-  if to > from {
-    same_column_sum(layout, a, b, offset, to - 1)
-    prove if not (skips_guard and (to - 1 - a.row).abs() <= layout.rows.guard) {
-      identical(
-        layout.reading(a.frame, to - 1, a.column + offset),
-        layout.reading(b.frame, to - 1 + down, b.column + offset),
-      )
-    }
-  }
+  if to > from { same_column_sum(layout, a, b, offset, to - 1) }
 }
