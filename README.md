@@ -102,7 +102,7 @@ Start from `Settings.line(cells, rate)` or `Settings.grid(rows, columns, rate)`,
 | `noise_floor` | 0 | The least background. **Set it if your power can read 0,** or any reading among zeros is an alarm, and confirming such frames can raise the multiplier until real peaks are missed. Counts don't need one. |
 | `first_multiplier` | none | The multiplier to start with, from 1.000001 to 1e50, or from 2 for counts. |
 
-With the default windows, a frame of a million cells takes about 0.1 s or less, or 0.6 s for a ranked grid (bench/main.stet), with any kind of noise. Wrapping adds little to that, and takes less than twice as long even on a small grid. Setting up takes up to about 0.1 s. With thousands of sweeps, ranking and a window that's thousands of cells wide, it takes seconds. Ranking slows down with the window's area. With a large window, a grid that slopes steeply along its rows, or is striped, can take ten times as long as even noise.
+With the default windows, a frame of a million cells takes about 0.1 s or less, or 0.6 s for a ranked grid (bench/main.stet), with any kind of noise. Wrapping adds little to that. It costs most on a ranked grid about as small as its window, where it measured up to 1.8 times as long. Setting up takes up to about 0.1 s. With thousands of sweeps, ranking and a window that's thousands of cells wide, it takes seconds. Ranking slows down with the window's area. With a large window, a grid that slopes steeply along its rows, or is striped, can take ten times as long as even noise.
 
 ## What's proved
 These hold for all settings and frames, with each kind of noise, and with or without wrapping. The claims are in cfar.stet and proved.stet, and rules.stet and inner/proofs/ define their terms.
