@@ -105,22 +105,23 @@ Start from `Settings.line(cells, rate)` or `Settings.grid(rows, columns, rate)`,
 With the default windows, a frame of a million cells takes about 0.1 s or less, or 0.6 s for a ranked grid (bench/main.stet), with any kind of noise. Wrapping adds little to that. It costs most on a ranked grid about as small as its window, where it measured up to 1.8 times as long. Setting up takes up to about 0.1 s. With thousands of sweeps, ranking and a window that's thousands of cells wide, it takes seconds. Ranking slows down with the window's area. With a large window, a grid that slopes steeply along its rows, or is striped, can take ten times as long as even noise.
 
 ## What's proved
-These hold for all settings and frames, with each kind of noise, and with or without wrapping. The claims are in cfar.stet and proved.stet, and rules.stet and inner/proofs/ define their terms.
+These hold for all accepted settings and all frames, with each kind of noise, and with or without wrapping. None of them says how often noise raises an alarm, or that a real peak is found. Those are only tested. The claims are in cfar.stet and proved.stet, and rules.stet and inner/proofs/ define their terms.
 
 **Running**
 - No call panics, and every call ends. That doesn't cover running out of memory, or say how long a call takes. Settings for more cells than your machine can hold will still stop the program. To have it proved again in your own program, put `claim never panics` and `claim terminates` on the function that calls the detector. A `must not panic` line in your file is refused for now.
-- `detect` refuses exactly the frames that are described above, and a refused frame or report changes nothing.
+- `detect` refuses a frame just when it's the wrong size, or has a reading that isn't from 0 to 1e290. A refused frame or report changes nothing.
 
 **Thresholds**
 - Whatever a cell and its guard cells read, its neighborhood estimate is the same, to the last bit. That includes guard cells across a seam.
 - If a frame is turned along axes that wrap, its neighborhood estimates turn with it, to the last bit. With the memory off, so do its thresholds.
-- A cell's background is the greatest of that estimate, its clutter before this frame and the noise floor. With averaging, its clutter is its moving average, unscaled. With power, its threshold is `background * (1 + (multiplier - 1) * edge_factor)`, up to the limit for edges that NOTES.md gives. With counts, it's `background + (multiplier - 1) * starting_margin`.
+- A cell's background is the greatest of its neighborhood estimate, its clutter before this frame and the noise floor. With averaging, its clutter is its moving average, unscaled.
+- With power, a threshold is `background * (1 + (multiplier - 1) * edge_factor)`, up to the limit for edges that NOTES.md gives. With counts, it's `background + (multiplier - 1) * starting_margin`.
 - A reading at or below its background is never an alarm.
-- The memory never puts a threshold under what the neighborhood and the floor alone would give.
+- At the same multiplier, the memory never puts a threshold under what the neighborhood and the floor alone would give.
 - A cell's edge factor follows from the textbook multipliers for its own number of training cells, and for the most that any cell has. With counts, its starting margin follows from the rate, its own number of training cells and its background. Their values are only tested.
 - With counts, no threshold is under 1, so a lone count is never an alarm.
 - With counts, the multiplier starts at 2 unless you give one, and is never under 2. No run of frames and confirmations takes a threshold under what a new detector, with no first multiplier, would set on the same background.
-- A detector that carries on from a saved multiplier sets the same thresholds as the one that saved it, on the same backgrounds.
+- A detector that carries on from a saved multiplier sets the same thresholds as the one that saved it, on the same backgrounds. Clutter isn't saved, so until that's learned again, its backgrounds can be lower and it can raise many more alarms.
 
 **Detections**
 - Every cell above its threshold is in exactly one detection, and no other cell is in any.
@@ -128,13 +129,17 @@ These hold for all settings and frames, with each kind of noise, and with or wit
 - A peak is the first of its detection's highest cells, and has that cell's row, column, reading and threshold.
 
 **Clutter**
-- `detect` updates each cell's moving average as step 2 above says, and a ranked detector's scale takes in the same readings. The scale's value is only tested, and so is that a rise which lasts does get learned. `confirm_empty` adds the readings that were reported and no others, and `forget_clutter` clears every cell. With `clutter: none`, nothing is remembered.
-- A passing peak doesn't hide the next one. If a cell is quiet, and is then reported in fewer than `persistence` frames, and you confirm nothing meanwhile, its next threshold is what it would have been without those frames.
-- The same goes for a burst of fewer than `persistence` frames, whether or not it's reported. A burst is one that would be an alarm on the cell's clutter, on the noise floor, and on the cell's reading just before it, which a ranked detector scales like its clutter. Anything weaker may be learned.
+- `detect` adds each reading to its cell's moving average, but for the alarms and sudden rises that step 2 leaves out. That a rise which lasts does get learned, and so stops being reported, is only tested.
+- `confirm_empty` adds the report's alarms to those averages, and no other readings. `forget_clutter` clears every cell, and with `clutter: none`, nothing is remembered.
+- A ranked detector's scale takes in the same readings as the average. Its value is only tested.
+- A short peak doesn't hide one in the next frame. Say that a cell has no alarm in one frame, and then has one in each of the next few, which are fewer than `persistence`. If you confirm nothing meanwhile, its threshold in the frame after them is what it would have been without them.
+- The same goes for a burst that's as short, whether or not it's reported. Each of its readings has to be high enough to be an alarm on the cell's clutter, on the noise floor, and on the cell's reading just before the burst. A ranked detector scales that reading like its clutter.
+
+Anything weaker or slower may be learned. A signal that builds up gently can become clutter without ever being reported.
 
 **Correction**
-- A confirmed empty frame with too many alarms never lowers the multiplier, whether they're counted as they were reported, or at the current multiplier on the report's backgrounds. One that doesn't have too many at the current multiplier never raises it.
-- Confirming a report with too many alarms lowers no cell's threshold, on any given background.
+- A confirmed empty frame never lowers the multiplier if it had too many alarms when it was reported, or would have too many at the current multiplier. It can only raise the multiplier if it would have too many at the current one. *Too many* is more than the rate times the number of cells, and both counts use the report's backgrounds.
+- Confirming a report with too many alarms lowers no cell's threshold, as long as its background stays the same.
 - One confirmation leaves the multiplier between 0.49 and 2.01 times what it was, and the same goes for its margin above 1. No other call changes it.
 
 ## What's only tested
