@@ -1,7 +1,7 @@
 // Frames may be confirmed from the start, while the memory is still filling.
-import cfar { Detector, Settings }
+import cfar { Clutter, Detector, Method, Noise, Report, Settings }
 import random
-import ./frames { found, frame_of }
+import ./frames { count_with_mean, found, frame_of, mean_of_sweeps }
 
 test "confirming from the start doesn't deafen a new detector, nor one that forgot its clutter" {
   set_time_limit(120s)
@@ -29,4 +29,57 @@ test "confirming from the start reaches the chosen rate in spiky noise" {
   }
 
   expect 0.0008 <= F64(alarms) / (256.0 * 5000.0) <= 0.0012
+}
+
+type Decades = Int where 1 <= it <= 6
+type Frames = Int where 1 <= it <= 16
+
+// A line with a cell of clutter in every 40, which is there from the first frame.
+data Scene { decades: Decades, is_steady: Bool, persistence: Frames, memory: Frames }
+
+fn Scene.frame(self, edit rng: random.Rng, noise: Noise) -> List<F64> {
+  List.filled_by(120, cell => {
+    is_clutter = cell % 40 == 20
+    mean = if is_clutter { (10.0).powi(2 + @decades) } else { 100.0 }
+    if is_clutter and @is_steady { return mean }
+    match noise {
+      :power(sweeps) => mean * mean_of_sweeps(edit rng, sweeps)
+      :counts => count_with_mean(edit rng, mean)
+    }
+  })
+}
+
+// At this rate the multiplier would take millions of frames to come back down. One alarm raises its
+// margin by half a percent.
+test "clutter that's there from the start doesn't raise the multiplier, whenever it's confirmed" (
+  scene: Scene,
+  is_late: Bool,
+  has_forgotten: Bool,
+  seed: Int,
+) {
+  set_time_limit(120s)
+  (noise, method) = each(
+    (Noise.power(16.0), Method.average),
+    (Noise.power(10_000.0), Method.average),
+    (Noise.power(1000.0), Method.ranked(0.25)),
+    (Noise.power(1000.0), Method.ranked(1.0)),
+    (Noise.counts, Method.average),
+  )
+
+  clutter = Clutter { persistence: scene.persistence, memory: 4 * scene.memory }
+  var detector = Detector.new(Settings { ..Settings.line(120, 1e-9), noise, method, clutter })
+  var rng = random.new(seed), reports = List<Report>()
+  if has_forgotten {
+    for _ in 0..100 { _ = detector.detect(scene.frame(edit rng, noise)) }
+    detector.forget_clutter()
+  }
+
+  first_margin = detector.multiplier - 1.0
+  for _ in 0..200 {
+    report = detector.detect(scene.frame(edit rng, noise))
+    if is_late { reports.push(report) } else { detector.confirm_empty(report) }
+  }
+
+  for report in reports { detector.confirm_empty(report) }
+  expect detector.multiplier - 1.0 <= 1.03 * first_margin
 }
