@@ -88,6 +88,8 @@ A line's cells are its `columns`. On a grid, the `rows`, the `columns` or both m
 4. **Detections.** Cells above their thresholds that touch, even at a corner, are one detection. The report also has every cell's neighborhood, background and threshold.
 5. **Correction.** The multiplier starts at the textbook value for your noise. `confirm_empty` raises it if the frame had more alarms than the rate times its cells, and lowers it if there were fewer. Confirm empty frames whether or not they had alarms, or it will only ever rise. With counts it starts at 2, and rises if particles come in clumps. It never goes under 2, even if the rate then stays under the chosen one.
 
+**You can confirm from the first frame,** and straight after `forget_clutter()`. A cell's moving average starts from 0, so clutter raises alarms until the memory has filled. The rule is that an alarm doesn't raise the multiplier if a full memory would have stopped it, going by the mean of the readings that its cell has learned so far. Where there's nothing to go by, it doesn't either, and the first `persistence` frames don't move the multiplier at all. The limit is that **clutter which appears or grows later is taken for noise until it's learned,** and so is clutter that varies more than your noise. Confirming those frames raises the multiplier, which at a low rate is very slow to come back. So when the scene changes, call `forget_clutter()`.
+
 Correction learns by counting alarms, so if your noise is far from the textbook's, it needs enough empty frames to be allowed a thousand alarms or so, and a few hundred frames at least. If most of the alarms come in a few frames, the rate can settle at several times the chosen one, since each step is limited. Save `detector.multiplier`, and pass it as `first_multiplier` to carry on from there. Read it back with `cfar.Multiplier.of(number)`, which gives none if it's out of range, where a plain number would panic. `forget_clutter()` clears the cells' pasts, as after retuning.
 
 ## Settings

@@ -64,8 +64,15 @@ pub type Report {
   // The greatest of the neighborhood, the cell's clutter and the noise floor.
   pub readonly backgrounds: List<F64>,
   pub readonly thresholds: List<F64>,
+
+  // The frame came before anything could have lasted, so clutter couldn't be told from noise.
+  is_too_early: Bool,
+
+  // The cell raised an alarm only because the memory wasn't full yet.
+  is_early_clutter: List<Bool>,
 }
   claim @thresholds.size == @readings.size and @backgrounds.size == @readings.size
+  claim @is_early_clutter.size == @readings.size
   claim covers_alarms(@detections, @readings, @thresholds)
   claim every detection in @detections {
     is_peak_of(detection.peak, detection.cells, @readings, @thresholds)
@@ -74,6 +81,8 @@ pub type Report {
   claim every cell, reading in @readings {
     if reading > @thresholds[cell] { reading > @backgrounds[cell] }
   }
+
+pub Report is Equal
 
 // The number of cells that are above their thresholds.
 pub fn Report.alarm_count(self) -> Int { count_above(@readings, @thresholds) }
@@ -88,6 +97,9 @@ pub type Detector {
   internal readonly edges: Edges,
   internal readonly pasts: List<Past>,
   internal readonly scales: List<Scale>,
+
+  // How many more frames a blank memory needs, before anything can have lasted.
+  internal readonly frames_to_wait: Size,
 }
   claim 0.0 < @settings.false_alarm_rate < 1.0 and @settings.noise_floor >= 0.0
   claim if @settings.clutter is some(rule) { rule.memory > 0 }
@@ -110,6 +122,7 @@ pub type Detector {
       multiplier: @multiplier,
       pasts: @pasts,
       scales: @scales,
+      frames_to_wait: @frames_to_wait,
     })
   }
 
@@ -135,6 +148,7 @@ pub fn Detector.new(chosen: Settings) -> Detector fails BadSettings {
     edges: start.edges,
     pasts,
     scales: start.scales,
+    frames_to_wait: chosen.clutter?.persistence else 0,
   }
 }
 
@@ -142,7 +156,13 @@ pub fn Detector.new(chosen: Settings) -> Detector fails BadSettings {
 pub fn Detector.detect(edit self, frame: [F64]) -> Report fails BadFrame {
   claim fails == (frame.size != old @edges.size() or not frame.all(x => 0.0 <= x <= 1e290))
   claim if fails { identical(self, old self) }
-  claim identical(self, Detector { ..old self, pasts: @pasts, scales: @scales })
+  claim identical(self, Detector {
+    ..old self,
+    pasts: @pasts,
+    scales: @scales,
+    frames_to_wait: @frames_to_wait,
+  })
+
   claim if succeeds { identical(result.readings, frame) }
   claim if succeeds { are_whole(result.detections, @shape) }
   claim if succeeds { are_placed(result.detections, @settings.columns.cells) }
@@ -187,9 +207,13 @@ pub fn Detector.detect(edit self, frame: [F64]) -> Report fails BadFrame {
   }
 
   neighborhoods = neighborhood.estimates(@shape, @settings.method, frame)
-  backgrounds = List.filled_by(cell_count, cell => @background(cell, neighborhoods[cell]))
+  backgrounds =
+    List.filled_by(cell_count, cell => @background(cell, neighborhoods[cell], @pasts[cell].level))
   thresholds = @thresholds(backgrounds)
   detections = detections_in(@shape, frame, thresholds)
+  is_early_clutter = List.filled_by(cell_count, cell => {
+    frame[cell] > thresholds[cell] and @would_stop(cell, neighborhoods[cell], frame[cell])
+  })
 
   // Each call is compiled by itself, so that power doesn't pay for counts, nor averaging for
   // scales.
@@ -201,11 +225,23 @@ pub fn Detector.detect(edit self, frame: [F64]) -> Report fails BadFrame {
     @remember(frame, thresholds, is_scaled: true)
   }
 
-  Report { detections, readings: frame, neighborhoods, backgrounds, thresholds }
+  is_too_early = @frames_to_wait > 0
+  if is_too_early { @frames_to_wait -= 1 }
+
+  Report {
+    detections,
+    readings: frame,
+    neighborhoods,
+    backgrounds,
+    thresholds,
+    is_too_early,
+    is_early_clutter,
+  }
 }
 
 // Says that there was nothing to find in the frame of an earlier report. The multiplier takes a
-// step toward the chosen false alarm rate, and the frame's alarms are learned as clutter.
+// step toward the chosen false alarm rate, and the frame's alarms are learned as clutter. An alarm
+// that a full memory would have stopped doesn't raise the multiplier, so there's no need to wait.
 //
 // Confirm empty frames whether or not they had alarms, or the multiplier will only ever rise.
 pub fn Detector.confirm_empty(edit self, report: Report) fails BadFrame {
@@ -230,6 +266,9 @@ pub fn Detector.confirm_empty(edit self, report: Report) fails BadFrame {
   // In steady noise the multiplier is just above 1, and it's the margin that mustn't move far.
   claim 0.49 * (old @multiplier - 1.0) <= @multiplier - 1.0 <= 2.01 * (old @multiplier - 1.0)
 
+  // It stays as it is until there has been time to tell clutter from noise.
+  claim if report.is_too_early { identical(@multiplier, old @multiplier) }
+
   // The readings that were reported are learned, and no others.
   claim if succeeds and @settings.clutter is some(rule) {
     every cell, past in @pasts {
@@ -242,19 +281,24 @@ pub fn Detector.confirm_empty(edit self, report: Report) fails BadFrame {
 
   if report.readings.size != @edges.size() { fail :wrong_size(@edges.size()) }
 
+  if not report.is_too_early { @correct(report) }
+  @remember_alarms(report)
+}
+
+inline fn Detector.correct(edit self, report: Report) {
+  require report.readings.size == @edges.size()
+
   // The alarms are counted again, so that a batch of old reports doesn't correct one error many
   // times over.
   thresholds = @thresholds(report.backgrounds)
   allowed = @allowed_alarms()
-  alarms = curable_alarms(report.readings, thresholds)
+  had_too_many = F64(report.alarm_count()) > allowed
+  has_too_many = F64(count_above(report.readings, thresholds)) > allowed
+  alarms = curable_alarms(report, thresholds, has_too_many)
   corrected = multiplier.corrected(@multiplier, alarms, allowed, @settings.false_alarm_rate)
   is_too_low = @settings.noise is :counts and corrected < poisson.least_multiplier
   next = if is_too_low { poisson.least_multiplier } else { corrected }
-
-  had_too_many = F64(report.alarm_count()) > allowed
-  has_too_many = F64(count_above(report.readings, thresholds)) > allowed
   @multiplier = if had_too_many or has_too_many { max(next, @multiplier) } else { next }
-  @remember_alarms(report)
 }
 
 // How many cells of an empty frame may raise an alarm, on average. Any more are too many.
@@ -266,13 +310,24 @@ pub fn Detector.forget_clutter(edit self) {
   claim are_blank(@pasts) and are_still(@scales)
 
   @pasts.fill(Past {})
+  @frames_to_wait = @settings.clutter?.persistence else 0
   @scales = @scales.map(scale => Scale { ..scale, swing: 0.0, last: 0.0 })
 }
 
-fn Detector.background(self, cell: Size, estimate: F64) -> F64 {
+fn Detector.background(self, cell: Size, estimate: F64, level: F64) -> F64 {
   require cell < @pasts.size
 
-  max(max(estimate, @pasts[cell].level * @scale(cell)), @settings.noise_floor)
+  max(max(estimate, level * @scale(cell)), @settings.noise_floor)
+}
+
+// Says whether a full memory would stop an alarm, going by what its cell has learned so far. If
+// that's nothing, any alarm may be clutter.
+fn Detector.would_stop(self, cell: Size, estimate: F64, reading: F64) -> Bool {
+  require cell < @pasts.size
+
+  if @settings.clutter is none { return false }
+  mean = @pasts[cell].mean() else return true
+  reading <= @threshold(cell, @background(cell, estimate, mean))
 }
 
 // What a cell's clutter level is multiplied by, to make a background.
@@ -354,7 +409,7 @@ fn Detector.remember_alarms(edit self, report: Report) {
     if reading > report.thresholds[cell] {
       level = @pasts[cell].level
       if not @scales.is_empty() { @scales[cell] = @scales[cell].after(rule, level, reading) }
-      @pasts[cell].level = clutter.blended(level, rule, reading)
+      @pasts[cell] = @pasts[cell].learn(rule, reading)
     }
   }
 }
@@ -369,13 +424,18 @@ fn count_above(readings: [F64], thresholds: [F64]) -> Size {
 }
 
 // Counts the alarms that a higher multiplier could stop. It can't lift a threshold of 0, and
-// chasing those alarms would blind every other cell. A counter has no such threshold.
-fn curable_alarms(readings: [F64], thresholds: [F64]) -> Size {
-  require thresholds.size == readings.size
-  claim result <= cells_above(readings, thresholds)
+// chasing those alarms would blind every other cell. A counter has no such threshold. Chasing early
+// clutter would too, so that's left out of a count that could raise the multiplier.
+fn curable_alarms(report: Report, thresholds: [F64], could_raise: Bool) -> Size {
+  require thresholds.size == report.readings.size
+  claim result <= cells_above(report.readings, thresholds)
 
   var count = 0
-  for cell, reading in readings { count += Int(reading > thresholds[cell] > 0.0) }
+  for cell, reading in report.readings {
+    is_left_out = could_raise and report.is_early_clutter[cell]
+    count += Int(reading > thresholds[cell] > 0.0 and not is_left_out)
+  }
+
   count
 }
 

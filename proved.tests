@@ -36,6 +36,7 @@ test "a real burst meets the law's conditions at any quantile" {
 test "a counter meets the conditions of each law" {
   var detector = Detector.new(Settings { ..Settings.line(100, 1e-3), noise: :counts })
   (flat, peak) = (with_peak(1.0), with_peak(20.0))
+  for _ in 0..8 { _ = detector.detect(flat) }
   detector.confirm_empty(detector.detect(peak))
   (used, fresh) = thresholds_when_used_and_new(detector, 50, 0.0)
   expect used > fresh

@@ -136,6 +136,7 @@ proof fn higher_is_stricter(high: Detector, low: Detector) {
 spec fn are_blank(pasts: [Past]) -> Bool {
   every past in pasts {
     identical(past.level, 0.0)
+      and past.fill == 0.0
       and past.streak == 0
       and past.rise.frames == 0
       and past.rise.lasting == 0.0

@@ -12,7 +12,18 @@ pub data Clutter { persistence: Size = 8, memory: Size = 32 }
 pub type Reading = F64 where it >= 0.0
 
 // `streak` counts the latest frames in a row that raised an alarm, up to the persistence.
-pub data Past { level: F64 = 0.0, streak: Size = 0, rise: Rise = Rise {} }
+// The level starts from 0, and `fill` is the share of it that's made of readings so far.
+pub data Past { level: F64 = 0.0, fill: F64 = 0.0, streak: Size = 0, rise: Rise = Rise {} }
+
+pub fn Past.learn(self, rule: Clutter, reading: F64) -> Past {
+  Past { ..self, level: blended(@level, rule, reading), fill: blended(@fill, rule, 1.0) }
+}
+
+// The mean of the readings that have been learned, which is the level once the memory is full.
+pub fn Past.mean(self) -> F64? {
+  if @fill == 0.0 { return none }
+  @level / @fill
+}
 
 // Follows a cell that reads far above its clutter level, in runs of `persistence` frames. `frames`
 // and `lowest` describe the run so far. `lasting` is the lowest reading since the start of the last
@@ -46,8 +57,8 @@ pub fn after_frame(past: Past, rule: Clutter, sample: Sample) -> (Past, Bool) {
   is_sudden = is_high and sample.is_far_above(rise.lasting * sample.scale)
 
   is_passing = is_sudden or (sample.is_alarm and streak < rule.persistence)
-  level = if is_passing { past.level } else { blended(past.level, rule, sample.reading) }
-  (Past { level, streak, rise }, not is_passing)
+  noted = Past { ..past, streak, rise }
+  (if is_passing { noted } else { noted.learn(rule, sample.reading) }, not is_passing)
 }
 
 fn Rise.after(self, rule: Clutter, reading: Reading, is_high: Bool) -> Rise {
@@ -72,8 +83,10 @@ pub spec fn follows_frame(now: Past, was: Past, rule: Clutter, sample: Sample) -
   reading = sample.reading
   is_new = is_learned(now, was, rule, sample)
   level = if is_new { moving_average(was.level, rule.memory, reading) } else { was.level }
+  fill = if is_new { moving_average(was.fill, rule.memory, 1.0) } else { was.fill }
   now.streak == min(alarms_in_a_row(was, sample), rule.persistence)
     and identical(now.level, level)
+    and identical(now.fill, fill)
     and identical(now.rise, was.rise.after(rule, reading, reads_high(was, sample)))
 }
 
@@ -102,7 +115,8 @@ pub spec fn follows_confirmation(
   is_alarm: Bool,
 ) -> Bool {
   level = if is_alarm { moving_average(was.level, rule.memory, reading) } else { was.level }
-  identical(now, Past { ..was, level })
+  fill = if is_alarm { moving_average(was.fill, rule.memory, 1.0) } else { was.fill }
+  identical(now, Past { ..was, level, fill })
 }
 
 spec fn moving_average(level: F64, memory: Size, reading: F64) -> F64 {

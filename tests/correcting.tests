@@ -6,8 +6,15 @@ const crowded: List<(Int, F64)> = [(10, 50.0), (40, 50.0), (70, 50.0)]
 
 fn confirm(edit detector: Detector, frame: [F64]) { detector.confirm_empty(detector.detect(frame)) }
 
+// A detector that has seen the first frames, which can't move the multiplier.
+fn started(settings: Settings) -> Detector {
+  var detector = Detector.new(settings)
+  for _ in 0..8 { _ = detector.detect(flat_with(settings.columns.cells, [])) }
+  detector
+}
+
 test "too many alarms raise the multiplier, and too few lower it" {
-  var detector = Detector.new(Settings.line(100, 0.02))
+  var detector = started(Settings.line(100, 0.02))
   first = detector.multiplier
   report = detector.detect(flat_with(100, crowded))
   expect report.alarm_count() == 3 and detector.multiplier == first
@@ -64,7 +71,7 @@ test "a frame that had too many alarms doesn't lower a multiplier that has since
 }
 
 test "a batch of old reports doesn't overshoot" {
-  var detector = Detector.new(Settings.line(100, 0.02))
+  var detector = started(Settings.line(100, 0.02))
   report = detector.detect(flat_with(100, crowded))
   for _ in 0..1000 { detector.confirm_empty(report) }
   expect 45.0 < detector.multiplier < 52.0
@@ -72,7 +79,7 @@ test "a batch of old reports doesn't overshoot" {
 
 test "a frame full of peaks, confirmed by mistake, only doubles the margin" {
   settings = Settings { ..Settings.line(1000, 1e-3), method: :ranked(0.5), first_multiplier: 9.0 }
-  var detector = Detector.new(settings)
+  var detector = started(settings)
   confirm(edit detector, List.filled_by(1000, cell => if cell % 4 == 0 { 1e9 } else { 1.0 }))
   expect detector.multiplier == 17.0
 }

@@ -1,7 +1,7 @@
 // Frames may be confirmed from the start, while the memory is still filling.
 import cfar { Clutter, Detector, Method, Noise, Report, Settings }
 import random
-import ./frames { count_with_mean, found, frame_of, mean_of_sweeps }
+import ./frames { count_with_mean, flat_with, found, frame_of, mean_of_sweeps }
 
 test "confirming from the start doesn't deafen a new detector, nor one that forgot its clutter" {
   set_time_limit(120s)
@@ -82,4 +82,40 @@ test "clutter that's there from the start doesn't raise the multiplier, whenever
 
   for report in reports { detector.confirm_empty(report) }
   expect detector.multiplier - 1.0 <= 1.03 * first_margin
+}
+
+test "the multiplier is first moved by the frame after the persistence" {
+  persistence = each(1, 8, 30)
+  var detector =
+    Detector.new(Settings { ..Settings.line(100, 1e-3), clutter: Clutter { persistence } })
+  for _ in 0..2 {
+    first = detector.multiplier
+    for _ in 0..persistence { detector.confirm_empty(detector.detect(flat_with(100, []))) }
+    expect detector.multiplier == first
+
+    detector.confirm_empty(detector.detect(flat_with(100, [])))
+    expect detector.multiplier < first
+    detector.forget_clutter()
+  }
+}
+
+test "spiky noise is corrected for, even if the memory never fills" {
+  set_time_limit(120s)
+  (memory, period) = each((32, 40), (1 << 56, 2000))
+  var detector = Detector.new(Settings { ..Settings.line(100, 0.01), clutter: Clutter { memory } })
+  var rng = random.new(2), alarms = 0
+  for frame_number in 0..2000 {
+    if frame_number % period == 0 { detector.forget_clutter() }
+    report = detector.detect(frame_of(:spiky, edit rng, 100))
+    detector.confirm_empty(report)
+    if frame_number >= 1000 { alarms += report.alarm_count() }
+  }
+
+  expect 700 <= alarms <= 1300
+}
+
+test "reports can be compared" {
+  var one = Detector.new(Settings.line(100, 1e-3))
+  var other = copy one
+  expect one.detect(flat_with(100, [(50, 20.0)])) == other.detect(flat_with(100, [(50, 20.0)]))
 }
