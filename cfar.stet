@@ -281,11 +281,12 @@ pub fn Detector.confirm_empty(edit self, report: Report) fails BadFrame {
 
   if report.readings.size != @edges.size() { fail :wrong_size(@edges.size()) }
 
-  if not report.is_too_early { @correct(report) }
+  if not report.is_too_early { @multiplier = @multiplier_after(report) }
   @remember_alarms(report)
 }
 
-inline fn Detector.correct(edit self, report: Report) {
+// One step toward the chosen rate, for an empty frame.
+inline fn Detector.multiplier_after(self, report: Report) -> Multiplier {
   require report.readings.size == @edges.size()
 
   // The alarms are counted again, so that a batch of old reports doesn't correct one error many
@@ -298,7 +299,7 @@ inline fn Detector.correct(edit self, report: Report) {
   corrected = multiplier.corrected(@multiplier, alarms, allowed, @settings.false_alarm_rate)
   is_too_low = @settings.noise is :counts and corrected < poisson.least_multiplier
   next = if is_too_low { poisson.least_multiplier } else { corrected }
-  @multiplier = if had_too_many or has_too_many { max(next, @multiplier) } else { next }
+  if had_too_many or has_too_many { max(next, @multiplier) } else { next }
 }
 
 // How many cells of an empty frame may raise an alarm, on average. Any more are too many.
