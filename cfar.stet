@@ -269,6 +269,11 @@ pub fn Detector.confirm_empty(edit self, report: Report) fails BadFrame {
   // It stays as it is until there has been time to tell clutter from noise.
   claim if report.is_too_early { identical(@multiplier, old @multiplier) }
 
+  // A frame with no power in it says nothing about the noise.
+  claim if @settings.noise is :power(_) and report.readings.all(reading => reading == 0.0) {
+    identical(@multiplier, old @multiplier)
+  }
+
   // The readings that were reported are learned, and no others.
   claim if succeeds and @settings.clutter is some(rule) {
     every cell, past in @pasts {
