@@ -11,13 +11,14 @@ They hold for each kind of noise.
 4. Only a frame that I confirm moves the multiplier, and no single frame can blind the detector by moving it far.
 5. A passing peak or burst isn't remembered as clutter, unless I confirm that its frame was empty, so it doesn't hide the next one.
 6. A frame that's refused changes nothing.
-7. If I keep confirming empty frames, the false alarm rate approaches the one that I chose. Where that conflicts with rule 4, rule 4 wins: each step is limited, so if most alarms come in a few frames, the rate settles above the chosen one. Rule 10 wins too, so a counter's rate may stay under the chosen one. So does rule 13: with the memory on, the first `persistence` frames don't count.
+7. If I keep confirming empty frames, the false alarm rate approaches the one that I chose. Where that conflicts with rule 4, rule 4 wins: each step is limited, so if most alarms come in a few frames, the rate settles above the chosen one. Rule 10 wins too, so a counter's rate may stay under the chosen one. So do rules 13 and 14: with the memory on, the first `persistence` frames don't count, and with power, nor do frames of zeros.
 8. Whichever quantile I pick, the memory neither deafens me in plain noise nor lets lasting clutter through.
 9. The memory can only raise a threshold above what the neighborhood and the floor alone would give.
 10. With counts, no run of frames and confirmations takes a threshold under what a new detector, with no first multiplier, would set on the same background.
 11. When I name my noise rightly, the rate is near or under the chosen one without my confirming anything.
 12. It doesn't matter where a seam falls. If I turn every frame by the same number of cells along an axis that wraps, the thresholds turn with them, apart from rounding, and the same cells are grouped together.
 13. I needn't wait before I confirm frames, for a new detector or after forgetting the clutter. Clutter that's there from the first frame, and varies no more than my noise, doesn't deafen me by raising the multiplier.
+14. With power, confirming a frame in which every cell reads 0 succeeds, and never changes the multiplier.
 
 ## Other rules
 - Textbook noise is the kind that the settings name: the mean of some number of independent sweeps of exponentially distributed power, or Poisson counts.
@@ -39,4 +40,5 @@ They hold for each kind of noise.
 - A report may be confirmed late or out of order. Its alarms are counted again at the current multiplier, on the backgrounds that it reported. One that's confirmed twice counts twice, and one with another number of cells is refused. Nothing else checks that it came from this detector.
 - Whether an alarm is clutter that's still being learned is settled when it's reported, however late it's confirmed. Such an alarm counts toward a frame's having too many, and is learned like any other.
 - With power, an alarm on a background of 0 counts toward a frame's having too many, but doesn't raise the multiplier, since no multiplier would stop it. With counts, it raises the multiplier like any other.
+- A dead sensor's zeros are learned like any other readings, so its clutter fades meanwhile.
 - With power and no noise floor, stray readings among zeros may raise the multiplier, since a cell's clutter fades toward 0 without reaching it. It's for the user to set the floor, which depends on the readings' units.

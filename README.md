@@ -90,6 +90,8 @@ A line's cells are its `columns`. On a grid, the `rows`, the `columns` or both m
 
 **You can confirm from the first frame,** and straight after `forget_clutter()`. A cell's moving average starts from 0, so clutter raises alarms until the memory has filled. The rule is that an alarm doesn't raise the multiplier if a full memory would have stopped it, going by the mean of the readings that its cell has learned so far. Where there's nothing to go by, it doesn't either, and the first `persistence` frames don't move the multiplier at all. The limit is that **clutter which appears or grows later is taken for noise until it's learned,** and so is clutter that varies more than your noise. Confirming those frames raises the multiplier, which at a low rate is very slow to come back. So when the scene changes, call `forget_clutter()`.
 
+With power, a frame in which every cell reads 0 is taken to be from a dead sensor, and confirming it leaves the multiplier alone. **A sensor that's partly dead, or stuck at any other reading, isn't recognized.** Confirming its frames can lower the multiplier, and you'll get too many alarms when it recovers. Clutter fades during a long outage, so call `forget_clutter()` after one.
+
 Correction learns by counting alarms, so if your noise is far from the textbook's, it needs enough empty frames to be allowed a thousand alarms or so, and a few hundred frames at least. If most of the alarms come in a few frames, the rate can settle at several times the chosen one, since each step is limited. Save `detector.multiplier`, and pass it as `first_multiplier` to carry on from there. Read it back with `cfar.Multiplier.of(number)`, which gives none if it's out of range, where a plain number would panic. `forget_clutter()` clears the cells' pasts, as after retuning.
 
 ## Settings
@@ -143,6 +145,7 @@ Anything weaker or slower may be learned. A signal that builds up gently can bec
 - A confirmed empty frame never lowers the multiplier if it had too many alarms when it was reported, or would have too many at the current multiplier. It can only raise the multiplier if it would have too many at the current one. *Too many* is more than the rate times the number of cells, and both counts use the report's backgrounds.
 - Confirming a report with too many alarms lowers no cell's threshold, as long as its background stays the same.
 - One confirmation leaves the multiplier between 0.49 and 2.01 times what it was, and the same goes for its margin above 1. No other call changes it.
+- With power, confirming a frame of zeros succeeds, and leaves the multiplier as it was.
 
 ## What's only tested
 - That the rate is the chosen one in textbook power with the clutter memory off, in every cell of a line or a grid, with any quantile and any number of sweeps.

@@ -286,7 +286,8 @@ pub fn Detector.confirm_empty(edit self, report: Report) fails BadFrame {
 
   if report.readings.size != @edges.size() { fail :wrong_size(@edges.size()) }
 
-  if not report.is_too_early { @multiplier = @multiplier_after(report) }
+  is_dead = @settings.noise is :power(_) and report.readings.all(reading => reading == 0.0)
+  if not report.is_too_early and not is_dead { @multiplier = @multiplier_after(report) }
   @remember_alarms(report)
 }
 
