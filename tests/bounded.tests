@@ -1,10 +1,10 @@
 // The memory doesn't deafen a high quantile in noise that has an upper limit.
-import cfar { Detector, Settings }
+import cfar { Axis, Detector, Method, Settings }
 import random
 
 test "the highest quantiles find plain peaks in uniform noise" {
   set_time_limit(120s)
-  method = cfar.Method.ranked(each(0.99, 1.0))
+  method = Method.ranked(each(0.99, 1.0))
   var detector = Detector.new(Settings { ..Settings.grid(32, 64, 1e-3), method })
   var rng = random.new(1), alarms = 0, peaks = 0
   for frame_number in 0..3000 {
@@ -24,4 +24,58 @@ test "the highest quantiles find plain peaks in uniform noise" {
   }
 
   expect peaks >= 36
+}
+
+type Tenths = Int where 1 <= it <= 10
+type Percent = Int where 0 <= it <= 99
+
+// Noise that never reads over 1, and often comes close.
+type Bounded = uniform(Tenths) | clipped(Tenths) | two_levels(Tenths)
+
+fn Bounded.reading(self, edit rng: random.Rng) -> F64 {
+  match self {
+    :uniform(width) => 1.0 - 0.1 * F64(width) * rng.float()
+    :clipped(limit) => min(-(1.0 - rng.float()).ln() / (0.25 * F64(limit)), 1.0)
+    :two_levels(gap) => if rng.chance(0.5) { 1.0 } else { 1.0 - 0.1 * F64(gap) }
+  }
+}
+
+// Some of that noise reads 0, so it needs a floor.
+fn small_grid(quantile: F64) -> Settings {
+  axis = Axis { cells: 8, guard: 0, training: 4, wraps: true }
+  Settings {
+    rows: axis,
+    columns: axis,
+    false_alarm_rate: 0.01,
+    method: :ranked(quantile),
+    noise_floor: 0.01,
+  }
+}
+
+// The mean threshold, once confirmed frames have settled the multiplier.
+fn mean_threshold(settings: Settings, noise: Bounded, seed: Int) -> F64 {
+  var detector = Detector.new(settings), rng = random.new(seed), total = 0.0
+  for frame_number in 0..1000 {
+    report = detector.detect(List.filled_by(64, _ => noise.reading(edit rng)))
+    detector.confirm_empty(report)
+    if frame_number >= 800 { total += report.thresholds.sum() }
+  }
+
+  total / (64.0 * 200.0)
+}
+
+test "in bounded noise, no quantile's memory lifts a threshold far past the bound" (
+  from_top: Percent,
+  noise: Bounded,
+  seed: Int,
+) {
+  set_time_limit(120s)
+
+  // A quantile that can take the lower level floods whole frames with alarms, even with the memory
+  // off, and then the multiplier never settles.
+  if noise is :two_levels(_) and from_top > 25 { return }
+
+  settings = small_grid(1.0 - 0.01 * F64(from_top))
+  without = mean_threshold(Settings { ..settings, clutter: none }, noise, seed)
+  expect mean_threshold(settings, noise, seed) <= max(1.25, 1.1 * without)
 }
