@@ -11,8 +11,8 @@ They hold for each kind of noise.
 4. Only a frame that I confirm moves the multiplier, and no single frame can blind the detector by moving it far.
 5. A passing peak or burst isn't remembered as clutter, unless I confirm that its frame was empty, so it doesn't hide the next one.
 6. A frame that's refused changes nothing.
-7. If I keep confirming empty frames, the false alarm rate approaches the one that I chose. Where that conflicts with rule 4, rule 4 wins: each step is limited, so if most alarms come in a few frames, the rate settles above the chosen one. Rule 10 wins too, so a counter's rate may stay under the chosen one. So do rules 13 and 14: with the memory on, the first `persistence` frames don't count, and with power, nor do frames of zeros.
-8. Whichever quantile I pick, the memory neither deafens me in plain noise nor lets lasting clutter through.
+7. If I keep confirming empty frames, the false alarm rate approaches the one that I chose. Where that conflicts with rule 4, rule 4 wins: each step is limited, so if most alarms come in a few frames, the rate settles above the chosen one. The rate may stay under the chosen one once the multiplier is at its lower limit, as a counter's does by rule 10. Confirming also gives way to rules 13 and 14: with the memory on, the first `persistence` frames don't count, and with power, nor do frames of zeros.
+8. Whichever quantile I pick, the memory neither deafens me in plain noise, even if that's bounded or clipped, nor lets lasting clutter through.
 9. The memory can only raise a threshold above what the neighborhood and the floor alone would give.
 10. With counts, no run of frames and confirmations takes a threshold under what a new detector, with no first multiplier, would set on the same background.
 11. When I name my noise rightly, the rate is near or under the chosen one without my confirming anything.
@@ -34,6 +34,7 @@ They hold for each kind of noise.
 - A ranked detector's clutter is the cell's mean times a scale. The full scale is the textbook multiplier for averaging in the middle of the frame, over the cell's own textbook multiplier.
   - If that's under 1, the scale's reciprocal goes in a straight line from 1 to its full value, as the cell's margin goes from 0 to its textbook margin.
   - If it's over 1, the scale's cube root goes in a straight line from 1 to its full value, as the cell's swing goes from 0 to its mean over the square root of the number of sweeps. The swing is a moving average of how far each learned reading is from the last one, or under the mean if that's more.
+  - That scale never lifts the mean by more than 1.25 times as much as the cell's highest learned reading is above it. Learned readings are taken in spans of 16 times `memory`, and the highest is from the current span and the one before.
 - A reading is a sudden rise if it would be an alarm on each of three backgrounds: the cell's clutter, the noise floor, and the lowest reading since the cell last began a whole run of `persistence` frames above the first two's thresholds. A ranked detector scales that reading as it does the mean. So without a noise floor, a new detector learns nothing before frame `persistence`. Clutter that only ever comes in shorter bursts is learned only from confirmed frames.
 - Clutter starts at 0, and can only raise a background. So with the memory on, the rate in single sweeps of textbook noise starts under the chosen one, at about a third of it for the default line at 0.001. A low quantile's false alarms come mostly from estimates that are far too low, and the memory stops those. So the rate starts at about a sixth at the quantile 0.25, and a hundredth at 0.01.
 - A signal that never goes away becomes clutter, since the readings alone can't tell the two apart. The user sets how long that takes, or turns the memory off.

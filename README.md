@@ -84,6 +84,8 @@ A line's cells are its `columns`. On a grid, the `rows`, the `columns` or both m
 2. **Clutter.** Each cell keeps a moving average of its own readings. Two kinds of reading are left out. One is an alarm, until the cell has raised one in `persistence` frames in a row. The other is a sudden rise, even one that's too wide to raise an alarm, until it has lasted as long. Alarms in a frame that you confirm was empty are always learned. **So a signal that stays in one cell stops being reported,** after 8 frames or more. To keep seeing it, set `clutter: none`.
 
    A ranked detector's multiplier suits its quantile and not a mean, so the cell's average is *scaled* before it enters the background: down for a low quantile, and up for a high one. In textbook noise, clutter then gets about the threshold that an averaging detector would give it, at any quantile. The scale is nearer 1 in steadier noise. A low quantile goes by how near the multiplier is to 1, and a high one by how little the cell's readings move from frame to frame. So from about 0.95 up, clutter that takes tens of frames to fade looks steadier than it is, and raises more alarms: 5 to 12 times the chosen rate on the default line at 0.001, and more with a larger window.
+
+   Bounded or clipped noise has no tail to allow for, so an average is never scaled far past the highest of the last 512 to 1024 readings that its cell has learned, with the default `memory`. In noise that's uniform from 0 to 2, the quantile 1 gets thresholds of about 2.25. A peak that's missed is learned, and lifts that limit for as long, so a cell with frequent weak peaks is treated like clutter.
 3. **Threshold.** A cell's background is the greatest of its neighborhood, its clutter and the noise floor, and with power, its threshold is that times the multiplier. With counts, it's the background plus a margin, which grows about as the background's square root, and is its starting size times the multiplier less 1. Near an edge there are fewer training cells, and the threshold is adjusted to make up for that.
 4. **Detections.** Cells above their thresholds that touch, even at a corner, are one detection. The report also has every cell's neighborhood, background and threshold.
 5. **Correction.** The multiplier starts at the textbook value for your noise. `confirm_empty` raises it if the frame had more alarms than the rate times its cells, and lowers it if there were fewer. Confirm empty frames whether or not they had alarms, or it will only ever rise. With counts it starts at 2, and rises if particles come in clumps. It never goes under 2, even if the rate then stays under the chosen one.
@@ -92,7 +94,7 @@ A line's cells are its `columns`. On a grid, the `rows`, the `columns` or both m
 
 With power, a frame in which every cell reads 0 is taken to be from a dead sensor, and confirming it leaves the multiplier alone. **A sensor that's partly dead, or stuck at any other reading, isn't recognized.** Confirming its frames can lower the multiplier, and you'll get too many alarms when it recovers. Clutter fades during a long outage, so call `forget_clutter()` after one.
 
-Correction learns by counting alarms, so if your noise is far from the textbook's, it needs enough empty frames to be allowed a thousand alarms or so, and a few hundred frames at least. If most of the alarms come in a few frames, the rate can settle at several times the chosen one, since each step is limited. Save `detector.multiplier`, and pass it as `first_multiplier` to carry on from there. Read it back with `cfar.Multiplier.of(number)`, which gives none if it's out of range, where a plain number would panic. `forget_clutter()` clears the cells' pasts, as after retuning.
+Correction learns by counting alarms, so if your noise is far from the textbook's, it needs enough empty frames to be allowed a thousand alarms or so, and a few hundred frames at least. If most of the alarms come in a few frames, the rate can settle at several times the chosen one, since each step is limited. **Once the multiplier is at its lower limit of 1.000001, the rate may stay under the chosen one,** as it does for the highest quantiles in bounded noise. Save `detector.multiplier`, and pass it as `first_multiplier` to carry on from there. Read it back with `cfar.Multiplier.of(number)`, which gives none if it's out of range, where a plain number would panic. `forget_clutter()` clears the cells' pasts, as after retuning.
 
 ## Settings
 Start from `Settings.line(cells, rate)` or `Settings.grid(rows, columns, rate)`, and change what you need, as in `Settings { ..Settings.grid(64, 256, 1e-4), method: :ranked(0.75) }`.
@@ -151,7 +153,7 @@ Anything weaker or slower may be learned. A signal that builds up gently can bec
 - That the rate is the chosen one in textbook power with the clutter memory off, in every cell of a line or a grid, with any quantile and any number of sweeps.
 - That the rate for counts is at most 1.3 times the chosen one. It's worked out exactly for many means, rates and numbers of training cells, and measured on lines and grids, and with the memory on, along a slope.
 - That `confirm_empty` moves the multiplier at all, and that the rate then approaches the chosen one in textbook, spiky and very steady noise, and for particles that come in pairs.
-- That at any quantile, the memory costs little sensitivity in textbook noise, holds clutter that fluctuates to near the chosen rate, and stops reporting steady clutter even when the multiplier is near 1. A counter's hot cells stop being reported too.
+- That at any quantile, the memory costs little sensitivity in textbook, bounded or clipped noise, holds clutter that fluctuates to near the chosen rate, and stops reporting steady clutter even when the multiplier is near 1. A counter's hot cells stop being reported too.
 - That an estimate is the mean or the chosen quantile, that a scale is as NOTES.md says, and that detections come in order. Each is compared with a plain version on generated inputs.
 - That turning every frame turns the thresholds with the memory on and frames confirmed, and that the same cells are grouped together.
 - That backgrounds stay finite, and thresholds are numbers, with the most extreme settings and readings.

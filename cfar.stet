@@ -20,7 +20,7 @@ import ./inner/layout
 import ./inner/multiplier
 import ./inner/neighborhood
 import ./inner/poisson
-import ./inner/scale { Scale }
+import ./inner/scale { Highs, Scale }
 import ./inner/settings
 
 pub type Axis = layout.Axis
@@ -318,7 +318,7 @@ pub fn Detector.forget_clutter(edit self) {
 
   @pasts.fill(Past {})
   @frames_to_wait = @settings.clutter?.persistence else 0
-  @scales = @scales.map(scale => Scale { ..scale, swing: 0.0, last: 0.0 })
+  @scales = @scales.map(scale => Scale { ..scale, swing: 0.0, last: 0.0, highs: Highs {} })
 }
 
 fn Detector.background(self, cell: Size, estimate: F64, level: F64) -> F64 {

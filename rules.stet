@@ -144,7 +144,9 @@ spec fn are_blank(pasts: [Past]) -> Bool {
 }
 
 spec fn are_still(scales: [Scale]) -> Bool {
-  every scale in scales { scale.swing == 0.0 and scale.last == 0.0 }
+  every scale in scales {
+    scale.swing == 0.0 and scale.last == 0.0 and scale.highs.are_blank()
+  }
 }
 
 spec fn cells_above(readings: [F64], thresholds: [F64]) -> Int {

@@ -3,7 +3,8 @@
 // That detector's multiplier suits its quantile, so it's too great for a mean if the quantile is
 // low, and too small if it's high. In textbook noise, the level is scaled until its threshold is
 // about what an averaging detector would give it. In steadier noise every quantile is nearer the
-// mean, so the factor is nearer 1.
+// mean, so the factor is nearer 1. Bounded noise can swing as much as textbook noise, but has no
+// tail, so a level is never scaled far past what its cell has read.
 import ./clutter { Clutter }
 import ./multiplier { Edge }
 
@@ -22,7 +23,19 @@ pub data Scale {
   // swing is 0 if they're steady, and a little over their standard deviation in textbook noise.
   swing: Amount = 0.0,
   last: F64 = 0.0,
+  highs: Highs = Highs {},
 }
+
+// Learned readings are taken in spans. These are the highest in this span, which has had `count` of
+// them, and in the one before.
+pub data Highs { count: Int = 0, current: F64 = 0.0, previous: F64 = 0.0 }
+
+// A span is this many times the memory, so that it seldom misses a tail that's there.
+const memories_in_span = 16
+
+// A level may be scaled this many times as far as the highest reading is above it. Alarms aren't
+// learned, so with less room, clutter that grows would be slow to raise its limit.
+const headroom = 1.25
 
 // `for_mean` is an averaging detector's textbook multiplier.
 pub fn Scale.new(for_mean: F64, edge: Edge, sweeps: F64) -> Scale {
@@ -59,7 +72,11 @@ fn Scale.raised(self, level: F64) -> F64 {
   swing = @swing * @steadiness
   share = if swing < level { swing / level } else { 1.0 }
   root = 1.0 + @up * share
-  root * root * root
+  for_tail = root * root * root
+  if level == 0.0 { return for_tail }
+
+  highest = max(@highs.current, @highs.previous)
+  min(for_tail, 1.0 + headroom * max(highest / level - 1.0, 0.0))
 }
 
 // Returns the scale once a cell with this level has learned a reading.
@@ -69,5 +86,14 @@ pub fn Scale.after(self, rule: Clutter, level: F64, reading: F64) -> Scale {
   // A dip under the level shows clutter that fades slowly. A reading above it may just be steady
   // clutter that's still being learned, so that only counts as far as it is from the last one.
   moved = max((reading - @last).abs(), level - reading)
-  Scale { ..self, swing: clutter.blended(@swing, rule, moved), last: reading }
+  swing = clutter.blended(@swing, rule, moved)
+  Scale { ..self, swing, last: reading, highs: @highs.after(rule, reading) }
 }
+
+fn Highs.after(self, rule: Clutter, reading: F64) -> Highs {
+  current = max(@current, reading)
+  if @count >= memories_in_span * rule.memory - 1 { return Highs { previous: current } }
+  Highs { ..self, count: @count + 1, current }
+}
+
+pub spec fn Highs.are_blank(self) -> Bool { @count == 0 and @current == 0.0 and @previous == 0.0 }

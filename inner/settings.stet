@@ -126,7 +126,9 @@ pub fn start(settings: Settings) -> Start fails BadSettings {
   claim if succeeds {
     is_scaled = settings.method is :ranked(_) and settings.clutter is not none
     result.scales.size == (if is_scaled { result.edges.size() } else { 0 })
-      and every scale in result.scales { scale.swing == 0.0 and scale.last == 0.0 }
+      and every scale in result.scales {
+        scale.swing == 0.0 and scale.last == 0.0 and scale.highs.are_blank()
+      }
   }
 
   Settings { rows, columns, false_alarm_rate, method, clutter, noise_floor, .. } = settings

@@ -79,3 +79,30 @@ test "in bounded noise, no quantile's memory lifts a threshold far past the boun
   without = mean_threshold(Settings { ..settings, clutter: none }, noise, seed)
   expect mean_threshold(settings, noise, seed) <= max(1.25, 1.1 * without)
 }
+
+// Cell 0's alarms in these frames of uniform noise, where it reads `clutter` times textbook noise
+// too.
+fn clutter_alarms(edit detector: Detector, edit rng: random.Rng, clutter: F64, frames: Int) -> Int {
+  var alarms = 0
+  for _ in 0..frames {
+    var frame = List.filled_by(64, _ => rng.float())
+    frame[0] += clutter * -(1.0 - rng.float()).ln()
+    alarms += Int(frame[0] > detector.detect(frame).thresholds[0])
+  }
+
+  alarms
+}
+
+test "clutter with a tail is still held among bounded noise, and the cell recovers when it's gone" {
+  var detector = Detector.new(Settings { ..small_grid(1.0), first_multiplier: 1.000001 })
+  var rng = random.new(2)
+  _ = clutter_alarms(edit detector, edit rng, 0.0, 600)
+  strength = each(1.0, 4.0, 100.0)
+  _ = clutter_alarms(edit detector, edit rng, strength, 600)
+
+  // With no limit on the scale, the rate is about 0.027 at this multiplier.
+  expect clutter_alarms(edit detector, edit rng, strength, 5000) <= 160
+
+  _ = clutter_alarms(edit detector, edit rng, 0.0, 1024)
+  expect detector.detect(List.filled(64, 0.5)).thresholds[0] < 1.2
+}

@@ -24,7 +24,7 @@ fn rough_frame(seed: Int, cells: Size) -> List<F64> {
 data PlainCell {
   level: F64 = 0.0,
   swing: F64 = 0.0,
-  last_learned: F64 = 0.0,
+  learned: List<F64> = [],
   alarms_in_a_row: Int = 0,
   high_in_a_row: Int = 0,
   readings: List<F64> = [],
@@ -51,8 +51,9 @@ fn PlainCell.is_sudden(
 }
 
 fn PlainCell.learn(edit self, memory: Int, reading: F64) {
-  moved = [reading - @last_learned, @last_learned - reading, @level - reading].max() else never
-  @last_learned = reading
+  last = @learned.last() else 0.0
+  moved = [reading - last, last - reading, @level - reading].max() else never
+  @learned.push(reading)
   @swing = @swing * (1.0 - 1.0 / F64(memory)) + moved * (1.0 / F64(memory))
   @level = @level * (1.0 - 1.0 / F64(memory)) + reading * (1.0 / F64(memory))
 }
@@ -90,13 +91,16 @@ fn textbooks(settings: Settings) -> List<Textbook> {
 }
 
 // What a cell's mean is multiplied by, as NOTES.md words it.
-fn PlainCell.scale(self, textbook: Textbook?, ratio: F64) -> F64 {
+fn PlainCell.scale(self, textbook: Textbook?, ratio: F64, memory: Int) -> F64 {
   Textbook { sweep_count, for_quantile, for_mean } = textbook else return 1.0
   full = for_mean / for_quantile
   if full > 1.0 {
     share = (@swing * sweep_count.sqrt() / @level).min_ignoring_nan(1.0)
     root = 1.0 + (full.cbrt() - 1.0) * share
-    return root * root * root
+    span = 16 * memory
+    highest = @learned[max(@learned.size / span - 1, 0) * span..].max() else 0.0
+    limit = if @level == 0.0 { F64.infinity() } else { 1.0 + 1.25 * (highest / @level - 1.0) }
+    return min(root * root * root, max(limit, 1.0))
   }
 
   1.0 / (1.0 + (1.0 / full - 1.0) * min((ratio - 1.0) / (for_quantile - 1.0), 1.0))
@@ -151,7 +155,7 @@ fn expect_rules(settings: Settings, steps: [Step]) {
         for cell, reading in report.readings {
           edit past = plain[cell]
           is_alarm = reading > report.thresholds[cell]
-          scale = past.scale(by_cell.get(cell), ratios[cell])
+          scale = past.scale(by_cell.get(cell), ratios[cell], memory)
           expect report.backgrounds[cell]
             == [report.neighborhoods[cell], past.level * scale, settings.noise_floor].max()
           expect report.thresholds[cell] >= report.backgrounds[cell]
@@ -219,6 +223,19 @@ test "every report follows the rules, whatever came before" (
   }
 
   expect_rules(settings, steps)
+}
+
+test "so does every report of a run that's long enough to forget a cell's highest reading" (
+  seed: Int,
+) {
+  var rng = random.new(seed)
+  steps = List.filled_by(150, _ => if rng.chance(0.5) {
+    Step.detect(rng.below(1000))
+  } else {
+    Step.repeat
+  })
+
+  expect_rules(Settings { ..small_grid(1, 1, 2), method: :ranked(1.0) }, steps)
 }
 
 test "so does every report on averaged power" (
