@@ -185,6 +185,11 @@ pub fn Detector.detect(edit self, frame: [F64]) -> Report fails BadFrame {
     identical(result.thresholds, @thresholds_by_rule(result.backgrounds))
   }
 
+  // A reading at or under the noise floor is never an alarm.
+  claim if succeeds {
+    every threshold in result.thresholds { not (threshold < @settings.noise_floor) }
+  }
+
   // A lone count is never an alarm.
   claim if succeeds and @settings.noise is :counts {
     every threshold in result.thresholds { not (threshold < 1.0) }

@@ -1,6 +1,7 @@
 // The noise floor stands for a mean reading, whatever the quantile.
 import cfar { Clutter, Detector, Method, Settings }
 import random
+import ../inner/samples { SmallAxis }
 import ./frames { noise }
 
 test "a floor of 1 gives a low quantile the threshold that it gives an average" {
@@ -34,4 +35,56 @@ test "a floor at the noise's mean costs a low quantile no plain peaks" {
     expect (frame[100] > floored.detect(frame).thresholds[100])
       == (frame[100] > bare.detect(frame).thresholds[100])
   }
+}
+
+type Percent = Int where 1 <= it <= 100
+
+data Drawn { rows: SmallAxis, columns: SmallAxis, percent: Percent, is_averaged: Bool }
+
+fn Drawn.settings(self, rate: F64) -> Settings {
+  Settings {
+    rows: @rows.axis(),
+    columns: @columns.axis(),
+    false_alarm_rate: rate,
+    noise: :power(if @is_averaged { 16.0 } else { 1.0 }),
+    method: :ranked(F64(@percent) / 100.0),
+    clutter: Clutter { persistence: 1, memory: 1 },
+  }
+}
+
+// A new detector's thresholds on a frame of zeros, after two frames of `before` in every cell.
+fn thresholds_after(settings: Settings, before: F64) -> List<F64> {
+  var detector = Detector.new(settings)
+  cells = settings.rows.cells * settings.columns.cells
+  for _ in 0..2 { _ = detector.detect(List.filled(cells, before)) }
+  detector.detect(List.filled(cells, 0.0)).thresholds
+}
+
+test "a floor gives every cell the threshold that steady clutter of that level would" (
+  drawn: Drawn,
+) {
+  set_time_limit(120s)
+  plain = drawn.settings(each(1e-6, 0.1))
+  textbook = (Detector.new(plain) catch :no_training_cells(_) { return }).multiplier
+  settings = Settings { ..plain, first_multiplier: each(1.05, textbook, 3.0 * textbook) }
+  with_clutter = thresholds_after(settings, 3.0)
+  floored = Settings { ..settings, noise_floor: 3.0 }
+  expect thresholds_after(floored, 0.0) == with_clutter
+  expect thresholds_after(Settings { ..floored, clutter: none }, 0.0) == with_clutter
+}
+
+// The least floats round badly once they're scaled down.
+test "a reading at the floor is never an alarm" (drawn: Drawn) {
+  set_time_limit(120s)
+  noise_floor = each(5e-324, 0.1)
+  var detector = Detector.new(Settings {
+    ..drawn.settings(each(1e-6, 0.9)),
+    noise_floor,
+    first_multiplier: each(1.000001, 2.0),
+  }) catch :no_training_cells(_) {
+    return
+  }
+
+  report = detector.detect(List.filled(drawn.rows.cells * drawn.columns.cells, 0.0))
+  expect report.thresholds.all(threshold => threshold >= noise_floor)
 }
