@@ -19,6 +19,7 @@ They hold for each kind of noise.
 12. It doesn't matter where a seam falls. If I turn every frame by the same number of cells along an axis that wraps, the thresholds turn with them, apart from rounding, and the same cells are grouped together.
 13. I needn't wait before I confirm frames, for a new detector or after forgetting the clutter. Clutter that's there from the first frame, and varies no more than my noise, doesn't deafen me by raising the multiplier.
 14. With power, confirming a frame in which every cell reads 0 succeeds, and never changes the multiplier.
+15. A reading at or under the noise floor is never an alarm, at any quantile.
 
 ## Other rules
 - Textbook noise is the kind that the settings name: the mean of some number of independent sweeps of exponentially distributed power, or Poisson counts.
@@ -35,7 +36,8 @@ They hold for each kind of noise.
   - If that's under 1, the scale's reciprocal goes in a straight line from 1 to its full value, as the cell's margin goes from 0 to its textbook margin.
   - If it's over 1, the scale's cube root goes in a straight line from 1 to its full value, as the cell's swing goes from 0 to its mean over the square root of the number of sweeps. The swing is a moving average of how far each learned reading is from the last one, or under the mean if that's more.
   - That scale never lifts the mean by more than 1.25 times as much as the cell's highest learned reading is above it. Learned readings are taken in spans of 16 times `memory`, and the highest is from the current span and the one before.
-- A reading is a sudden rise if it would be an alarm on each of three backgrounds: the cell's clutter, the noise floor, and the lowest reading since the cell last began a whole run of `persistence` frames above the first two's thresholds. A ranked detector scales that reading as it does the mean. So without a noise floor, a new detector learns nothing before frame `persistence`. Clutter that only ever comes in shorter bursts is learned only from confirmed frames.
+- A ranked detector scales the noise floor as it does clutter that never varies, with the memory on or off. So the floor is scaled down if the full scale is under 1, and otherwise it's left as it is.
+- A reading is a sudden rise if it would be an alarm on each of three backgrounds: the cell's clutter, the noise floor, and the lowest reading since the cell last began a whole run of `persistence` frames above the first two's thresholds. A ranked detector scales that reading as it does the mean, and the floor as above. So without a noise floor, a new detector learns nothing before frame `persistence`. Clutter that only ever comes in shorter bursts is learned only from confirmed frames.
 - Clutter starts at 0, and can only raise a background. So with the memory on, the rate in single sweeps of textbook noise starts under the chosen one, at about a third of it for the default line at 0.001. A low quantile's false alarms come mostly from estimates that are far too low, and the memory stops those. So the rate starts at about a sixth at the quantile 0.25, and a hundredth at 0.01.
 - A signal that never goes away becomes clutter, since the readings alone can't tell the two apart. The user sets how long that takes, or turns the memory off.
 - A report may be confirmed late or out of order. Its alarms are counted again at the current multiplier, on the backgrounds that it reported. One that's confirmed twice counts twice, and one with another number of cells is refused. Nothing else checks that it came from this detector.

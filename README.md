@@ -105,7 +105,7 @@ Start from `Settings.line(cells, rate)` or `Settings.grid(rows, columns, rate)`,
 | `noise` | `:power(1.0)` | `:power(sweeps)` or `:counts`, as above. |
 | `method` | `:average` | `:ranked(0.75)` takes that quantile. It's slower, but a strong peak doesn't hide a weak one near it. It's only for power. |
 | `clutter` | `Clutter { persistence: 8, memory: 32 }` | How many frames a peak lasts before it's learned, and about how many are averaged. |
-| `noise_floor` | 0 | The least background. **Set it if your power can read 0,** or any reading among zeros is an alarm, and confirming such frames can raise the multiplier until real peaks are missed. Counts don't need one. |
+| `noise_floor` | 0 | The least that a cell's mean reading is taken to be. A reading at or under it is never an alarm. A low quantile scales it down, as it does steady clutter. **Set it if your power can read 0,** or any reading among zeros is an alarm, and confirming such frames can raise the multiplier until real peaks are missed. Counts don't need one. |
 | `first_multiplier` | none | The multiplier to start with, from 1.000001 to 1e50, or from 2 for counts. |
 
 With the default windows, a frame of a million cells takes about 0.1 s or less, or 0.6 s for a ranked grid (bench/main.stet), with any kind of noise. Wrapping adds little to that. It costs most on a ranked grid about as small as its window, where it measured up to 1.8 times as long. Setting up takes up to about 0.1 s. With thousands of sweeps, ranking and a window that's thousands of cells wide, it takes seconds. Ranking slows down with the window's area. With a large window, a grid that slopes steeply along its rows, or is striped, can take ten times as long as even noise.
@@ -120,9 +120,9 @@ These hold for all accepted settings and all frames, with each kind of noise, an
 **Thresholds**
 - Whatever a cell and its guard cells read, its neighborhood estimate is the same, to the last bit. That includes guard cells across a seam.
 - If a frame is turned along axes that wrap, its neighborhood estimates turn with it, to the last bit. With the memory off, so do its thresholds.
-- A cell's background is the greatest of its neighborhood estimate, its clutter before this frame and the noise floor. With averaging, its clutter is its moving average, unscaled.
-- With power, a threshold is `background * (1 + (multiplier - 1) * edge_factor)`, up to the limit for edges that NOTES.md gives. With counts, it's `background + (multiplier - 1) * starting_margin`.
-- A reading at or below its background is never an alarm.
+- A cell's background is the greatest of its neighborhood estimate, its clutter before this frame and the noise floor. With averaging, its clutter is its moving average, and neither that nor the floor is scaled.
+- With power, a threshold is `background * (1 + (multiplier - 1) * edge_factor)`, up to the limit for edges that NOTES.md gives. With counts, it's `background + (multiplier - 1) * starting_margin`. If the noise floor is higher, it's that.
+- A reading at or below its background is never an alarm, and nor is one at or under the noise floor.
 - At the same multiplier, the memory never puts a threshold under what the neighborhood and the floor alone would give.
 - A cell's edge factor follows from the textbook multipliers for its own number of training cells, and for the most that any cell has. With counts, its starting margin follows from the rate, its own number of training cells and its background. Their values are only tested.
 - With counts, no threshold is under 1, so a lone count is never an alarm.
@@ -139,7 +139,7 @@ These hold for all accepted settings and all frames, with each kind of noise, an
 - `confirm_empty` adds the report's alarms to those averages, and no other readings. `forget_clutter` clears every cell, and with `clutter: none`, nothing is remembered.
 - A ranked detector's scale takes in the same readings as the average. Its value is only tested.
 - A short peak doesn't hide one in the next frame. Say that a cell has no alarm in one frame, and then has one in each of the next few, which are fewer than `persistence`. If you confirm nothing meanwhile, its threshold in the frame after them is what it would have been without them.
-- The same goes for a burst that's as short, whether or not it's reported. Each of its readings has to be high enough to be an alarm on the cell's clutter, on the noise floor, and on the cell's reading just before the burst. A ranked detector scales that reading like its clutter.
+- The same goes for a burst that's as short, whether or not it's reported. Each of its readings has to be high enough to be an alarm on the cell's clutter, on the noise floor, and on the cell's reading just before the burst. A ranked detector scales all three.
 
 Anything weaker or slower may be learned. A signal that builds up gently can become clutter without ever being reported.
 
@@ -154,7 +154,7 @@ Anything weaker or slower may be learned. A signal that builds up gently can bec
 - That the rate for counts is at most 1.3 times the chosen one. It's worked out exactly for many means, rates and numbers of training cells, and measured on lines and grids, and with the memory on, along a slope.
 - That `confirm_empty` moves the multiplier at all, and that the rate then approaches the chosen one in textbook, spiky and very steady noise, and for particles that come in pairs.
 - That at any quantile, the memory costs little sensitivity in textbook, bounded or clipped noise, holds clutter that fluctuates to near the chosen rate, and stops reporting steady clutter even when the multiplier is near 1. A counter's hot cells stop being reported too.
-- That an estimate is the mean or the chosen quantile, that a scale is as NOTES.md says, and that detections come in order. Each is compared with a plain version on generated inputs.
+- That an estimate is the mean or the chosen quantile, that the scales for clutter and the floor are as NOTES.md says, and that detections come in order. Each is compared with a plain version on generated inputs.
 - That turning every frame turns the thresholds with the memory on and frames confirmed, and that the same cells are grouped together.
 - That backgrounds stay finite, and thresholds are numbers, with the most extreme settings and readings.
 - The defaults, and which settings are accepted, including that wrapping refuses none that are accepted without it.

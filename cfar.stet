@@ -61,7 +61,8 @@ pub type Report {
   // The estimate from the cell's training cells alone.
   pub readonly neighborhoods: List<F64>,
 
-  // The greatest of the neighborhood, the cell's clutter and the noise floor.
+  // The greatest of the neighborhood, the cell's clutter and the noise floor. A detector that ranks
+  // scales the last two to suit its quantile.
   pub readonly backgrounds: List<F64>,
   pub readonly thresholds: List<F64>,
 
@@ -111,9 +112,14 @@ pub type Detector {
   claim if @settings.clutter is none { are_blank(@pasts) }
   claim (@edges is :counts(_)) == (@settings.noise is :counts)
   claim if @settings.noise is :counts { @settings.method is :average and @multiplier >= 2.0 }
-  // Clutter is only scaled for a detector that ranks.
+  // Clutter and the floor are only scaled for a detector that ranks.
   claim @scales.size
-    == if @settings.method is :average or @settings.clutter is none { 0 } else { @edges.size() }
+    == if @settings.method is :average
+        or (@settings.clutter is none and @settings.noise_floor == 0.0) {
+          0
+        } else {
+          @edges.size()
+        }
   // Only a confirmed frame moves the multiplier, and nothing changes the settings.
   claim every method except [confirm_empty] { identical(@multiplier, old @multiplier) }
   claim every method {
@@ -177,7 +183,7 @@ pub fn Detector.detect(edit self, frame: [F64]) -> Report fails BadFrame {
     every cell, background in result.backgrounds {
       estimate = result.neighborhoods[cell]
       remembered = (old @pasts)[cell].level * (old self).scale_by_rule(cell)
-      identical(background, max(max(estimate, remembered), @settings.noise_floor))
+      identical(background, max(max(estimate, remembered), (old self).floor_by_rule(cell)))
     }
   }
 
@@ -329,7 +335,7 @@ pub fn Detector.forget_clutter(edit self) {
 fn Detector.background(self, cell: Size, estimate: F64, level: F64) -> F64 {
   require cell < @pasts.size
 
-  max(max(estimate, level * @scale(cell)), @settings.noise_floor)
+  max(max(estimate, level * @scale(cell)), @floor(cell))
 }
 
 // Says whether a full memory would stop an alarm, going by what its cell has learned so far. If
@@ -347,10 +353,22 @@ internal fn Detector.scale(self, cell: Size) -> F64 {
   require cell < @edges.size()
   claim identical(result, @scale_by_rule(cell))
 
-  if @scales.is_empty() { return 1.0 }
+  if @scales.is_empty() or @settings.clutter is none { return 1.0 }
   :power(edges) = @edges else never
   edge = edges[cell]
   @scales[cell].factor(@pasts[cell].level, edge, multiplier.threshold_ratio(@multiplier, edge))
+}
+
+// The background that the noise floor gives a cell.
+internal fn Detector.floor(self, cell: Size) -> F64 {
+  require cell < @edges.size()
+  claim identical(result, @floor_by_rule(cell))
+
+  floor = @settings.noise_floor
+  if @scales.is_empty() or floor == 0.0 { return floor }
+  :power(edges) = @edges else never
+  edge = edges[cell]
+  floor * @scales[cell].when_steady(edge, multiplier.threshold_ratio(@multiplier, edge))
 }
 
 fn Detector.thresholds(self, backgrounds: [F64]) -> List<F64> {
@@ -368,7 +386,9 @@ internal fn Detector.threshold(self, cell: Size, background: F64) -> F64 {
   claim identical(result, @threshold_by_rule(cell, background))
   claim if @settings.noise is :counts { not (result < 1.0) }
 
-  @edges.curve(cell, @multiplier).threshold(background)
+  // A floor that's scaled down is multiplied back up, but rounding can leave it short, and so can
+  // a multiplier that has fallen since the background was reported.
+  max(@edges.curve(cell, @multiplier).threshold(background), @settings.noise_floor)
 }
 
 inline fn Detector.remember(edit self, frame: [F64], thresholds: [F64], is_scaled: Bool) {
@@ -391,7 +411,7 @@ inline fn Detector.remember(edit self, frame: [F64], thresholds: [F64], is_scale
       is_alarm: reading > thresholds[cell],
       curve: @edges.curve(cell, @multiplier),
       scale: if is_scaled { @scale(cell) } else { 1.0 },
-      noise_floor: @settings.noise_floor,
+      noise_floor: if is_scaled { @floor(cell) } else { @settings.noise_floor },
     }
 
     (past, is_learned) = clutter.after_frame(@pasts[cell], rule, sample)

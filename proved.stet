@@ -111,7 +111,7 @@ pub fn thresholds_with_and_without_clutter(
   claim if succeeds { not (result.0 < result.1) }
 
   report = detector.detect(frame)
-  alone = max(report.neighborhoods[cell], detector.settings.noise_floor)
+  alone = max(report.neighborhoods[cell], detector.floor(cell))
   proof curve.background_raises(
     detector.edges.curve(cell, detector.multiplier),
     alone,
@@ -150,7 +150,7 @@ pub fn thresholds_after_peak(
 
 // Nor does a short burst, whether or not it's reported, and whatever came before it. A burst is
 // above the thresholds for the cell's reading just before it, for its clutter and for the floor.
-// A ranked detector scales the first two.
+// A ranked detector scales all three.
 pub fn thresholds_after_burst(
   edit detector: Detector,
   before: [F64],
@@ -179,7 +179,7 @@ pub fn thresholds_after_burst(
     scale = undisturbed.scale(cell)
     is_burst = reading > undisturbed.threshold(cell, before[cell] * scale)
       and reading > undisturbed.threshold(cell, undisturbed.pasts[cell].level * scale)
-      and reading > undisturbed.threshold(cell, undisturbed.settings.noise_floor)
+      and reading > undisturbed.threshold(cell, undisturbed.floor(cell))
     if not is_burst { return none }
 
     spec sample = was.sample_by_rule(cell, reading, report.thresholds[cell])

@@ -44,11 +44,12 @@ spec fn are_placed(detections: [Detection], width: Int) -> Bool {
   }
 }
 
-// A threshold follows from its background, the multiplier and the cell's place.
+// A threshold follows from its background, the multiplier and the cell's place, and is never
+// under the noise floor.
 spec fn Detector.threshold_by_rule(self, cell: Int, background: F64) -> F64 {
   require 0 <= cell < @edges.size()
 
-  @edges.curve(cell, @multiplier).by_rule(background)
+  max(@edges.curve(cell, @multiplier).by_rule(background), @settings.noise_floor)
 }
 
 internal spec fn Detector.thresholds_by_rule(self, backgrounds: [F64]) -> [F64] {
@@ -63,6 +64,16 @@ spec fn Detector.scale_by_rule(self, cell: Int) -> F64 {
   if @settings.method is :average or @settings.clutter is none { return 1.0 }
   :power(edges) = @edges else return 1.0
   @scales[cell].factor(@pasts[cell].level, edges[cell], multiplier.ratio(@multiplier, edges[cell]))
+}
+
+// It scales the floor as it would clutter that never varies.
+spec fn Detector.floor_by_rule(self, cell: Int) -> F64 {
+  require 0 <= cell < @edges.size()
+
+  floor = @settings.noise_floor
+  if @settings.method is :average or floor == 0.0 { return floor }
+  :power(edges) = @edges else return floor
+  floor * @scales[cell].when_steady(edges[cell], multiplier.ratio(@multiplier, edges[cell]))
 }
 
 // A cell's scale takes in just the readings that its level does.
@@ -98,7 +109,7 @@ internal spec fn Detector.sample_by_rule(
     is_alarm: reading > threshold,
     curve: @edges.curve(cell, @multiplier),
     scale: @scale_by_rule(cell),
-    noise_floor: @settings.noise_floor,
+    noise_floor: @floor_by_rule(cell),
   }
 }
 
@@ -118,6 +129,7 @@ proof fn higher_is_stricter(high: Detector, low: Detector) {
   about high.is_as_strict_as(low)
 
   require identical(high.edges, low.edges), high.multiplier >= low.multiplier
+  require identical(high.settings, low.settings)
 
   claim high.is_as_strict_as(low)
 

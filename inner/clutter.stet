@@ -31,7 +31,8 @@ pub fn Past.mean(self) -> F64? {
 pub data Rise { frames: Size = 0, lowest: Reading = 0.0, lasting: Reading = 0.0 }
 
 // What the detector makes of one cell in one frame. `curve` gives its threshold on any
-// background, and `scale` turns a level from its past into a background.
+// background, and `scale` turns a level from its past into a background. The floor is scaled
+// already.
 pub data Sample { reading: Reading, is_alarm: Bool, curve: Curve, scale: F64, noise_floor: F64 }
 
 // The reading would be an alarm on this background, whatever the cell's neighbors read.

@@ -55,12 +55,14 @@ pub fn Scale.factor(self, level: F64, edge: Edge, ratio: F64) -> F64 {
   require ratio >= 1.0
   claim not (result < 0.0)
 
-  if @up > 0.0 { @raised(level) } else { @lowered(edge, ratio) }
+  if @up > 0.0 { @raised(level) } else { @when_steady(edge, ratio) }
 }
 
+// The factor for a level that never varies, such as the noise floor. It's 1 for a high quantile.
+//
 // The multiplier says how steady the noise is. This curve reaches 1 when the ratio does, and keeps
 // the threshold above the level all the way, so steady clutter isn't reported forever.
-fn Scale.lowered(self, edge: Edge, ratio: F64) -> F64 {
+pub fn Scale.when_steady(self, edge: Edge, ratio: F64) -> F64 {
   share = min((ratio - 1.0) / edge.margin, 1.0)
   1.0 / (1.0 + @down * share)
 }

@@ -30,8 +30,8 @@ pub data Settings {
   // With none, a cell's threshold doesn't depend on its past readings.
   clutter: Clutter? = Clutter {},
 
-  // The least that a background is taken to be. Without one, any power at all raises an alarm
-  // where the background is 0. Counts don't need one.
+  // The least that a cell's mean reading is taken to be. Without one, any power at all raises an
+  // alarm where the background is 0. Counts don't need one.
   noise_floor: F64 = 0.0,
 
   // A multiplier to carry on from, such as an earlier detector's. With none, it starts at the one
@@ -93,7 +93,7 @@ pub data Start {
   multiplier: Multiplier,
   edges: Edges,
 
-  // This is empty unless the detector ranks and remembers clutter.
+  // This is empty unless the detector ranks, and has clutter or a floor to scale.
   scales: List<Scale>,
 }
 
@@ -124,7 +124,8 @@ pub fn start(settings: Settings) -> Start fails BadSettings {
   }
 
   claim if succeeds {
-    is_scaled = settings.method is :ranked(_) and settings.clutter is not none
+    is_scaled =
+      settings.method is :ranked(_) and (settings.clutter is not none or settings.noise_floor > 0.0)
     result.scales.size == (if is_scaled { result.edges.size() } else { 0 })
       and every scale in result.scales {
         scale.swing == 0.0 and scale.last == 0.0 and scale.highs.are_blank()
@@ -159,7 +160,7 @@ pub fn start(settings: Settings) -> Start fails BadSettings {
   textbook = Textbook { sweeps: sweep_count, method, rate: false_alarm_rate }
   (in_middle, edges, most) = textbook_thresholds(layout, textbook)
   var scales = List<Scale>()
-  if method is :ranked(_) and clutter is not none {
+  if method is :ranked(_) and (clutter is not none or noise_floor > 0.0) {
     for_mean = max(Textbook { ..textbook, method: :average }.exact(most), multiplier.least)
     scales = edges.map(edge => Scale.new(for_mean, edge, sweep_count))
   }

@@ -117,12 +117,12 @@ fn plain_threshold(detector: Detector, ratio: F64, margin: poisson.Margin, backg
 fn threshold_ratios(detector: Detector) -> List<F64> {
   settings = Settings {
     ..detector.settings,
-    noise_floor: 1.0,
+    noise_floor: 0.0,
     first_multiplier: detector.multiplier,
   }
 
   var fresh = Detector.new(settings)
-  fresh.detect(List.filled(settings.rows.cells * settings.columns.cells, 0.0)).thresholds
+  fresh.detect(List.filled(settings.rows.cells * settings.columns.cells, 1.0)).thresholds
 }
 
 // The detections are in order, and each one's peak is the first of its highest readings.
@@ -156,8 +156,11 @@ fn expect_rules(settings: Settings, steps: [Step]) {
           edit past = plain[cell]
           is_alarm = reading > report.thresholds[cell]
           scale = past.scale(by_cell.get(cell), ratios[cell], memory)
+          steady = PlainCell { level: 1.0, learned: [1.0] }
+          floor = settings.noise_floor * steady.scale(by_cell.get(cell), ratios[cell], memory)
           expect report.backgrounds[cell]
-            == [report.neighborhoods[cell], past.level * scale, settings.noise_floor].max()
+            == [report.neighborhoods[cell], past.level * scale, floor].max()
+          expect report.thresholds[cell] >= settings.noise_floor
           expect report.thresholds[cell] >= report.backgrounds[cell]
           expect report.thresholds[cell]
             == plain_threshold(detector, ratios[cell], margins[cell], report.backgrounds[cell])
@@ -167,7 +170,7 @@ fn expect_rules(settings: Settings, steps: [Step]) {
           is_sudden = past.is_sudden(
             reading,
             scale,
-            settings.noise_floor,
+            floor,
             persistence,
             background => plain_threshold(detector, ratios[cell], margins[cell], background),
           )
