@@ -26,7 +26,7 @@ fn is_quick(name: Str, settings: Settings, gain: fn(Int, Int) -> F64) -> Bool {
   even = even_noise(edit rng, settings.rows.cells * width)
   striped = List.filled_by(even.size, cell => even[cell] * gain(cell / width, cell % width))
   var for_even = F64.infinity(), for_striped = F64.infinity()
-  for _ in 0..3 {
+  for _ in 0..5 {
     for_even = min(for_even, seconds_for(edit detector, even))
     for_striped = min(for_striped, seconds_for(edit detector, striped))
   }
@@ -37,6 +37,27 @@ fn is_quick(name: Str, settings: Settings, gain: fn(Int, Int) -> F64) -> Bool {
 
 fn ranked(rows: Axis, columns: Axis, quantile: F64) -> Settings {
   Settings { rows, columns, false_alarm_rate: 1e-3, noise: :power(16.0), method: :ranked(quantile) }
+}
+
+fn drawn_axis(edit rng: random.Rng, cells: Size, training: Size) -> Axis {
+  Axis { cells, guard: if training == 0 { 0 } else { 2 }, training, wraps: rng.chance(0.25) }
+}
+
+// Draws a window, a quantile, whether the channels are rows or columns, and each one's gain.
+fn is_quick_when_drawn(seed: Int) -> Bool {
+  var rng = random.new(seed)
+  windows: List<(Size, Size)> = [(4, 4), (0, 64), (64, 0), (1, 24), (24, 1), (10, 10)]
+  (down, across) = windows[seed % windows.size]
+  (rows, columns) = (drawn_axis(edit rng, 200, down), drawn_axis(edit rng, 200, across))
+  quantile = F64(rng.between(1, 20)) / 20.0
+  are_rows = seed / windows.size % 2 == 0
+  period = if rng.chance(0.5) { rng.between(2, 5) } else { 200 }
+  gains = List.filled_by(period, _ => (10.0).pow(rng.float()))
+  is_quick(
+    "{down} by {across} at {quantile}, {if are_rows { "rows" } else { "columns" }}",
+    ranked(rows, columns, quantile),
+    (row, column) => gains[(if are_rows { row } else { column }) % period],
+  )
 }
 
 fn main() -> u8 {
@@ -59,5 +80,6 @@ fn main() -> u8 {
     )
   }
 
+  for seed in 0..36 { results.push(is_quick_when_drawn(seed)) }
   if results.has(false) { 1 } else { 0 }
 }
