@@ -29,6 +29,7 @@ They hold for each kind of noise.
 - On an axis that wraps, the distance between two cells is the shorter way around. So a window that's longer than the axis takes each cell once, and a cell that's a guard cell one way around is never a training cell the other way.
 - Settings that are accepted without wrapping are accepted with it.
 - With the default windows, a frame takes at most twice as long with wrapping as without.
+- Ranking a grid whose rows, or whose columns, have unequal gains takes at most twice as long as even noise.
 - With power, near an edge, the multiplier's margin above 1 is scaled so that the textbook multiplier gives every cell the chosen rate. That factor can be huge if the textbook multiplier is near 1, so a cell's margin is at most the greatest of its textbook margin, the multiplier's margin, and their product.
 - A counter's starting margin is a base plus a multiple of the background's square root. Both follow from the rate and the cell's own number of training cells, and the base is at least 1. A billionth of the background is added, so that rounding can't make a flat frame raise an alarm.
 - A ranked estimate is one of the readings: the one whose rank is the quantile times their number, rounded up.

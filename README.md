@@ -108,7 +108,7 @@ Start from `Settings.line(cells, rate)` or `Settings.grid(rows, columns, rate)`,
 | `noise_floor` | 0 | The least that a cell's mean reading is taken to be. A reading at or under it is never an alarm. A low quantile scales it down, as it does steady clutter. **Set it if your power can read 0,** or any reading among zeros is an alarm, and confirming such frames can raise the multiplier until real peaks are missed. Counts don't need one. |
 | `first_multiplier` | none | The multiplier to start with, from 1.000001 to 1e50, or from 2 for counts. |
 
-With the default windows, a frame of a million cells takes about 0.1 s or less, or 0.6 s for a ranked grid (bench/main.stet), with any kind of noise. Wrapping adds little to that. It costs most on a ranked grid about as small as its window, where it measured up to 1.8 times as long. Setting up takes up to about 0.1 s. With thousands of sweeps, ranking and a window that's thousands of cells wide, it takes seconds. Ranking slows down with the window's area. With a large window, a grid that slopes steeply along its rows, or is striped, can take ten times as long as even noise.
+With the default windows, a frame of a million cells takes about 0.1 s or less, or 0.6 s for a ranked grid (bench/main.stet), with any kind of noise. Wrapping adds little to that. It costs most on a ranked grid about as small as its window, where it measured up to 1.8 times as long. Setting up takes up to about 0.1 s. With thousands of sweeps, ranking and a window that's thousands of cells wide, it takes seconds. Ranking slows down with the window's area. Rows or columns of unequal gain take about as long as even noise, and so does a slope along one axis (bench/stripes.stet). **A background that changes sharply along both axes stays slow,** such as crossed stripes or a steep diagonal slope. That can take two or three times as long as even noise with the default windows, and eight times with 16 training cells on each side.
 
 ## What's proved
 These hold for all accepted settings and all frames, with each kind of noise, and with or without wrapping. None of them says how often noise raises an alarm, or that a real peak is found. Those are only tested. The claims are in cfar.stet and proved.stet, and rules.stet and inner/proofs/ define their terms.

@@ -33,7 +33,7 @@ pub inline fn ranked_keys(layout: Layout, frame: [F64], quantile: F64) -> List<u
   }
 
   keys = unrolled_keys(layout, frame)
-  var levels = List<u64>(), training = List<u64>(), level: u64 = 0
+  var levels = List<u64>(), training = List<u64>()
   for cell in 0..frame.size {
     gather(
       layout,
@@ -44,12 +44,8 @@ pub inline fn ranked_keys(layout: Layout, frame: [F64], quantile: F64) -> List<u
       proof_only(frame),
     )
     rank = rank_of(quantile, training.size)
-    if layout.wraps() {
-      level = close_guess(levels, layout.columns.cells, training, rank)
-    }
-
-    level = key_of_rank(training, rank, level)
-    levels.push(level)
+    guess = close_guess(levels, layout.columns.cells, training, rank)
+    levels.push(key_of_rank(training, rank, guess))
   }
 
   levels
@@ -126,8 +122,8 @@ inline fn gather(
   }
 }
 
-// Guesses the next cell's key from the `levels` before it. No edge cuts a wrapped window short, so
-// on a small grid it holds nearly twice the keys, and the search has to start closer to keep up.
+// Guesses the next cell's key from the `levels` before it. The search takes a pass for each key
+// between the guess and the answer, so it mustn't start from a channel with another gain.
 fn close_guess(levels: [u64], width: Size, training: [u64], rank: Int) -> u64 {
   require 1 <= rank <= training.size, width > 0
 
