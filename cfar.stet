@@ -69,11 +69,11 @@ pub type Report {
   // The frame came before anything could have lasted, so clutter couldn't be told from noise.
   is_too_early: Bool,
 
-  // The cell raised an alarm only because the memory wasn't full yet.
-  is_early_clutter: List<Bool>,
+  // The cells that raised an alarm only because the memory wasn't full yet.
+  early_clutter: List<Size>,
 }
   claim @thresholds.size == @readings.size and @backgrounds.size == @readings.size
-  claim @is_early_clutter.size == @readings.size
+  claim every cell in @early_clutter { cell < @readings.size }
   claim covers_alarms(@detections, @readings, @thresholds)
   claim every detection in @detections {
     is_peak_of(detection.peak, detection.cells, @readings, @thresholds)
@@ -222,9 +222,7 @@ pub fn Detector.detect(edit self, frame: [F64]) -> Report fails BadFrame {
     List.filled_by(cell_count, cell => @background(cell, neighborhoods[cell], @pasts[cell].level))
   thresholds = @thresholds(backgrounds)
   detections = detections_in(@shape, frame, thresholds)
-  is_early_clutter = List.filled_by(cell_count, cell => {
-    frame[cell] > thresholds[cell] and @would_stop(cell, neighborhoods[cell], frame[cell])
-  })
+  early_clutter = @early_clutter(detections, neighborhoods, frame)
 
   // Each call is compiled by itself, so that power doesn't pay for counts, nor averaging for
   // scales.
@@ -246,7 +244,7 @@ pub fn Detector.detect(edit self, frame: [F64]) -> Report fails BadFrame {
     backgrounds,
     thresholds,
     is_too_early,
-    is_early_clutter,
+    early_clutter,
   }
 }
 
@@ -308,11 +306,18 @@ inline fn Detector.multiplier_after(self, report: Report) -> Multiplier {
 
   // The alarms are counted again, so that a batch of old reports doesn't correct one error many
   // times over.
-  thresholds = @thresholds(report.backgrounds)
+  var thresholds = @thresholds(report.backgrounds)
   allowed = @allowed_alarms()
   had_too_many = F64(report.alarm_count()) > allowed
   has_too_many = F64(count_above(report.readings, thresholds)) > allowed
-  alarms = curable_alarms(report, thresholds, has_too_many)
+
+  // Early clutter is the memory's to stop, so it's left out of a count that could raise the
+  // multiplier.
+  if has_too_many {
+    for cell in report.early_clutter { thresholds[cell] = F64.infinity() }
+  }
+
+  alarms = curable_alarms(report.readings, thresholds)
   corrected = multiplier.corrected(@multiplier, alarms, allowed, @settings.false_alarm_rate)
   is_too_low = @settings.noise is :counts and corrected < poisson.least_multiplier
   next = if is_too_low { poisson.least_multiplier } else { corrected }
@@ -332,20 +337,38 @@ pub fn Detector.forget_clutter(edit self) {
   @scales = @scales.map(scale => Scale { ..scale, swing: 0.0, last: 0.0, highs: Highs {} })
 }
 
-fn Detector.background(self, cell: Size, estimate: F64, level: F64) -> F64 {
+inline fn Detector.background(self, cell: Size, estimate: F64, level: F64) -> F64 {
   require cell < @pasts.size
 
   max(max(estimate, level * @scale(cell)), @floor(cell))
 }
 
-// Says whether a full memory would stop an alarm, going by what its cell has learned so far. If
-// that's nothing, any alarm may be clutter.
-fn Detector.would_stop(self, cell: Size, estimate: F64, reading: F64) -> Bool {
-  require cell < @pasts.size
+// The alarms that a full memory would have stopped, going by what their cells have learned so far.
+// If that's nothing, any alarm may be clutter.
+fn Detector.early_clutter(
+  self,
+  detections: [Detection],
+  estimates: [F64],
+  frame: [F64],
+) -> List<Size> {
+  require estimates.size == @pasts.size, frame.size == @pasts.size
+  proved require every detection in detections {
+    every cell in detection.cells { cell < frame.size }
+  }
 
-  if @settings.clutter is none { return false }
-  mean = @pasts[cell].mean() else return true
-  reading <= @threshold(cell, @background(cell, estimate, mean))
+  claim every cell in result { cell < frame.size }
+
+  var cells = List<Size>()
+  if @settings.clutter is none { return cells }
+  for detection in detections {
+    for cell in detection.cells {
+      stands_out = @pasts[cell].mean() is some(mean)
+        and frame[cell] > @threshold(cell, @background(cell, estimates[cell], mean))
+      if not stands_out { cells.push(cell) }
+    }
+  }
+
+  cells
 }
 
 // What a cell's clutter level is multiplied by, to make a background.
@@ -456,18 +479,13 @@ fn count_above(readings: [F64], thresholds: [F64]) -> Size {
 }
 
 // Counts the alarms that a higher multiplier could stop. It can't lift a threshold of 0, and
-// chasing those alarms would blind every other cell. A counter has no such threshold. Chasing early
-// clutter would too, so that's left out of a count that could raise the multiplier.
-fn curable_alarms(report: Report, thresholds: [F64], could_raise: Bool) -> Size {
-  require thresholds.size == report.readings.size
-  claim result <= cells_above(report.readings, thresholds)
+// chasing those alarms would blind every other cell. A counter has no such threshold.
+fn curable_alarms(readings: [F64], thresholds: [F64]) -> Size {
+  require thresholds.size == readings.size
+  claim result <= cells_above(readings, thresholds)
 
   var count = 0
-  for cell, reading in report.readings {
-    is_left_out = could_raise and report.is_early_clutter[cell]
-    count += Int(reading > thresholds[cell] > 0.0 and not is_left_out)
-  }
-
+  for cell, reading in readings { count += Int(reading > thresholds[cell] > 0.0) }
   count
 }
 

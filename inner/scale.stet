@@ -75,9 +75,8 @@ fn Scale.raised(self, level: F64) -> F64 {
   share = if swing < level { swing / level } else { 1.0 }
   root = 1.0 + @up * share
   for_tail = root * root * root
-  if level == 0.0 { return for_tail }
-
   highest = max(@highs.current, @highs.previous)
+  if highest >= level * for_tail { return for_tail }
   min(for_tail, 1.0 + headroom * max(highest / level - 1.0, 0.0))
 }
 

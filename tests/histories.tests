@@ -99,8 +99,9 @@ fn PlainCell.scale(self, textbook: Textbook?, ratio: F64, memory: Int) -> F64 {
     root = 1.0 + (full.cbrt() - 1.0) * share
     span = 16 * memory
     highest = @learned[max(@learned.size / span - 1, 0) * span..].max() else 0.0
-    limit = if @level == 0.0 { F64.infinity() } else { 1.0 + 1.25 * (highest / @level - 1.0) }
-    return min(root * root * root, max(limit, 1.0))
+    cubed = root * root * root
+    if @level * cubed <= highest { return cubed }
+    return (1.0 + 1.25 * (highest / @level - 1.0)).clamp(1.0, cubed)
   }
 
   1.0 / (1.0 + (1.0 / full - 1.0) * min((ratio - 1.0) / (for_quantile - 1.0), 1.0))
