@@ -108,7 +108,7 @@ pub type Detector {
   claim @pasts.size == @edges.size()
   claim @shape.rows == @settings.rows and @shape.columns == @settings.columns
   claim @shape.trains_every_cell()
-  claim settings.are_edges(@edges, @shape, @settings)
+  claim settings.are_edges(@edges, @shape, @settings) and settings.go_by_edges(@scales, @edges)
   claim if @settings.clutter is none { are_blank(@pasts) }
   claim (@edges is :counts(_)) == (@settings.noise is :counts)
   claim if @settings.noise is :counts { @settings.method is :average and @multiplier >= 2.0 }
@@ -169,6 +169,7 @@ pub fn Detector.detect(edit self, frame: [F64]) -> Report fails BadFrame {
     frames_to_wait: @frames_to_wait,
   })
 
+  claim if @settings.clutter is none { identical(@scales, old @scales) }
   claim if succeeds { identical(result.readings, frame) }
   claim if succeeds { are_whole(result.detections, @shape) }
   claim if succeeds { are_placed(result.detections, @settings.columns.cells) }
@@ -418,6 +419,7 @@ inline fn Detector.remember(edit self, frame: [F64], thresholds: [F64], is_scale
   require is_scaled == not @scales.is_empty()
   require frame.size == @pasts.size, thresholds.size == @pasts.size
   proved require every reading in frame { reading >= 0.0 }
+  claim if @settings.clutter is none { identical(@scales, old @scales) }
   claim if @settings.clutter is some(rule) {
     every cell, past in @pasts {
       sample = (old self).sample_by_rule(cell, frame[cell], thresholds[cell])

@@ -68,6 +68,10 @@ pub fn detect_turned(
     )
   }
 
+  prove if is_turned(shape, frame, turned, down, across) {
+    identical(detector.floor_by_rule(cell), detector.floor_by_rule(moved))
+  }
+
   prove if is_turned(shape, frame, turned, down, across) and detector.settings.clutter is none {
     identical(first.backgrounds[cell], second.backgrounds[moved])
   }

@@ -67,7 +67,7 @@ spec fn Detector.scale_by_rule(self, cell: Int) -> F64 {
 }
 
 // It scales the floor as it would clutter that never varies.
-spec fn Detector.floor_by_rule(self, cell: Int) -> F64 {
+internal spec fn Detector.floor_by_rule(self, cell: Int) -> F64 {
   require 0 <= cell < @edges.size()
 
   floor = @settings.noise_floor

@@ -110,6 +110,7 @@ pub fn start(settings: Settings) -> Start fails BadSettings {
   }
 
   claim if succeeds { are_edges(result.edges, result.layout, settings) }
+  claim if succeeds { go_by_edges(result.scales, result.edges) }
 
   claim if succeeds and settings.first_multiplier is some(first) {
     identical(result.multiplier, first)
@@ -224,6 +225,16 @@ pub spec fn are_edges(all: Edges, layout: Layout, settings: Settings) -> Bool {
     }
     :counts =>
       all is :counts(margins) and poisson.are_margins(margins, layout.training_areas(), rate)
+  }
+}
+
+// Cells with the same edge scale the floor alike.
+pub spec fn go_by_edges(scales: [Scale], all: Edges) -> Bool {
+  :power(edges) = all else return true
+  every a in 0..min(scales.size, edges.size) {
+    every b in 0..min(scales.size, edges.size) {
+      if identical(edges[a], edges[b]) { identical(scales[a].down, scales[b].down) }
+    }
   }
 }
 
