@@ -12,10 +12,10 @@ They hold for each kind of noise.
 5. A passing peak or burst isn't remembered as clutter, unless I confirm that its frame was empty, so it doesn't hide the next one.
 6. A frame that's refused changes nothing.
 7. If I keep confirming empty frames, the false alarm rate approaches the one that I chose. Where that conflicts with rule 4, rule 4 wins: each step is limited, so if most alarms come in a few frames, the rate settles above the chosen one. The rate may stay under the chosen one once the multiplier is at its lower limit, as a counter's does by rule 10. Confirming also gives way to rules 13 and 14: with the memory on, the first `persistence` frames don't count, and with power, nor do frames of zeros.
-8. Whichever quantile I pick, the memory neither deafens me in plain noise, even if that's bounded or clipped, nor lets lasting clutter through.
+8. Whichever quantile I pick, the memory neither deafens me in plain noise, even if that's bounded or clipped, nor lets lasting clutter through. A lasting signal that varies more than the noise that I named may go on being reported.
 9. The memory can only raise a threshold above what the neighborhood and the floor alone would give.
 10. With counts, no run of frames and confirmations takes a threshold under what a new detector, with no first multiplier, would set on the same background.
-11. When I name my noise rightly, the rate is near or under the chosen one without my confirming anything.
+11. When I name my noise rightly, the rate is near or under the chosen one without my confirming anything. With narrow margins, though, any curved background can raise too many alarms, until the memory has learned it.
 12. It doesn't matter where a seam falls. If I turn every frame by the same number of cells along an axis that wraps, the thresholds turn with them, apart from rounding, and the same cells are grouped together.
 13. I needn't wait before I confirm frames, for a new detector or after forgetting the clutter. Clutter that's there from the first frame, and varies no more than my noise, doesn't deafen me by raising the multiplier.
 14. With power, confirming a frame in which every cell reads 0 succeeds, and never changes the multiplier.
@@ -28,7 +28,7 @@ They hold for each kind of noise.
 - Windows stop at the edges of an axis that doesn't wrap. Settings that leave any cell without a training cell are refused.
 - On an axis that wraps, the distance between two cells is the shorter way around. So a window that's longer than the axis takes each cell once, and a cell that's a guard cell one way around is never a training cell the other way.
 - Settings that are accepted without wrapping are accepted with it.
-- With the default windows, a frame takes at most twice as long with wrapping as without.
+- With the default windows, a frame takes at most twice as long with wrapping as without, unless a wrapped axis has under 32 cells.
 - Ranking a grid whose rows, or whose columns, have unequal gains takes at most twice as long as even noise.
 - With power, near an edge, the multiplier's margin above 1 is scaled so that the textbook multiplier gives every cell the chosen rate. That factor can be huge if the textbook multiplier is near 1, so a cell's margin is at most the greatest of its textbook margin, the multiplier's margin, and their product.
 - A counter's starting margin is a base plus a multiple of the background's square root. Both follow from the rate and the cell's own number of training cells, and the base is at least 1. A billionth of the background is added, so that rounding can't make a flat frame raise an alarm.
@@ -40,7 +40,7 @@ They hold for each kind of noise.
 - A ranked detector scales the noise floor as it does clutter that never varies, with the memory on or off. So the floor is scaled down if the full scale is under 1, and otherwise it's left as it is.
 - A reading is a sudden rise if it would be an alarm on each of three backgrounds: the cell's clutter, the noise floor, and the lowest reading since the cell last began a whole run of `persistence` frames above the first two's thresholds. A ranked detector scales that reading as it does the mean, and the floor as above. So without a noise floor, a new detector learns nothing before frame `persistence`. Clutter that only ever comes in shorter bursts is learned only from confirmed frames.
 - Clutter starts at 0, and can only raise a background. So with the memory on, the rate in single sweeps of textbook noise starts under the chosen one, at about a third of it for the default line at 0.001. A low quantile's false alarms come mostly from estimates that are far too low, and the memory stops those. So the rate starts at about a sixth at the quantile 0.25, and a hundredth at 0.01.
-- A signal that never goes away becomes clutter, since the readings alone can't tell the two apart. The user sets how long that takes, or turns the memory off.
+- A signal that never goes away, and varies no more than the noise, becomes clutter, since the readings alone can't tell the two apart. The user sets how long that takes, or turns the memory off.
 - A report may be confirmed late or out of order. Its alarms are counted again at the current multiplier, on the backgrounds that it reported. One that's confirmed twice counts twice, and one with another number of cells is refused. Nothing else checks that it came from this detector.
 - Whether an alarm is clutter that's still being learned is settled when it's reported, however late it's confirmed. Such an alarm counts toward a frame's having too many, and is learned like any other.
 - With power, an alarm on a background of 0 counts toward a frame's having too many, but doesn't raise the multiplier, since no multiplier would stop it. With counts, it raises the multiplier like any other.

@@ -27,7 +27,7 @@ That prints `cells [80, 81], with a peak at 81`. demo/main.stet is a small spect
 Readings are on a linear scale, such as power or counts, so convert decibels first. A grid's frame is one list, a row at a time. `detect` fails on a frame of the wrong size, or with a reading that isn't from 0 to 1e290.
 
 ## Which kind of noise
-Say what your readings are, with the setting `noise`. The rate is then near or under the one that you chose, without your confirming anything.
+Say what your readings are, with the setting `noise`. The rate is then near or under the one that you chose, without your confirming anything, except on the curved backgrounds that are described below.
 
 | Each reading is | Pick |
 |-|-|
@@ -55,7 +55,7 @@ That prints `cell 150 is over 133.4`.
 
 With counts, at any steady mean and with the memory off, no cell's rate is over 1.3 times the chosen one. **That's for rates from 1e-9 to 0.01, and cells with at least 8 training cells.** Other settings are accepted, without that promise. Whole numbers can't hit a rate exactly, so it's well under for sparse counts: at 0.001 on the default line, it's about 0.4 of the chosen rate at a mean of 2, and 0.02 at a mean of 0.05. Counts can't be ranked, since sparse ones mostly tie at 0.
 
-**With narrow margins, a background that slopes up to an edge needs the memory on.** Many sweeps and large counts both give narrow margins. A cell at the top of such a slope only has lower cells to train on, so without the memory it raises alarms far too often. The memory starts from 0, so it can take a hundred frames or more to catch up.
+**With narrow margins, any curved background can raise too many alarms, until the memory has learned it.** So can one that slopes up to an edge. Many sweeps and large counts both give narrow margins. A cell on a crest, or at the top of such a slope, only has lower cells to train on, so without the memory it raises alarms far too often. The memory starts from 0, so it can take a hundred frames or more to catch up.
 
 ## Axes that wrap
 If an axis is a circle, such as the bearings of a full scan or the Doppler bins of a spectrum, set its `wraps`. Otherwise the circle is cut open: a source that lies across the cut is reported twice, and a background that slopes through it raises too many alarms on one side, and too few on the other. Leave it off where the two ends aren't really neighbors, as with range, or a scan of only a sector.
@@ -81,7 +81,7 @@ A line's cells are its `columns`. On a grid, the `rows`, the `columns` or both m
 
 ## How it works
 1. **Neighborhood.** The *guard* cells right beside a cell are skipped, and the *training* cells beyond them are averaged or ranked. Make the guard as wide as your peaks, or they'll raise their own thresholds.
-2. **Clutter.** Each cell keeps a moving average of its own readings. Two kinds of reading are left out. One is an alarm, until the cell has raised one in `persistence` frames in a row. The other is a sudden rise, even one that's too wide to raise an alarm, until it has lasted as long. Alarms in a frame that you confirm was empty are always learned. **So a signal that stays in one cell stops being reported,** after 8 frames or more. To keep seeing it, set `clutter: none`.
+2. **Clutter.** Each cell keeps a moving average of its own readings. Two kinds of reading are left out. One is an alarm, until the cell has raised one in `persistence` frames in a row. The other is a sudden rise, even one that's too wide to raise an alarm, until it has lasted as long. Alarms in a frame that you confirm was empty are always learned. **So a signal that stays in one cell stops being reported,** after 8 frames or more. To keep seeing it, set `clutter: none`. But a lasting signal that varies more than the noise that you named may go on being reported.
 
    A ranked detector's multiplier suits its quantile and not a mean, so the cell's average is *scaled* before it enters the background: down for a low quantile, and up for a high one. In textbook noise, clutter then gets about the threshold that an averaging detector would give it, at any quantile. The scale is nearer 1 in steadier noise. A low quantile goes by how near the multiplier is to 1, and a high one by how little the cell's readings move from frame to frame. So from about 0.95 up, clutter that takes tens of frames to fade looks steadier than it is, and raises more alarms: 5 to 12 times the chosen rate on the default line at 0.001, and more with a larger window.
 
@@ -90,7 +90,7 @@ A line's cells are its `columns`. On a grid, the `rows`, the `columns` or both m
 4. **Detections.** Cells above their thresholds that touch, even at a corner, are one detection. The report also has every cell's neighborhood, background and threshold.
 5. **Correction.** The multiplier starts at the textbook value for your noise. `confirm_empty` raises it if the frame had more alarms than the rate times its cells, and lowers it if there were fewer. Confirm empty frames whether or not they had alarms, or it will only ever rise. With counts it starts at 2, and rises if particles come in clumps. It never goes under 2, even if the rate then stays under the chosen one.
 
-**You can confirm from the first frame,** and straight after `forget_clutter()`. A cell's moving average starts from 0, so clutter raises alarms until the memory has filled. The rule is that an alarm doesn't raise the multiplier if a full memory would have stopped it, going by the mean of the readings that its cell has learned so far. Where there's nothing to go by, it doesn't either, and the first `persistence` frames don't move the multiplier at all. The limit is that **clutter which appears or grows later is taken for noise until it's learned,** and so is clutter that varies more than your noise. Confirming those frames raises the multiplier, which at a low rate is very slow to come back. So when the scene changes, call `forget_clutter()`.
+**You can confirm from the first frame,** and straight after `forget_clutter()`. A cell's moving average starts from 0, so clutter raises alarms until the memory has filled. The rule is that an alarm doesn't raise the multiplier if a full memory would have stopped it, going by the mean of the readings that its cell has learned so far. Where there's nothing to go by, it doesn't either, and the first `persistence` frames don't move the multiplier at all. The limit is that **clutter which appears or grows later is taken for noise until it's learned,** and so is clutter that varies more than your noise. Confirming those frames raises the multiplier, which at a low rate is very slow to come back. So when the scene changes, call `forget_clutter()`. A mean of a few readings is rough, too, so where many cells fluctuate like single sweeps, the multiplier can still rise a little: up to a fifth in the cases measured.
 
 With power, a frame in which every cell reads 0 is taken to be from a dead sensor, and confirming it leaves the multiplier alone. **A sensor that's partly dead, or stuck at any other reading, isn't recognized.** Confirming its frames can lower the multiplier, and you'll get too many alarms when it recovers. Clutter fades during a long outage, so call `forget_clutter()` after one.
 
@@ -108,7 +108,7 @@ Start from `Settings.line(cells, rate)` or `Settings.grid(rows, columns, rate)`,
 | `noise_floor` | 0 | The least that a cell's mean reading is taken to be. A reading at or under it is never an alarm. A low quantile scales it down, as it does steady clutter. **Set it if your power can read 0,** or any reading among zeros is an alarm, and confirming such frames can raise the multiplier until real peaks are missed. Counts don't need one. |
 | `first_multiplier` | none | The multiplier to start with, from 1.000001 to 1e50, or from 2 for counts. |
 
-With the default windows, a frame of a million cells takes about 0.1 s or less, or 0.6 s for a ranked grid (bench/main.stet), with any kind of noise. Wrapping adds little to that. It costs most on a ranked grid about as small as its window, where it measured up to 1.8 times as long. Setting up takes up to about 0.1 s. With thousands of sweeps, ranking and a window that's thousands of cells wide, it takes seconds. Ranking slows down with the window's area. Rows or columns of unequal gain take about as long as even noise, and so does a slope along one axis (bench/stripes.stet). **A background that changes sharply along both axes stays slow,** such as crossed stripes or a steep diagonal slope. That can take two or three times as long as even noise with the default windows, and eight times with 16 training cells on each side.
+With the default windows, a frame of a million cells takes about 0.1 s or less, or 0.6 s for a ranked grid (bench/main.stet), with any kind of noise. Wrapping takes at most twice as long, and usually adds little. But it may take over twice as long where a wrapped axis has under 32 cells: a ranked grid of 14 by 14 with crossed stripes measured 4 times. Setting up takes up to about 0.1 s. With thousands of sweeps, ranking and a window that's thousands of cells wide, it takes seconds. Ranking slows down with the window's area. Rows or columns of unequal gain take about as long as even noise, and so does a slope along one axis (bench/stripes.stet). **A background that changes sharply along both axes stays slow,** such as crossed stripes or a steep diagonal slope. That can take two or three times as long as even noise with the default windows, and eight times with 16 training cells on each side.
 
 ## What's proved
 These hold for all accepted settings and all frames, with each kind of noise, and with or without wrapping. None of them says how often noise raises an alarm, or that a real peak is found. Those are only tested. The claims are in cfar.stet and proved.stet, and rules.stet and inner/proofs/ define their terms.
@@ -153,8 +153,10 @@ Anything weaker or slower may be learned. A signal that builds up gently can bec
 - That the rate is the chosen one in textbook power with the clutter memory off, in every cell of a line or a grid, with any quantile and any number of sweeps.
 - That the rate for counts is at most 1.3 times the chosen one. It's worked out exactly for many means, rates and numbers of training cells, and measured on lines and grids, and with the memory on, along a slope.
 - That `confirm_empty` moves the multiplier at all, and that the rate then approaches the chosen one in textbook, spiky and very steady noise, and for particles that come in pairs.
+- That clutter which is there from the start doesn't raise the multiplier, and that the first `persistence` frames leave it alone.
 - That at any quantile, the memory costs little sensitivity in textbook, bounded or clipped noise, holds clutter that fluctuates to near the chosen rate, and stops reporting steady clutter even when the multiplier is near 1. A counter's hot cells stop being reported too.
 - That an estimate is the mean or the chosen quantile, that the scales for clutter and the floor are as NOTES.md says, and that detections come in order. Each is compared with a plain version on generated inputs.
 - That turning every frame turns the thresholds with the memory on and frames confirmed, and that the same cells are grouped together.
 - That backgrounds stay finite, and thresholds are numbers, with the most extreme settings and readings.
+- That rows or columns of unequal gain take at most twice as long to rank as even noise. test/stripes.sh times that.
 - The defaults, and which settings are accepted, including that wrapping refuses none that are accepted without it.
