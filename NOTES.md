@@ -11,7 +11,7 @@ They hold for each kind of noise.
 4. Only a frame that I confirm moves the multiplier, and no single frame can blind the detector by moving it far.
 5. A passing peak or burst isn't remembered as clutter, unless I confirm that its frame was empty, so it doesn't hide the next one.
 6. A frame that's refused changes nothing.
-7. If I keep confirming empty frames, the false alarm rate approaches the one that I chose. Where that conflicts with rule 4, rule 4 wins: each step is limited, so if most alarms come in a few frames, the rate settles above the chosen one. The rate may stay under the chosen one once the multiplier is at its lower limit, as a counter's does by rule 10. Confirming also gives way to rules 13 and 14: with the memory on, the first `persistence` frames don't count, and with power, nor do frames of zeros.
+7. If I keep confirming empty frames, the false alarm rate approaches the one that I chose. Where that conflicts with rule 4, rule 4 wins: each step is limited, so if most alarms come in a few frames, the rate settles above the chosen one. The rate may stay under the chosen one once the multiplier is at its lower limit, as a counter's does by rule 10. By rules 13 and 14, the first `persistence` frames don't count if the memory is on, and frames of zeros don't count with power.
 8. Whichever quantile I pick, the memory neither deafens me in plain noise, even if that's bounded or clipped, nor lets lasting clutter through. A lasting signal that varies more than the noise that I named may go on being reported.
 9. The memory can only raise a threshold above what the neighborhood and the floor alone would give.
 10. With counts, no run of frames and confirmations takes a threshold under what a new detector, with no first multiplier, would set on the same background.

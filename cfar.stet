@@ -252,6 +252,7 @@ pub fn Detector.detect(edit self, frame: [F64]) -> Report fails BadFrame {
 // Says that there was nothing to find in the frame of an earlier report. The multiplier takes a
 // step toward the chosen false alarm rate, and the frame's alarms are learned as clutter. An alarm
 // that a full memory would have stopped doesn't raise the multiplier, so there's no need to wait.
+// With power, a frame of zeros is from a dead sensor, and doesn't move it.
 //
 // Confirm empty frames whether or not they had alarms, or the multiplier will only ever rise.
 pub fn Detector.confirm_empty(edit self, report: Report) fails BadFrame {
