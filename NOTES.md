@@ -8,23 +8,21 @@ They hold for each kind of noise.
 1. A cell never contributes to its own neighborhood estimate, not even by rounding, and nor do the guard cells right beside it, on either side of a seam.
 2. Every cell above its threshold belongs to exactly one detection, and no other cell does.
 3. A confirmed empty frame with too many alarms never lowers the multiplier. If it's confirmed late, that goes for one that had too many when it was reported, and for one that has too many now.
-4. Only a frame that I confirm moves the multiplier, and no single frame can blind the detector by moving it far.
-5. A passing peak or burst isn't remembered as clutter, unless I confirm that its frame was empty, so it doesn't hide the next one.
-6. A frame that's refused changes nothing.
-7. If I keep confirming empty frames, the false alarm rate approaches the one that I chose. Where that conflicts with rule 4, rule 4 wins: each step is limited, so if most alarms come in a few frames, the rate settles above the chosen one. The rate may stay under the chosen one once the multiplier is at its lower limit, as a counter's does by rule 10. By rules 13 and 14, the first `persistence` frames don't count if the memory is on, and frames of zeros don't count with power.
-8. Whichever quantile I pick, the memory neither deafens me in plain noise, even if that's bounded or clipped, nor lets lasting clutter through. A lasting signal that varies more than the noise that I named may go on being reported.
-9. The memory can only raise a threshold above what the neighborhood and the floor alone would give.
-10. With counts, no run of frames and confirmations takes a threshold under what a new detector, with no first multiplier, would set on the same background.
-11. When I name my noise rightly, the rate is near or under the chosen one without my confirming anything. With narrow margins, though, any curved background can raise too many alarms, until the memory has learned it.
+4. Only a frame that I confirm moves the multiplier, and no single frame can blind the detector by moving it far. With power, confirming a frame in which every cell reads 0 succeeds, and never moves it.
+5. If I keep confirming empty frames, the false alarm rate approaches the one that I chose, as far as rule 4 and the multiplier's lower limit allow.
+6. I needn't wait before I confirm frames, for a new detector or after forgetting the clutter. With the memory on, the first `persistence` frames don't move the multiplier. Clutter that's there from the first frame, and varies no more than my noise, doesn't deafen me by raising it.
+7. When I name my noise rightly, the rate is near or under the chosen one without my confirming anything. With narrow margins, though, any curved background can raise too many alarms, until the memory has learned it.
+8. A passing peak or burst isn't remembered as clutter, unless I confirm that its frame was empty, so it doesn't hide the next one.
+9. Whichever quantile I pick, the memory neither deafens me in plain noise, even if that's bounded or clipped, nor lets lasting clutter through. A lasting signal that varies more than the noise that I named may go on being reported.
+10. A reading at or under its background or the noise floor is never an alarm, at any quantile. The memory can only raise a threshold above what the neighborhood and the floor alone would give.
+11. With counts, no run of frames and confirmations takes a threshold under what a new detector, with no first multiplier, would set on the same background.
 12. It doesn't matter where a seam falls. If I turn every frame by the same number of cells along an axis that wraps, the thresholds turn with them, apart from rounding, and the same cells are grouped together.
-13. I needn't wait before I confirm frames, for a new detector or after forgetting the clutter. Clutter that's there from the first frame, and varies no more than my noise, doesn't deafen me by raising the multiplier.
-14. With power, confirming a frame in which every cell reads 0 succeeds, and never changes the multiplier.
-15. A reading at or under the noise floor is never an alarm, at any quantile.
+13. A frame that's refused changes nothing.
 
 ## Other rules
 - Textbook noise is the kind that the settings name: the mean of some number of independent sweeps of exponentially distributed power, or Poisson counts.
 - A reading that equals its threshold isn't an alarm.
-- The multiplier stays from 1.000001 to 1e50, so a reading at or below its background is never an alarm. A rate so high that it would need a lower multiplier is undershot, and one so low that it would need a higher one is refused. A counter's stays from 2 to 1e50, and no rate is too low for it.
+- The multiplier stays from 1.000001 to 1e50. A rate so high that it would need a lower multiplier is undershot, and one so low that it would need a higher one is refused. A counter's stays from 2 to 1e50, and no rate is too low for it.
 - Windows stop at the edges of an axis that doesn't wrap. Settings that leave any cell without a training cell are refused.
 - On an axis that wraps, the distance between two cells is the shorter way around. So a window that's longer than the axis takes each cell once, and a cell that's a guard cell one way around is never a training cell the other way.
 - Settings that are accepted without wrapping are accepted with it.
