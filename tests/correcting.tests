@@ -129,6 +129,11 @@ test "a detector that carries on from a saved multiplier has the same thresholds
   expect resumed.detect(frame).thresholds == saved.detect(frame).thresholds
 }
 
+test "a saved multiplier is only read back if it's in range" {
+  for number in [1.000001, 1e50] { expect cfar.Multiplier.of(number) == number }
+  for number in [1.0, 1e51, F64.infinity(), F64.nan()] { expect cfar.Multiplier.of(number) is none }
+}
+
 test "a report of another size is refused" {
   var detector = Detector.new(Settings.line(100, 1e-3))
   var other = Detector.new(Settings.line(90, 1e-3))

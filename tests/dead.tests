@@ -1,5 +1,5 @@
 // A sensor that has died reads 0 in every cell.
-import cfar { Detector, Settings }
+import cfar { Clutter, Detector, Settings }
 import random
 import ./frames { noise }
 
@@ -34,4 +34,26 @@ test "zeros with counts, and ones with power, still lower the multiplier" {
     Detector.new(Settings { ..line, noise: kind, clutter: none, first_multiplier: 4.0 })
   confirm_flat(edit detector, reading)
   expect detector.multiplier.to_fixed(3) == "3.963"
+}
+
+test "a sensor that's only partly dead isn't recognized" {
+  var detector = Detector.new(Settings { ..line, clutter: none, first_multiplier: 4.0 })
+  report = detector.detect(List.filled(512, 0.0) + List.filled(512, 1.0))
+  expect report.alarm_count() == 0
+
+  detector.confirm_empty(report)
+  expect detector.multiplier.to_fixed(3) == "3.963"
+}
+
+test "clutter fades while the sensor is dead, and the multiplier stays" {
+  clutter = Clutter { persistence: 1, memory: 2 }
+  var detector = Detector.new(Settings { ..Settings.line(100, 1e-3), clutter })
+  _ = detector.detect(List.filled(100, 8.0))
+  for background in [4.0, 2.0, 1.0] {
+    report = detector.detect(List.filled(100, 0.0))
+    detector.confirm_empty(report)
+    expect report.backgrounds[50] == background
+  }
+
+  expect detector.multiplier.to_fixed(3) == "7.710"
 }

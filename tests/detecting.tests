@@ -43,6 +43,14 @@ test "ranking finds a weak peak near a strong one, which averaging hides" {
   expect found(ranking.detect(frame)) == [[40], [50]]
 }
 
+test "a wide source raises its own thresholds, until none of it is reported" {
+  var narrower = Detector.new(Settings.line(100, 1e-3))
+  var wider = copy narrower
+  source = List.filled_by(9, at => (45 + at, 1e6))
+  expect found(narrower.detect(flat_with(100, source))) == [[47, 48, 49, 50, 51]]
+  expect found(wider.detect(flat_with(100, source + [(54, 1e6)]))).is_empty()
+}
+
 test "a reading has to be above its threshold, and not just at it" {
   var detector = Detector.new(Settings.line(100, 1e-3))
   at = detector.multiplier
@@ -149,6 +157,21 @@ test "a bad frame is refused" {
   expect detector.detect(flat_with(10, [(0, bad), (9, bad)])) fails :bad_reading(0)
 }
 
+test "a frame's refusal says what's wrong, and its size comes first" {
+  (cells, message) = each(
+    (99, "the frame should have 100 readings"),
+    (100, "the reading in cell 4 isn't a number from 0 to 1e+290"),
+  )
+
+  var detector = Detector.new(Settings.line(100, 1e-3))
+  _ = detector.detect(flat_with(cells, [(4, -1.0)])) catch refusal {
+    expect "{refusal}" == message
+    return
+  }
+
+  panic("the frame was accepted")
+}
+
 test "bad settings are refused" {
   line = Settings.line(100, 1e-3)
   expect Detector.new(Settings.line(0, 1e-3)) fails :no_cells
@@ -173,6 +196,28 @@ test "bad settings are refused" {
   for noise_floor in [-1.0, F64.nan(), F64.infinity()] {
     expect Detector.new(Settings { ..line, noise_floor }) fails :bad_noise_floor
   }
+}
+
+test "settings with several faults are refused for one at a time, in a fixed order" {
+  var settings = Settings {
+    ..Settings.line(5, 0.0),
+    method: :ranked(2.0),
+    clutter: Clutter { memory: 0 },
+    noise_floor: -1.0,
+    noise: :power(0.5),
+  }
+
+  expect Detector.new(settings) fails :rate_out_of_range
+  settings.false_alarm_rate = 1e-3
+  expect Detector.new(settings) fails :bad_quantile
+  settings.method = :ranked(0.5)
+  expect Detector.new(settings) fails :bad_clutter
+  settings.clutter = Clutter { memory: 32 }
+  expect Detector.new(settings) fails :bad_noise_floor
+  settings.noise_floor = 0.0
+  expect Detector.new(settings) fails :bad_sweeps
+  settings.noise = :power(1.0)
+  expect Detector.new(settings) fails :no_training_cells(2)
 }
 
 test "a window may be far larger than the frame" {

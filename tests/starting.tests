@@ -99,6 +99,31 @@ test "the multiplier is first moved by the frame after the persistence" {
   }
 }
 
+test "an alarm only raises the multiplier once its cell has learned something" {
+  (flat_frames, multiplier) = each((7, "7.710"), (8, "7.796"))
+  var detector = Detector.new(Settings.line(100, 1e-3))
+  peak = flat_with(100, [(50, 100.0)])
+  for _ in 0..flat_frames { _ = detector.detect(flat_with(100, [])) }
+  for _ in flat_frames..8 { _ = detector.detect(peak) }
+  ninth = detector.detect(peak)
+  expect found(ninth) == [[50]]
+
+  detector.confirm_empty(ninth)
+  expect detector.multiplier.to_fixed(3) == multiplier
+}
+
+test "whether a frame can move the multiplier is settled when it's reported" {
+  var detector = Detector.new(Settings.line(100, 1e-3))
+  flat_reports = List.filled_by(8, _ => detector.detect(flat_with(100, [])))
+  ninth = detector.detect(flat_with(100, [(50, 100.0)]))
+  detector.confirm_empty(flat_reports[0])
+  expect detector.multiplier.to_fixed(3) == "7.710"
+
+  detector.forget_clutter()
+  detector.confirm_empty(ninth)
+  expect detector.multiplier.to_fixed(3) == "7.796"
+}
+
 test "spiky noise is corrected for, even if the memory never fills" {
   set_time_limit(120s)
   (memory, period) = each((32, 40), (1 << 56, 2000))
