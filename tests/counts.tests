@@ -1,7 +1,8 @@
 // A detector that's told that its readings are counts.
-import cfar { Axis, BadSettings, Detector, Settings }
+import cfar { BadSettings, Detector, Settings }
 import random
 import ./frames { counts, found, marked }
+import ./trials { alarms_by_cell, grid_of_5_by_6 }
 
 fn counter(cells: Size = 256) -> Settings {
   Settings { ..Settings.line(cells, 1e-3), noise: :counts }
@@ -48,19 +49,9 @@ test "at a steady mean, the rate is near or under the chosen one" {
 
 test "each cell of a grid allows for its own number of training cells" {
   set_time_limit(120s)
-  var detector = Detector.new(Settings {
-    rows: Axis { cells: 5, guard: 0, training: 2 },
-    columns: Axis { cells: 6, guard: 1, training: 1 },
-    false_alarm_rate: 0.01,
-    noise: :counts,
-    clutter: none,
-  })
-
-  var rng = random.new(2), alarms = List.filled(30, 0)
-  for _ in 0..40_000 {
-    report = detector.detect(counts(edit rng, List.filled(30, 10_000.0)))
-    for cell in found(report).join([]) { alarms[cell] += 1 }
-  }
+  settings = Settings { ..grid_of_5_by_6(0.01), noise: :counts }
+  var rng = random.new(2)
+  alarms = alarms_by_cell(settings, 40_000, () => counts(edit rng, List.filled(30, 10_000.0)))
 
   // Each cell should have nearly 400, with a standard deviation of 20.
   for count in alarms { expect 325 <= count <= 465 }

@@ -1,6 +1,7 @@
 import cfar { Axis, Clutter, Detector, Method, Peak, Settings }
 import random
 import ./frames { flat_with, found, noise }
+import ./trials { alarms_by_cell, grid_of_5_by_6 }
 
 test "touching alarms on a line are one detection, with the highest as its peak" {
   var detector = Detector.new(Settings.line(100, 1e-3))
@@ -77,14 +78,9 @@ test "a noise floor keeps a single count from being an alarm" {
 test "textbook noise raises alarms at the chosen rate, even at the edges" {
   columns = Axis { cells: 12, guard: 1, training: 3 }
   method = each(Method.average, Method.ranked(0.75))
-  var detector =
-    Detector.new(Settings { ..Settings.line(12, 0.02), columns, method, clutter: none })
-  var rng = random.new(1), alarms = List.filled(12, 0)
-  for _ in 0..20_000 {
-    for cells in found(detector.detect(noise(edit rng, 12))) {
-      for cell in cells { alarms[cell] += 1 }
-    }
-  }
+  settings = Settings { ..Settings.line(12, 0.02), columns, method, clutter: none }
+  var rng = random.new(1)
+  alarms = alarms_by_cell(settings, 20_000, () => noise(edit rng, 12))
 
   // Each cell should have 400, with a standard deviation of 20.
   for count in alarms { expect 330 <= count <= 470 }
@@ -92,18 +88,9 @@ test "textbook noise raises alarms at the chosen rate, even at the edges" {
 
 test "textbook noise raises alarms at the chosen rate all over a grid, even in its corners" {
   set_time_limit(120s)
-  var detector = Detector.new(Settings {
-    rows: Axis { cells: 5, guard: 0, training: 2 },
-    columns: Axis { cells: 6, guard: 1, training: 1 },
-    false_alarm_rate: 0.02,
-    method: each(Method.average, Method.ranked(0.75)),
-    clutter: none,
-  })
-
-  var rng = random.new(1), alarms = List.filled(30, 0)
-  for _ in 0..20_000 {
-    for cell in found(detector.detect(noise(edit rng, 30))).join([]) { alarms[cell] += 1 }
-  }
+  settings = Settings { ..grid_of_5_by_6(0.02), method: each(Method.average, Method.ranked(0.75)) }
+  var rng = random.new(1)
+  alarms = alarms_by_cell(settings, 20_000, () => noise(edit rng, 30))
 
   // Each cell should have 400, with a standard deviation of 20, and so 110 for all of them.
   for count in alarms { expect 330 <= count <= 470 }

@@ -1,7 +1,8 @@
 // The clutter memory serves a ranked detector as it does an averaging one, at any quantile.
 import cfar { Axis, Clutter, Detector, Method, Settings }
 import random
-import ./frames { Noise, flat_with, found, frame_of, marked, noise }
+import ./frames { Noise, flat_with, found, frame_of, noise }
+import ./trials { marked_share }
 
 const quantiles: List<F64> = [0.25, 0.5, 0.75, 0.95, 1.0]
 
@@ -9,37 +10,24 @@ fn ranked_line(cells: Size, quantile: F64) -> Settings {
   Settings { ..Settings.line(cells, 1e-3), method: :ranked(quantile) }
 }
 
-// The share of the marked cells that raise an alarm in every `period`th frame, where `mark` is
-// applied to their noise. The first 500 of 4000 frames are left out.
-fn marked_share(settings: Settings, period: Int, mark: fn(F64) -> F64) -> F64 {
-  var detector = Detector.new(settings), rng = random.new(1), alarms = 0
-  for frame_number in 0..4000 {
-    var frame = noise(edit rng, 256)
-    is_marked = frame_number % period == 0
-    if is_marked {
-      for cell in marked { frame[cell] = mark(frame[cell]) }
-    }
-
-    report = detector.detect(frame)
-    if is_marked and frame_number >= 500 {
-      alarms += marked.count(cell => frame[cell] > report.thresholds[cell])
-    }
-  }
-
-  F64(alarms) / F64(marked.size * 3500 / period)
-}
-
 test "the memory misses few of the plain peaks that are found without it" {
   set_time_limit(120s)
   settings = ranked_line(256, each(quantiles))
-  without = marked_share(Settings { ..settings, clutter: none }, 20, reading => reading + 12.0)
+  without = marked_share(
+    Settings { ..settings, clutter: none },
+    seed: 1,
+    period: 20,
+    mark: reading => reading + 12.0,
+  )
   expect without >= 0.6
-  expect marked_share(settings, 20, reading => reading + 12.0) >= without - 0.1
+  expect marked_share(settings, seed: 1, period: 20, mark: reading => reading + 12.0)
+    >= without - 0.1
 }
 
 test "clutter that fluctuates raises an alarm in at most one frame of a hundred" {
   set_time_limit(120s)
-  expect marked_share(ranked_line(256, each(quantiles)), 1, reading => reading * 1000.0) <= 0.01
+  settings = ranked_line(256, each(quantiles))
+  expect marked_share(settings, seed: 1, period: 1, mark: reading => reading * 1000.0) <= 0.01
 }
 
 test "with the memory on, noise alone raises from a tenth of the chosen rate to just over it" {

@@ -1,7 +1,8 @@
 // A detector that's told how many sweeps each reading is the mean of.
-import cfar { Axis, Detector, Method, Settings }
+import cfar { Detector, Method, Settings }
 import random
-import ./frames { averaged_noise, flat_with, found, marked }
+import ./frames { averaged_noise, flat_with, found }
+import ./trials { alarms_by_cell, grid_of_5_by_6, marked_share }
 
 const methods: List<Method> = [:average, :ranked(0.25), :ranked(0.5), :ranked(0.75), :ranked(1.0)]
 
@@ -39,21 +40,10 @@ test "with the memory off, 16 sweeps raise alarms at the chosen rate" {
 test "any number of sweeps gives the chosen rate all over a grid, even in its corners" {
   set_time_limit(120s)
   sweeps = each(2.5, 10_000.0)
-  var detector = Detector.new(Settings {
-    rows: Axis { cells: 5, guard: 0, training: 2 },
-    columns: Axis { cells: 6, guard: 1, training: 1 },
-    false_alarm_rate: 0.02,
-    noise: :power(sweeps),
-    method: each(Method.average, Method.ranked(0.75)),
-    clutter: none,
-  })
-
-  var rng = random.new(1), alarms = List.filled(30, 0)
-  for _ in 0..20_000 {
-    for detection in detector.detect(averaged_noise(edit rng, 30, sweeps)).detections {
-      for cell in detection.cells { alarms[cell] += 1 }
-    }
-  }
+  method = each(Method.average, Method.ranked(0.75))
+  settings = Settings { ..grid_of_5_by_6(0.02), noise: :power(sweeps), method }
+  var rng = random.new(1)
+  alarms = alarms_by_cell(settings, 20_000, () => averaged_noise(edit rng, 30, sweeps))
 
   // Each cell should have 400, with a standard deviation of 20, and so 110 for all of them.
   for count in alarms { expect 330 <= count <= 470 }
@@ -72,31 +62,10 @@ test "a rate that needs too great a multiplier is refused" {
   expect Detector.new(Settings { ..settings, noise: :power(10_000.0) }).multiplier < 2.0
 }
 
-// The share of the marked cells that raise an alarm in every `period`th frame, where `mark` is
-// applied to their noise. The first 500 of 4000 frames are left out.
-fn marked_share(settings: Settings, sweeps: F64, period: Int, mark: fn(F64) -> F64) -> F64 {
-  var detector = Detector.new(settings), rng = random.new(2), alarms = 0
-  for frame_number in 0..4000 {
-    var frame = averaged_noise(edit rng, 256, sweeps)
-    is_marked = frame_number % period == 0
-    if is_marked {
-      for cell in marked { frame[cell] = mark(frame[cell]) }
-    }
-
-    report = detector.detect(frame)
-    if is_marked and frame_number >= 500 {
-      alarms += marked.count(cell => frame[cell] > report.thresholds[cell])
-    }
-  }
-
-  F64(alarms) / F64(marked.size * 3500 / period)
-}
-
 test "clutter that fluctuates like the noise raises an alarm in at most one frame of a hundred" {
   set_time_limit(120s)
-  sweeps = each(2.5, 16.0, 10_000.0)
-  expect marked_share(line_of(sweeps, each(methods)), sweeps, 1, reading => reading * 1000.0)
-    <= 0.01
+  settings = line_of(each(2.5, 16.0, 10_000.0), each(methods))
+  expect marked_share(settings, seed: 2, period: 1, mark: reading => reading * 1000.0) <= 0.01
 }
 
 // Each peak is 6 standard deviations high.
@@ -104,9 +73,10 @@ test "the memory misses few of the plain peaks that are found without it" {
   set_time_limit(120s)
   (sweeps, peak) = each((16.0, 1.5), (10_000.0, 0.06))
   settings = line_of(sweeps, each(methods))
-  without = marked_share(Settings { ..settings, clutter: none }, sweeps, 20, x => x + peak)
+  without =
+    marked_share(Settings { ..settings, clutter: none }, seed: 2, period: 20, mark: x => x + peak)
   expect without >= 0.8
-  expect marked_share(settings, sweeps, 20, x => x + peak) >= without - 0.1
+  expect marked_share(settings, seed: 2, period: 20, mark: x => x + peak) >= without - 0.1
 }
 
 test "steady clutter stops being reported, however narrow the margin" {

@@ -3,6 +3,7 @@ import cfar { Axis, Clutter, Detector, Method, Noise, Settings }
 import random
 import ../inner/samples { SmallAxis }
 import ./frames { flat_with, found, noise }
+import ./trials { alarms_by_cell }
 
 fn wrapped(settings: Settings, rows: Bool, columns: Bool) -> Settings {
   Settings {
@@ -133,12 +134,10 @@ test "a window may go around its axis many times" {
 
 test "textbook noise raises alarms at the chosen rate on a circle that's shorter than its window" {
   method = each(Method.average, Method.ranked(0.75))
-  settings = Settings { ..Settings.line(12, 0.02), method, clutter: none }
-  var detector = Detector.new(wrapped(settings, rows: false, columns: true))
-  var rng = random.new(1), alarms = List.filled(12, 0)
-  for _ in 0..20_000 {
-    for cell in found(detector.detect(noise(edit rng, 12))).join([]) { alarms[cell] += 1 }
-  }
+  line = Settings { ..Settings.line(12, 0.02), method, clutter: none }
+  circle = wrapped(line, rows: false, columns: true)
+  var rng = random.new(1)
+  alarms = alarms_by_cell(circle, 20_000, () => noise(edit rng, 12))
 
   // Each cell should have 400, with a standard deviation of 20.
   for count in alarms { expect 330 <= count <= 470 }
