@@ -1,4 +1,4 @@
-import ./samples { SmallAxis, small_layout, training_readings, whole_readings }
+import ./samples { Percent, SmallAxis, small_layout, training_readings, whole_readings }
 
 expect rank_of(0.75, 32) == 24 and rank_of(0.5, 5) == 3 and rank_of(0.55, 100) == 55
 expect rank_of(1e-300, 32) == 1 and rank_of(1.0, 32) == 32
@@ -6,8 +6,6 @@ expect rank_of(1e-300, 32) == 1 and rank_of(1.0, 32) == 32
 test "the search finds each rank from any guess" (keys: List<u64>, guess: u64) {
   for at, key in keys.sorted() { expect key_of_rank(keys, at + 1, guess) == key }
 }
-
-type Percent = Int where 1 <= it <= 100
 
 test "each estimate is what sorting the training cells gives" (
   rows: SmallAxis,

@@ -4,6 +4,7 @@ import ./layout { Axis, Layout }
 
 pub type Length = Int where 1 <= it <= 9
 pub type Width = Int where 0 <= it <= 4
+pub type Percent = Int where 1 <= it <= 100
 
 pub data SmallAxis { cells: Length, guard: Width, training: Width, wraps: Bool }
 

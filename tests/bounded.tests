@@ -1,6 +1,7 @@
 // The memory doesn't deafen a high quantile in noise that has an upper limit.
 import cfar { Axis, Detector, Method, Settings }
 import random
+import ../inner/samples { Percent }
 
 test "the highest quantiles find plain peaks in uniform noise" {
   set_time_limit(120s)
@@ -27,7 +28,6 @@ test "the highest quantiles find plain peaks in uniform noise" {
 }
 
 type Tenths = Int where 1 <= it <= 10
-type Percent = Int where 0 <= it <= 99
 
 // Noise that never reads over 1, and often comes close.
 type Bounded = uniform(Tenths) | clipped(Tenths) | two_levels(Tenths)
@@ -41,7 +41,7 @@ fn Bounded.reading(self, edit rng: random.Rng) -> F64 {
 }
 
 // Some of that noise reads 0, so it needs a floor.
-fn small_grid(quantile: F64) -> Settings {
+fn wrapped_grid(quantile: F64) -> Settings {
   axis = Axis { cells: 8, guard: 0, training: 4, wraps: true }
   Settings {
     rows: axis,
@@ -71,11 +71,14 @@ test "in bounded noise, no quantile's memory lifts a threshold far past the boun
 ) {
   set_time_limit(120s)
 
+  // Small numbers are drawn most often, and it's the highest quantiles that are at risk.
+  quantile = 1.0 - 0.01 * F64(from_top - 1)
+
   // A quantile that can take the lower level floods whole frames with alarms, even with the memory
   // off, and then the multiplier never settles.
-  if noise is :two_levels(_) and from_top > 25 { return }
+  if noise is :two_levels(_) and quantile < 0.75 { return }
 
-  settings = small_grid(1.0 - 0.01 * F64(from_top))
+  settings = wrapped_grid(quantile)
   without = mean_threshold(Settings { ..settings, clutter: none }, noise, seed)
   expect mean_threshold(settings, noise, seed) <= max(1.25, 1.1 * without)
 }
@@ -94,7 +97,7 @@ fn clutter_alarms(edit detector: Detector, edit rng: random.Rng, clutter: F64, f
 }
 
 test "clutter with a tail is still held among bounded noise, and the cell recovers when it's gone" {
-  var detector = Detector.new(Settings { ..small_grid(1.0), first_multiplier: 1.000001 })
+  var detector = Detector.new(Settings { ..wrapped_grid(1.0), first_multiplier: 1.000001 })
   var rng = random.new(2)
   _ = clutter_alarms(edit detector, edit rng, 0.0, 600)
   strength = each(1.0, 4.0, 100.0)

@@ -23,7 +23,7 @@ test "a peak that stays becomes clutter, and a stronger one there is still found
   expect times_reported(edit detector, 2000.0, 1) == 1
 }
 
-test "a counter with a noise floor still learns its clutter" {
+test "with power and a noise floor, clutter is still learned" {
   var detector = Detector.new(Settings { ..Settings.line(100, 1e-3), noise_floor: 1.0 })
   expect times_reported(edit detector, 100.0, 200) == 12
 }
@@ -64,12 +64,12 @@ test "a passing peak on top of one that's becoming clutter doesn't hide the next
   expect times_reported(edit detector, 2000.0, 1) == 1
 }
 
-type Frames = Int where 0 <= it <= 30
+type FrameNumber = Int where 0 <= it <= 30
 type Persistence = Int where 2 <= it <= 9
 
 test "no burst that's shorter than the persistence leaves a trace, whatever its shape or timing" (
-  frames_before: Frames,
-  hum_start: Frames,
+  frames_before: FrameNumber,
+  hum_start: FrameNumber,
   persistence: Persistence,
   seed: Int,
 ) {

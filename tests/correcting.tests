@@ -1,6 +1,6 @@
 import cfar { Detector, Method, Settings }
 import random
-import ./frames { Noise, flat_with, found, frame_of, noise }
+import ./frames { Texture, flat_with, found, frame_of, noise }
 
 const crowded: List<(Int, F64)> = [(10, 50.0), (40, 50.0), (70, 50.0)]
 
@@ -32,7 +32,7 @@ test "too many alarms raise the multiplier, and too few lower it" {
 
 test "the rate approaches the chosen one, in any kind of noise" {
   set_time_limit(120s)
-  kind = each(Noise.all)
+  kind = each(Texture.all)
   method = each(Method.average, Method.ranked(0.75))
   var detector = Detector.new(Settings { ..Settings.line(500, 0.01), method })
   var rng = random.new(3), alarms = 0

@@ -65,14 +65,14 @@ test "a flat frame raises no alarm" {
   expect detector.detect(List.filled(225, level)).detections.is_empty()
 }
 
-test "a noise floor keeps a single count from being an alarm" {
-  var counts = List.filled(100, 0.0)
-  counts[20] = 1.0
-  counts[70] = 9.0
+test "with power, a noise floor keeps a weak reading among zeros from being an alarm" {
+  var frame = List.filled(100, 0.0)
+  frame[20] = 1.0
+  frame[70] = 9.0
   var bare = Detector.new(Settings.line(100, 1e-3))
   var floored = Detector.new(Settings { ..bare.settings, noise_floor: 1.0 })
-  expect found(bare.detect(counts)) == [[20], [70]]
-  expect found(floored.detect(counts)) == [[70]]
+  expect found(bare.detect(frame)) == [[20], [70]]
+  expect found(floored.detect(frame)) == [[70]]
 }
 
 test "textbook noise raises alarms at the chosen rate, even at the edges" {

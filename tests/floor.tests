@@ -1,7 +1,7 @@
 // The noise floor stands for a mean reading, whatever the quantile.
 import cfar { Clutter, Detector, Method, Settings }
 import random
-import ../inner/samples { SmallAxis }
+import ../inner/samples { Percent, SmallAxis }
 import ./frames { noise }
 
 test "a floor of 1 gives a low quantile the threshold that it gives an average" {
@@ -37,16 +37,14 @@ test "a floor at the noise's mean costs a low quantile no plain peaks" {
   }
 }
 
-type Percent = Int where 1 <= it <= 100
+data RankedGrid { rows: SmallAxis, columns: SmallAxis, percent: Percent, has_many_sweeps: Bool }
 
-data Drawn { rows: SmallAxis, columns: SmallAxis, percent: Percent, is_averaged: Bool }
-
-fn Drawn.settings(self, rate: F64) -> Settings {
+fn RankedGrid.settings(self, rate: F64) -> Settings {
   Settings {
     rows: @rows.axis(),
     columns: @columns.axis(),
     false_alarm_rate: rate,
-    noise: :power(if @is_averaged { 16.0 } else { 1.0 }),
+    noise: :power(if @has_many_sweeps { 16.0 } else { 1.0 }),
     method: :ranked(F64(@percent) / 100.0),
     clutter: Clutter { persistence: 1, memory: 1 },
   }
@@ -61,7 +59,7 @@ fn thresholds_after(settings: Settings, before: F64) -> List<F64> {
 }
 
 test "a floor gives every cell the threshold that steady clutter of that level would" (
-  drawn: Drawn,
+  drawn: RankedGrid,
 ) {
   set_time_limit(120s)
   plain = drawn.settings(each(1e-6, 0.1))
@@ -74,7 +72,7 @@ test "a floor gives every cell the threshold that steady clutter of that level w
 }
 
 // The least floats round badly once they're scaled down.
-test "a reading at the floor is never an alarm" (drawn: Drawn) {
+test "a reading at the floor is never an alarm" (drawn: RankedGrid) {
   set_time_limit(120s)
   noise_floor = each(5e-324, 0.1)
   var detector = Detector.new(Settings {

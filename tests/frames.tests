@@ -59,9 +59,10 @@ pub fn counts(edit rng: random.Rng, means: [F64]) -> List<F64> {
   means.map(mean => count_with_mean(edit rng, mean))
 }
 
-pub type Noise = textbook | spiky | steady
+// What the readings are really like, whichever noise the detector has been told to expect.
+pub type Texture = textbook | spiky | steady
 
-pub fn frame_of(kind: Noise, edit rng: random.Rng, cells: Size) -> List<F64> {
+pub fn frame_of(kind: Texture, edit rng: random.Rng, cells: Size) -> List<F64> {
   match kind {
     :textbook => noise(edit rng, cells)
     :spiky => List.filled_by(cells, _ => (1.3 * rng.normal()).exp())

@@ -204,7 +204,7 @@ fn expect_rules(settings: Settings, steps: [Step]) {
   }
 }
 
-fn small_grid(rows: Few, persistence: Few, memory: Few) -> Settings {
+fn grid_with_memory(rows: Few, persistence: Few, memory: Few) -> Settings {
   Settings {
     rows: Axis { cells: rows, guard: 0, training: 1 },
     columns: Axis { cells: 7, guard: 1, training: 2 },
@@ -220,7 +220,7 @@ test "every report follows the rules, whatever came before" (
   steps: List<Step>,
 ) {
   settings = Settings {
-    ..small_grid(rows, persistence, memory),
+    ..grid_with_memory(rows, persistence, memory),
     false_alarm_rate: each(1e-3, 0.1),
     method: each(Method.average, Method.ranked(0.5), Method.ranked(1.0)),
     noise_floor: each(0.0, 1.5),
@@ -239,7 +239,7 @@ test "so does every report of a run that's long enough to forget a cell's highes
     Step.repeat
   })
 
-  expect_rules(Settings { ..small_grid(1, 1, 2), method: :ranked(1.0) }, steps)
+  expect_rules(Settings { ..grid_with_memory(1, 1, 2), method: :ranked(1.0) }, steps)
 }
 
 test "so does every report on averaged power" (
@@ -251,7 +251,7 @@ test "so does every report on averaged power" (
   set_time_limit(120s)
   method = each(Method.average, Method.ranked(0.5), Method.ranked(1.0))
   expect_rules(
-    Settings { ..small_grid(rows, persistence, memory), noise: :power(2.5), method },
+    Settings { ..grid_with_memory(rows, persistence, memory), noise: :power(2.5), method },
     steps,
   )
 }
@@ -263,7 +263,7 @@ test "so does every report on counts" (
   steps: List<Step>,
 ) {
   settings = Settings {
-    ..small_grid(rows, persistence, memory),
+    ..grid_with_memory(rows, persistence, memory),
     false_alarm_rate: each(1e-3, 0.1),
     noise: :counts,
     noise_floor: each(0.0, 1.5),
@@ -285,7 +285,7 @@ test "so does every report where an axis wraps" (
     (Noise.counts, Method.average),
   )
 
-  cut = small_grid(rows, persistence, memory)
+  cut = grid_with_memory(rows, persistence, memory)
   settings = Settings {
     ..cut,
     rows: Axis { ..cut.rows, wraps: each(false, true) },

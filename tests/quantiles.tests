@@ -1,7 +1,8 @@
 // The clutter memory serves a ranked detector as it does an averaging one, at any quantile.
 import cfar { Axis, Clutter, Detector, Method, Settings }
 import random
-import ./frames { Noise, flat_with, found, frame_of, noise }
+import ../inner/samples { Percent }
+import ./frames { Texture, flat_with, found, frame_of, noise }
 import ./trials { marked_share }
 
 const quantiles: List<F64> = [0.25, 0.5, 0.75, 0.95, 1.0]
@@ -77,15 +78,14 @@ test "with the memory off, a median has the textbook threshold" {
   expect detector.detect(flat_with(100, [])).thresholds[50].to_fixed(2) == "12.83"
 }
 
-type Percent = Int where 1 <= it <= 100
 type Training = Int where 2 <= it <= 6
 
 // A small line or grid, in which most cells are near an edge.
-data Drawn { percent: Percent, is_grid: Bool, training: Training }
+data LineOrGrid { percent: Percent, is_grid: Bool, training: Training }
 
 const drawn_cells = 64
 
-fn Drawn.settings(self, rate: F64) -> Settings {
+fn LineOrGrid.settings(self, rate: F64) -> Settings {
   method = Method.ranked(F64(@percent) / 100.0)
   if @is_grid {
     axis = Axis { cells: 8, guard: 0, training: @training }
@@ -110,7 +110,7 @@ fn chance_of_finding(settings: Settings, strength: F64, seed: Int) -> F64 {
 }
 
 test "in plain noise, no quantile loses a peak to the memory that averaging would find" (
-  drawn: Drawn,
+  drawn: LineOrGrid,
   seed: Int,
 ) {
   set_time_limit(120s)
@@ -121,7 +121,7 @@ test "in plain noise, no quantile loses a peak to the memory that averaging woul
 }
 
 test "steady clutter stops being reported in any cell, whatever the quantile and the multiplier" (
-  drawn: Drawn,
+  drawn: LineOrGrid,
   place: u8,
 ) {
   set_time_limit(120s)
@@ -140,7 +140,13 @@ test "steady clutter stops being reported in any cell, whatever the quantile and
 
 // The share of frames in which a cell raises an alarm, once it has long been `strength` times as
 // loud as the others.
-fn clutter_rate(edit detector: Detector, kind: Noise, cell: Int, strength: F64, seed: Int) -> F64 {
+fn clutter_rate(
+  edit detector: Detector,
+  kind: Texture,
+  cell: Int,
+  strength: F64,
+  seed: Int,
+) -> F64 {
   var rng = random.new(seed), alarms = 0
   for frame_number in 0..1500 {
     var frame = frame_of(kind, edit rng, drawn_cells)
@@ -153,7 +159,7 @@ fn clutter_rate(edit detector: Detector, kind: Noise, cell: Int, strength: F64, 
 }
 
 test "clutter that fluctuates is held near the chosen rate in any cell, whatever the quantile" (
-  drawn: Drawn,
+  drawn: LineOrGrid,
   place: u8,
   seed: Int,
 ) {
@@ -165,7 +171,7 @@ test "clutter that fluctuates is held near the chosen rate in any cell, whatever
 
 test "in any kind of noise, confirming reaches the chosen rate, and clutter is then held near it" {
   set_time_limit(120s)
-  kind = each(Noise.all)
+  kind = each(Texture.all)
   method = Method.ranked(each(0.1, 0.25, 0.5, 0.95, 1.0))
   var detector = Detector.new(Settings { ..Settings.line(drawn_cells, 0.01), method })
   var rng = random.new(3), alarms = 0

@@ -1,6 +1,6 @@
 // Checks detectors of generated shapes against a plain version of how README.md sets a threshold.
 import cfar { Detector, Method, Settings }
-import ../inner/samples { SmallAxis, small_layout, training_readings, whole_readings }
+import ../inner/samples { Percent, SmallAxis, small_layout, training_readings, whole_readings }
 
 // The quantiles in these tests are whole percents.
 fn plain_rank(quantile: F64, count: Int) -> Int {
@@ -56,8 +56,6 @@ test "every cell's threshold gives the chosen rate, and its margin follows the m
   most = trainings.map(training => training.size).max() else panic("a frame has cells")
   expect (plain_rate(method, most, detector.multiplier) / rate).is_near(1.0, 1e-8)
 }
-
-type Percent = Int where 1 <= it <= 100
 
 // A rate that's too high for the least multiplier is undershot.
 test "every cell gets the chosen rate, with any quantile and any rate" (
