@@ -52,7 +52,8 @@ pub data Detection { cells: List<Size>, peak: Peak }
 // The cell of a detection that has the highest reading, or the first of those that tie.
 pub data Peak { cell: Size, row: Size, column: Size, reading: F64, threshold: F64 }
 
-// What was found in one frame, and why. Each list but `detections` has an item for every cell.
+// What was found in one frame, and why. The readings, neighborhoods, backgrounds and thresholds
+// each have an item for every cell.
 pub type Report {
   // These are in order of their first cells.
   pub readonly detections: List<Detection>,
@@ -108,7 +109,8 @@ pub type Detector {
   claim @pasts.size == @edges.size()
   claim @shape.rows == @settings.rows and @shape.columns == @settings.columns
   claim @shape.trains_every_cell()
-  claim settings.are_edges(@edges, @shape, @settings) and settings.go_by_edges(@scales, @edges)
+  claim settings.are_edges(@edges, @shape, @settings)
+    and settings.equal_edges_scale_alike(@scales, @edges)
   claim if @settings.clutter is none { are_blank(@pasts) }
   claim (@edges is :counts(_)) == (@settings.noise is :counts)
   claim if @settings.noise is :counts { @settings.method is :average and @multiplier >= 2.0 }
@@ -134,7 +136,9 @@ pub type Detector {
 
 pub fn Detector.new(chosen: Settings) -> Detector fails BadSettings {
   claim if succeeds {
-    identical(result.settings, chosen) and are_blank(result.pasts) and are_still(result.scales)
+    identical(result.settings, chosen)
+      and are_blank(result.pasts)
+      and have_learned_nothing(result.scales)
   }
 
   claim if succeeds and chosen.first_multiplier is some(first) {
@@ -332,7 +336,7 @@ pub fn Detector.allowed_alarms(self) -> F64 { @settings.false_alarm_rate * F64(@
 // Forgets every cell's past, as after the sensor has been moved or retuned. The multiplier stays.
 pub fn Detector.forget_clutter(edit self) {
   claim identical(@multiplier, old @multiplier)
-  claim are_blank(@pasts) and are_still(@scales)
+  claim are_blank(@pasts) and have_learned_nothing(@scales)
 
   @pasts.fill(Past {})
   @frames_to_wait = @settings.clutter?.persistence else 0

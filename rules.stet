@@ -155,7 +155,7 @@ spec fn are_blank(pasts: [Past]) -> Bool {
   }
 }
 
-spec fn are_still(scales: [Scale]) -> Bool {
+spec fn have_learned_nothing(scales: [Scale]) -> Bool {
   every scale in scales {
     scale.swing == 0.0 and scale.last == 0.0 and scale.highs.are_blank()
   }

@@ -2,10 +2,10 @@
 part proofs/curve
 
 import ./multiplier { Edge, Multiplier }
-import ./poisson { Margin }
+import ./poisson { StartingMargin }
 
 // What each cell's threshold needs, for its number of training cells.
-pub type Edges = power(List<Edge>) | counts(List<Margin>)
+pub type Edges = power(List<Edge>) | counts(List<StartingMargin>)
 
 pub fn Edges.size(self) -> Size {
   match self {
@@ -15,7 +15,7 @@ pub fn Edges.size(self) -> Size {
 }
 
 // One cell's threshold, as a function of its background.
-pub type Curve = power(Multiplier, Edge) | counts(Multiplier, Margin)
+pub type Curve = power(Multiplier, Edge) | counts(Multiplier, StartingMargin)
 
 pub inline fn Edges.curve(self, cell: Size, at: Multiplier) -> Curve {
   require cell < @size()

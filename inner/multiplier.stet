@@ -8,12 +8,12 @@ pub const greatest = 1e50
 
 pub type Multiplier = F64 where least <= it <= greatest
 type EdgeFactor = F64 where 0.0 < it <= 1e57
-type Margin = F64 where 0.0 < it <= greatest
+type MarginAboveOne = F64 where 0.0 < it <= greatest
 
 // A cell near an edge has fewer training cells, so its estimate is noisier, and it needs a wider
 // margin above its background for the same false alarm rate. `margin` is the one that it needs in
 // textbook noise, and that's `factor` times the one that's needed in the middle of the frame.
-pub data Edge { factor: EdgeFactor, margin: Margin }
+pub data Edge { factor: EdgeFactor, margin: MarginAboveOne }
 
 // Takes the multipliers that textbook noise needs at a cell, and in the middle of the frame.
 pub fn Edge.new(at_edge: Multiplier, in_middle: Multiplier) -> Edge {
@@ -44,9 +44,9 @@ pub fn threshold_ratio(multiplier: Multiplier, edge: Edge) -> F64 {
 
 // Returns the multiplier after an empty frame that had `alarms`, where `allowed` was the goal.
 //
-// What's corrected is the margin above 1. That's about 7 for textbook noise, and 0.03 for a counter
-// whose readings vary by a percent, but in both, raising it by 1% cuts the alarms by one or two
-// times -ln(rate) percent. So one step size suits them all.
+// What's corrected is the margin above 1. At a rate of 0.001, that's about 7 for one sweep of
+// power, 0.03 for the mean of 10,000 sweeps, and at least 1 for counts. In each, raising it by 1%
+// cuts the alarms by one or two times -ln(rate) percent, so one step size suits them all.
 pub fn corrected(current: Multiplier, alarms: Size, allowed: F64, rate: F64) -> Multiplier {
   require 0.0 <= allowed <= 1e20
   claim if F64(alarms) <= allowed { result <= current }

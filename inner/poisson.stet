@@ -15,27 +15,28 @@ type Deviations = F64 where 1e-6 <= it <= 40.0
 type Base = F64 where it >= 1.0
 type Spread = F64 where 1e-6 <= it <= 60.0
 
-// The starting margin is `base + spread * sqrt(background)`.
-pub data Margin { base: Base, spread: Spread }
+// How far a new counter's threshold is above its background: `base + spread * sqrt(background)`.
+pub data StartingMargin { base: Base, spread: Spread }
 
 // Returns each cell's margin, given its number of training cells.
-pub fn margins(training_counts: [Size], rate: F64) -> List<Margin> {
+pub fn margins(training_counts: [Size], rate: F64) -> List<StartingMargin> {
   proved require every count in training_counts { count > 0 }
   claim are_margins(result, training_counts, rate)
 
   deviations = normal_deviations(rate)
-  training_counts.map(count => Margin.new(count, rate, deviations))
+  training_counts.map(count => StartingMargin.new(count, rate, deviations))
 }
 
 // Each cell's margin follows from the rate and its own number of training cells.
-pub spec fn are_margins(all: [Margin], training_counts: [Int], rate: F64) -> Bool {
+pub spec fn are_margins(all: [StartingMargin], training_counts: [Int], rate: F64) -> Bool {
   all.size == training_counts.size and every cell, margin in all {
     count = training_counts[cell]
-    0 < count <= 1 << 56 and identical(margin, Margin.new(count, rate, normal_deviations(rate)))
+    0 < count <= 1 << 56
+      and identical(margin, StartingMargin.new(count, rate, normal_deviations(rate)))
   }
 }
 
-fn Margin.new(training_count: Size, rate: F64, deviations: Deviations) -> Margin {
+fn StartingMargin.new(training_count: Size, rate: F64, deviations: Deviations) -> StartingMargin {
   require training_count > 0
 
   // This allows for the binomial's skew (Cornish and Fisher, 1938). The half is for counts being
@@ -51,12 +52,12 @@ fn Margin.new(training_count: Size, rate: F64, deviations: Deviations) -> Margin
   prove count >= 1.0
   prove 1.0 <= 1.0 + 1.0 / count <= 2.0
   prove 1.0 <= (1.0 + 1.0 / count).sqrt() <= 1.5
-  Margin { base, spread: deviations * (1.0 + 1.0 / count).sqrt() }
+  StartingMargin { base, spread: deviations * (1.0 + 1.0 / count).sqrt() }
 }
 
 // Above about 1e30, a square root is less than the rounding in an average. The last term keeps a
 // flat frame from raising an alarm there, and is too small to matter for any real count.
-pub fn Margin.above(self, background: F64) -> F64 {
+pub fn StartingMargin.above(self, background: F64) -> F64 {
   claim identical(result, starting_margin(self, background))
   claim if background >= 0.0 { result >= 1.0 }
 

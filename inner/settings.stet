@@ -8,7 +8,7 @@ import ./poisson
 import ./rank
 import ./scale { Scale }
 import ./sweeps
-import ./theory
+import ./single_sweep
 
 // What a reading is when there's nothing there. With `power`, it's the mean of that many
 // independent sweeps, each exponentially distributed. The number needn't be whole, since sweeps may
@@ -110,7 +110,7 @@ pub fn start(settings: Settings) -> Start fails BadSettings {
   }
 
   claim if succeeds { are_edges(result.edges, result.layout, settings) }
-  claim if succeeds { go_by_edges(result.scales, result.edges) }
+  claim if succeeds { equal_edges_scale_alike(result.scales, result.edges) }
 
   claim if succeeds and settings.first_multiplier is some(first) {
     identical(result.multiplier, first)
@@ -229,7 +229,7 @@ pub spec fn are_edges(all: Edges, layout: Layout, settings: Settings) -> Bool {
 }
 
 // Cells with the same edge scale the floor alike.
-pub spec fn go_by_edges(scales: [Scale], all: Edges) -> Bool {
+pub spec fn equal_edges_scale_alike(scales: [Scale], all: Edges) -> Bool {
   :power(edges) = all else return true
   every a in 0..min(scales.size, edges.size) {
     every b in 0..min(scales.size, edges.size) {
@@ -283,10 +283,10 @@ fn Textbook.exact(self, count: Size) -> F64 {
   require count > 0
 
   match @method {
-    :average if @sweeps == 1.0 => theory.average_multiplier(count, @rate)
+    :average if @sweeps == 1.0 => single_sweep.average_multiplier(count, @rate)
     :average => sweeps.average_multiplier(@sweeps, count, @rate)
     :ranked(quantile) if @sweeps == 1.0 =>
-      theory.ranked_multiplier(count, rank.rank_of(quantile, count), @rate)
+      single_sweep.ranked_multiplier(count, rank.rank_of(quantile, count), @rate)
     :ranked(quantile) =>
       sweeps.ranked_multiplier(@sweeps, count, rank.rank_of(quantile, count), @rate)
   }

@@ -1,12 +1,12 @@
-import ./theory
+import ./single_sweep
 
 test "one sweep gives the multipliers that have a closed form" {
   rate = each(0.3, 1e-3, 1e-12, 1e-45, 1e-300)
   for count in [1, 2, 7, 144, 20_000] {
-    exact = theory.average_multiplier(count, rate)
+    exact = single_sweep.average_multiplier(count, rate)
     expect (average_multiplier(1.0, count, rate) / exact).is_near(1.0, 1e-7)
     for rank in [1, count.ceil_div(2), count] {
-      ranked = max(theory.ranked_multiplier(count, rank, rate), 1.0)
+      ranked = max(single_sweep.ranked_multiplier(count, rank, rate), 1.0)
       expect (ranked_multiplier(1.0, count, rank, rate) / ranked).is_near(1.0, 1e-7)
     }
   }

@@ -6,7 +6,7 @@ import ../inner/poisson
 import ../inner/rank
 import ../inner/samples { training_readings }
 import ../inner/sweeps
-import ../inner/theory
+import ../inner/single_sweep
 import ./frames { found }
 
 type Few = Int where 1 <= it <= 4
@@ -74,14 +74,14 @@ fn textbooks(settings: Settings) -> List<Textbook> {
   (counts, rate) = (training_counts(settings), settings.false_alarm_rate)
   most = counts.max() else panic("a frame has cells")
   for_mean = if sweep_count == 1.0 {
-    theory.average_multiplier(most, rate)
+    single_sweep.average_multiplier(most, rate)
   } else {
     sweeps.average_multiplier(sweep_count, most, rate)
   }
 
   counts.map(count => {
     exact = if sweep_count == 1.0 {
-      theory.ranked_multiplier(count, rank.rank_of(quantile, count), rate)
+      single_sweep.ranked_multiplier(count, rank.rank_of(quantile, count), rate)
     } else {
       sweeps.ranked_multiplier(sweep_count, count, rank.rank_of(quantile, count), rate)
     }
@@ -108,7 +108,12 @@ fn PlainCell.scale(self, textbook: Textbook?, ratio: F64, memory: Int) -> F64 {
 }
 
 // A cell's threshold on any background, as README.md words it.
-fn plain_threshold(detector: Detector, ratio: F64, margin: poisson.Margin, background: F64) -> F64 {
+fn plain_threshold(
+  detector: Detector,
+  ratio: F64,
+  margin: poisson.StartingMargin,
+  background: F64,
+) -> F64 {
   if detector.settings.noise is :power(_) { return ratio * background }
   starting = margin.base + margin.spread * background.sqrt() + 1e-9 * background
   background + starting * (detector.multiplier - 1.0)

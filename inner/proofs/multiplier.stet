@@ -19,7 +19,7 @@ proof fn ratio_is_finite(multiplier: Multiplier, edge: Edge) {
   adding_one_keeps_order(0.0, min(margin * edge.factor, limit))
 }
 
-proof fn product_is_finite(margin: Margin, factor: EdgeFactor) {
+proof fn product_is_finite(margin: MarginAboveOne, factor: EdgeFactor) {
   claim 0.0 <= margin * factor <= 1e108
 
   prove margin * factor <= 1e50 * factor

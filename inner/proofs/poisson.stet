@@ -1,11 +1,11 @@
 // Rounding keeps numbers in order, so a higher background never has a narrower margin.
 part of poisson
 
-pub spec fn starting_margin(margin: Margin, background: F64) -> F64 {
+pub spec fn starting_margin(margin: StartingMargin, background: F64) -> F64 {
   margin.base + margin.spread * background.sqrt() + background * 1e-9
 }
 
-pub proof fn margin_grows(margin: Margin, low: F64, high: F64) {
+pub proof fn margin_grows(margin: StartingMargin, low: F64, high: F64) {
   require 0.0 <= low <= high
   claim 1.0 <= starting_margin(margin, low) <= starting_margin(margin, high)
 
