@@ -13,6 +13,7 @@ must terminate
 
 part rules
 
+import ./inner/calibration { Calibration }
 import ./inner/clutter { Past, Sample }
 import ./inner/curve { Edges }
 import ./inner/groups
@@ -109,8 +110,8 @@ pub type Detector {
   claim @pasts.size == @edges.size()
   claim @shape.rows == @settings.rows and @shape.columns == @settings.columns
   claim @shape.trains_every_cell()
-  claim settings.are_edges(@edges, @shape, @settings)
-    and settings.equal_edges_scale_alike(@scales, @edges)
+  claim calibration.are_edges(@edges, @shape, @settings)
+    and calibration.equal_edges_scale_alike(@scales, @edges)
   claim if @settings.clutter is none { are_blank(@pasts) }
   claim (@edges is :counts(_)) == (@settings.noise is :counts)
   claim if @settings.noise is :counts { @settings.method is :average and @multiplier >= 2.0 }
@@ -149,15 +150,16 @@ pub fn Detector.new(chosen: Settings) -> Detector fails BadSettings {
     result.multiplier == 2.0
   }
 
-  start = settings.start(chosen)
-  pasts = List.filled(start.edges.size(), Past {})
+  settings.check(chosen)
+  shape = layout.Layout { rows: chosen.rows, columns: chosen.columns }
+  textbook = Calibration.new(shape, chosen)
   Detector {
     settings: chosen,
-    multiplier: start.multiplier,
-    shape: start.layout,
-    edges: start.edges,
-    pasts,
-    scales: start.scales,
+    multiplier: chosen.first_multiplier else textbook.multiplier,
+    shape,
+    edges: textbook.edges,
+    pasts: List.filled(shape.cell_count(), Past {}),
+    scales: textbook.scales,
     frames_to_wait: chosen.clutter?.persistence else 0,
   }
 }
