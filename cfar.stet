@@ -14,14 +14,15 @@ must terminate
 part rules
 
 import ./inner/calibration { Calibration }
-import ./inner/clutter { Past, Sample }
+import ./inner/clutter { Sample }
 import ./inner/curve { Edges }
 import ./inner/groups
 import ./inner/layout
 import ./inner/multiplier
 import ./inner/neighborhood
+import ./inner/pasts { Pasts }
 import ./inner/poisson
-import ./inner/scale { Highs, Scale }
+import ./inner/scale { Factors, Scale }
 import ./inner/settings
 
 pub type Axis = layout.Axis
@@ -98,8 +99,8 @@ pub type Detector {
   pub readonly multiplier: Multiplier,
   internal readonly shape: layout.Layout,
   internal readonly edges: Edges,
-  internal readonly pasts: List<Past>,
-  internal readonly scales: List<Scale>,
+  internal readonly scales: List<Scale>?,
+  internal readonly pasts: Pasts,
 
   // How many more frames a blank memory needs, before anything can have lasted.
   internal readonly frames_to_wait: Size,
@@ -107,22 +108,15 @@ pub type Detector {
   claim 0.0 < @settings.false_alarm_rate < 1.0 and @settings.noise_floor >= 0.0
   claim if @settings.clutter is some(rule) { rule.memory > 0 }
   claim @edges.size() == @settings.rows.cells * @settings.columns.cells
-  claim @pasts.size == @edges.size()
+  claim @pasts.size() == @edges.size()
   claim @shape.rows == @settings.rows and @shape.columns == @settings.columns
   claim @shape.trains_every_cell()
   claim calibration.are_edges(@edges, @shape, @settings)
-    and calibration.equal_edges_scale_alike(@scales, @edges)
-  claim if @settings.clutter is none { are_blank(@pasts) }
+  claim calibration.are_scales(@scales, @edges, @settings)
+  claim (@pasts is :whole(_)) == (@scales is not none)
+  claim if @settings.clutter is none { @pasts.are_blank() }
   claim (@edges is :counts(_)) == (@settings.noise is :counts)
   claim if @settings.noise is :counts { @settings.method is :average and @multiplier >= 2.0 }
-  // Clutter and the floor are only scaled for a detector that ranks.
-  claim @scales.size
-    == if @settings.method is :average
-        or (@settings.clutter is none and @settings.noise_floor == 0.0) {
-          0
-        } else {
-          @edges.size()
-        }
   // Only a confirmed frame moves the multiplier, and nothing changes the settings.
   claim every method except [confirm_empty] { identical(@multiplier, old @multiplier) }
   claim every method {
@@ -130,16 +124,13 @@ pub type Detector {
       ..old self,
       multiplier: @multiplier,
       pasts: @pasts,
-      scales: @scales,
       frames_to_wait: @frames_to_wait,
     })
   }
 
 pub fn Detector.new(chosen: Settings) -> Detector fails BadSettings {
   claim if succeeds {
-    identical(result.settings, chosen)
-      and are_blank(result.pasts)
-      and have_learned_nothing(result.scales)
+    identical(result.settings, chosen) and result.pasts.are_blank()
   }
 
   claim if succeeds and chosen.first_multiplier is some(first) {
@@ -158,7 +149,7 @@ pub fn Detector.new(chosen: Settings) -> Detector fails BadSettings {
     multiplier: chosen.first_multiplier else textbook.multiplier,
     shape,
     edges: textbook.edges,
-    pasts: List.filled(shape.cell_count(), Past {}),
+    pasts: Pasts.new(shape.cell_count(), keeps_variation: textbook.scales is not none),
     scales: textbook.scales,
     frames_to_wait: chosen.clutter?.persistence else 0,
   }
@@ -168,14 +159,9 @@ pub fn Detector.new(chosen: Settings) -> Detector fails BadSettings {
 pub fn Detector.detect(edit self, frame: [F64]) -> Report fails BadFrame {
   claim fails == (frame.size != old @edges.size() or not frame.all(x => 0.0 <= x <= 1e290))
   claim if fails { identical(self, old self) }
-  claim identical(self, Detector {
-    ..old self,
-    pasts: @pasts,
-    scales: @scales,
-    frames_to_wait: @frames_to_wait,
-  })
+  claim identical(self, Detector { ..old self, pasts: @pasts, frames_to_wait: @frames_to_wait })
 
-  claim if @settings.clutter is none { identical(@scales, old @scales) }
+  claim if @settings.clutter is none { identical(@pasts, old @pasts) }
   claim if succeeds { identical(result.readings, frame) }
   claim if succeeds { are_whole(result.detections, @shape) }
   claim if succeeds { are_placed(result.detections, @settings.columns.cells) }
@@ -189,7 +175,7 @@ pub fn Detector.detect(edit self, frame: [F64]) -> Report fails BadFrame {
   claim if succeeds {
     every cell, background in result.backgrounds {
       estimate = result.neighborhoods[cell]
-      remembered = (old @pasts)[cell].level * (old self).scale_by_rule(cell)
+      remembered = (old @pasts).at(cell).level * (old self).factors_by_rule(cell).clutter
       identical(background, max(max(estimate, remembered), (old self).floor_by_rule(cell)))
     }
   }
@@ -209,14 +195,7 @@ pub fn Detector.detect(edit self, frame: [F64]) -> Report fails BadFrame {
   }
 
   // Each cell learns from its own reading, and from whether that was reported.
-  claim if succeeds and @settings.clutter is some(rule) {
-    every cell, past in @pasts {
-      sample = (old self).sample_by_rule(cell, frame[cell], result.thresholds[cell])
-      is_learned = clutter.is_learned(past, (old @pasts)[cell], rule, sample)
-      clutter.follows_frame(past, (old @pasts)[cell], rule, sample)
-        and @scale_follows(old self, cell, frame[cell], is_learned)
-    }
-  }
+  claim if succeeds { @has_learned_frame(old self, frame, result.thresholds) }
 
   cell_count = @edges.size()
   if frame.size != cell_count { fail :wrong_size(cell_count) }
@@ -225,20 +204,22 @@ pub fn Detector.detect(edit self, frame: [F64]) -> Report fails BadFrame {
   }
 
   neighborhoods = neighborhood.estimates(@shape, @settings.method, frame)
-  backgrounds =
-    List.filled_by(cell_count, cell => @background(cell, neighborhoods[cell], @pasts[cell].level))
+  backgrounds = List.filled_by(
+    cell_count,
+    cell => @background(cell, neighborhoods[cell], @pasts.at(cell).level),
+  )
   thresholds = @thresholds(backgrounds)
   detections = detections_in(@shape, frame, thresholds)
   early_clutter = @early_clutter(detections, neighborhoods, frame)
 
   // Each call is compiled by itself, so that power doesn't pay for counts, nor averaging for
   // scales.
-  if @edges is :counts(_) {
-    @remember(frame, thresholds, is_scaled: false)
-  } else if @scales.is_empty() {
-    @remember(frame, thresholds, is_scaled: false)
+  if @scales is not none or @pasts is :whole(_) {
+    @remember(frame, thresholds)
+  } else if @edges is :counts(_) {
+    @remember(frame, thresholds)
   } else {
-    @remember(frame, thresholds, is_scaled: true)
+    @remember(frame, thresholds)
   }
 
   is_too_early = @frames_to_wait > 0
@@ -292,14 +273,7 @@ pub fn Detector.confirm_empty(edit self, report: Report) fails BadFrame {
   }
 
   // The readings that were reported are learned, and no others.
-  claim if succeeds and @settings.clutter is some(rule) {
-    every cell, past in @pasts {
-      reading = report.readings[cell]
-      is_alarm = reading > report.thresholds[cell]
-      clutter.follows_confirmation(past, (old @pasts)[cell], rule, reading, is_alarm)
-        and @scale_follows(old self, cell, reading, is_alarm)
-    }
-  }
+  claim if succeeds { @has_learned_alarms(old self, report) }
 
   if report.readings.size != @edges.size() { fail :wrong_size(@edges.size()) }
 
@@ -338,17 +312,17 @@ pub fn Detector.allowed_alarms(self) -> F64 { @settings.false_alarm_rate * F64(@
 // Forgets every cell's past, as after the sensor has been moved or retuned. The multiplier stays.
 pub fn Detector.forget_clutter(edit self) {
   claim identical(@multiplier, old @multiplier)
-  claim are_blank(@pasts) and have_learned_nothing(@scales)
+  claim @pasts.are_blank()
 
-  @pasts.fill(Past {})
+  @pasts.forget()
   @frames_to_wait = @settings.clutter?.persistence else 0
-  @scales = @scales.map(scale => Scale { ..scale, swing: 0.0, last: 0.0, highs: Highs {} })
 }
 
 inline fn Detector.background(self, cell: Size, estimate: F64, level: F64) -> F64 {
-  require cell < @pasts.size
+  require cell < @pasts.size()
 
-  max(max(estimate, level * @scale(cell)), @floor(cell))
+  factors = @factors(cell)
+  max(max(estimate, level * factors.clutter), @settings.noise_floor * factors.floor)
 }
 
 // The alarms that a full memory would have stopped, going by what their cells have learned so far.
@@ -359,7 +333,7 @@ fn Detector.early_clutter(
   estimates: [F64],
   frame: [F64],
 ) -> List<Size> {
-  require estimates.size == @pasts.size, frame.size == @pasts.size
+  require estimates.size == @pasts.size(), frame.size == @pasts.size()
   proved require every detection in detections {
     every cell in detection.cells { cell < frame.size }
   }
@@ -370,7 +344,7 @@ fn Detector.early_clutter(
   if @settings.clutter is none { return cells }
   for detection in detections {
     for cell in detection.cells {
-      stands_out = @pasts[cell].mean() is some(mean)
+      stands_out = @pasts.at(cell).mean() is some(mean)
         and frame[cell] > @threshold(cell, @background(cell, estimates[cell], mean))
       if not stands_out { cells.push(cell) }
     }
@@ -379,27 +353,13 @@ fn Detector.early_clutter(
   cells
 }
 
-// What a cell's clutter level is multiplied by, to make a background.
-internal fn Detector.scale(self, cell: Size) -> F64 {
+internal inline fn Detector.factors(self, cell: Size) -> Factors {
   require cell < @edges.size()
-  claim identical(result, @scale_by_rule(cell))
+  claim identical(result, @factors_by_rule(cell))
 
-  if @scales.is_empty() or @settings.clutter is none { return 1.0 }
+  scales = @scales else return Factors {}
   :power(edges) = @edges else never
-  edge = edges[cell]
-  @scales[cell].factor(@pasts[cell].level, edge, multiplier.threshold_ratio(@multiplier, edge))
-}
-
-// The background that the noise floor gives a cell.
-internal fn Detector.floor(self, cell: Size) -> F64 {
-  require cell < @edges.size()
-  claim identical(result, @floor_by_rule(cell))
-
-  floor = @settings.noise_floor
-  if @scales.is_empty() or floor == 0.0 { return floor }
-  :power(edges) = @edges else never
-  edge = edges[cell]
-  floor * @scales[cell].when_steady(edge, multiplier.threshold_ratio(@multiplier, edge))
+  scales[cell].factors(@pasts.at(cell), @multiplier, edges[cell])
 }
 
 fn Detector.thresholds(self, backgrounds: [F64]) -> List<F64> {
@@ -422,59 +382,51 @@ internal fn Detector.threshold(self, cell: Size, background: F64) -> F64 {
   max(@edges.curve(cell, @multiplier).threshold(background), @settings.noise_floor)
 }
 
-inline fn Detector.remember(edit self, frame: [F64], thresholds: [F64], is_scaled: Bool) {
-  require is_scaled == not @scales.is_empty()
-  require frame.size == @pasts.size, thresholds.size == @pasts.size
+inline fn Detector.remember(edit self, frame: [F64], thresholds: [F64]) {
+  require frame.size == @pasts.size(), thresholds.size == @pasts.size()
   proved require every reading in frame { reading >= 0.0 }
-  claim if @settings.clutter is none { identical(@scales, old @scales) }
-  claim if @settings.clutter is some(rule) {
-    every cell, past in @pasts {
-      sample = (old self).sample_by_rule(cell, frame[cell], thresholds[cell])
-      is_learned = clutter.is_learned(past, (old @pasts)[cell], rule, sample)
-      clutter.follows_frame(past, (old @pasts)[cell], rule, sample)
-        and @scale_follows(old self, cell, frame[cell], is_learned)
-    }
-  }
+  claim if @settings.clutter is none { identical(@pasts, old @pasts) }
+  claim @has_learned_frame(old self, frame, thresholds)
 
   rule = @settings.clutter else return
   for cell, reading in frame {
+    // The cells before this one have learned, and the rest are as they were.
+    invariant @pasts.size() == frame.size and (@pasts is :whole(_)) == (@scales is not none)
+    invariant every later in cell..frame.size {
+      identical(@pasts.at(later), (old @pasts).at(later))
+    }
+
+    invariant every done in 0..cell {
+      @has_learned_sample(
+        old self,
+        done,
+        rule,
+        (old self).sample_by_rule(done, frame[done], thresholds[done]),
+      )
+    }
+
+    factors = @factors(cell)
     sample = Sample {
       reading,
       is_alarm: reading > thresholds[cell],
       curve: @edges.curve(cell, @multiplier),
-      scale: if is_scaled { @scale(cell) } else { 1.0 },
-      noise_floor: if is_scaled { @floor(cell) } else { @settings.noise_floor },
+      scale: factors.clutter,
+      noise_floor: @settings.noise_floor * factors.floor,
     }
 
-    (past, is_learned) = clutter.after_frame(@pasts[cell], rule, sample)
-    if is_scaled and is_learned {
-      @scales[cell] = @scales[cell].after(rule, @pasts[cell].level, reading)
-    }
-
-    @pasts[cell] = past
+    @pasts.set(cell, clutter.after_frame(@pasts.at(cell), rule, sample))
   }
 }
 
 // Without this, clutter that comes and goes would never be learned, and would drive the multiplier
 // up for every cell.
 fn Detector.remember_alarms(edit self, report: Report) {
-  require report.readings.size == @pasts.size
-  claim if @settings.clutter is some(rule) {
-    every cell, past in @pasts {
-      reading = report.readings[cell]
-      is_alarm = reading > report.thresholds[cell]
-      clutter.follows_confirmation(past, (old @pasts)[cell], rule, reading, is_alarm)
-        and @scale_follows(old self, cell, reading, is_alarm)
-    }
-  }
+  require report.readings.size == @pasts.size()
+  claim @has_learned_alarms(old self, report)
 
   rule = @settings.clutter else return
   for cell, reading in report.readings {
-    if reading > report.thresholds[cell] {
-      level = @pasts[cell].level
-      if not @scales.is_empty() { @scales[cell] = @scales[cell].after(rule, level, reading) }
-      @pasts[cell] = @pasts[cell].learn(rule, reading)
-    }
+    if reading > report.thresholds[cell] { @pasts.set(cell, @pasts.at(cell).learn(rule, reading)) }
   }
 }
 

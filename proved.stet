@@ -72,6 +72,10 @@ pub fn detect_turned(
     identical(detector.floor_by_rule(cell), detector.floor_by_rule(moved))
   }
 
+  prove if detector.settings.clutter is none {
+    identical(detector.pasts.at(cell), detector.pasts.at(moved))
+  }
+
   prove if is_turned(shape, frame, turned, down, across) and detector.settings.clutter is none {
     identical(first.backgrounds[cell], second.backgrounds[moved])
   }
@@ -115,7 +119,8 @@ pub fn thresholds_with_and_without_clutter(
   claim if succeeds { not (result.0 < result.1) }
 
   report = detector.detect(frame)
-  alone = max(report.neighborhoods[cell], detector.floor(cell))
+  floor = detector.settings.noise_floor * detector.factors(cell).floor
+  alone = max(report.neighborhoods[cell], floor)
   proof curve.background_raises(
     detector.edges.curve(cell, detector.multiplier),
     alone,
@@ -142,9 +147,9 @@ pub fn thresholds_after_peak(
 
   var undisturbed = copy detector
   for count, frame in during {
-    invariant detector.pasts[cell].streak == count
-    invariant identical(detector.pasts[cell].level, undisturbed.pasts[cell].level)
-    invariant identical(detector.scales.get(cell), undisturbed.scales.get(cell))
+    invariant detector.pasts.at(cell).streak == count
+    invariant identical(detector.pasts.at(cell).level, undisturbed.pasts.at(cell).level)
+    invariant identical(detector.pasts.at(cell).variation, undisturbed.pasts.at(cell).variation)
 
     if not is_alarm(detector.detect(frame), cell) { return none }
   }
@@ -171,25 +176,26 @@ pub fn thresholds_after_burst(
 
   var undisturbed = copy detector
   for count, frame in during {
-    invariant identical(detector.pasts[cell].level, undisturbed.pasts[cell].level)
-    invariant identical(detector.scales.get(cell), undisturbed.scales.get(cell))
+    invariant identical(detector.pasts.at(cell).level, undisturbed.pasts.at(cell).level)
+    invariant identical(detector.pasts.at(cell).variation, undisturbed.pasts.at(cell).variation)
 
     // Nothing higher than the reading before the burst has lasted yet.
-    invariant detector.pasts[cell].rise.goes_back_to(before[cell], count)
+    invariant detector.pasts.at(cell).rise.goes_back_to(before[cell], count)
 
     spec was = detector
     report = detector.detect(frame)
     reading = report.readings[cell]
-    scale = undisturbed.scale(cell)
+    scale = undisturbed.factors(cell).clutter
+    floor = undisturbed.settings.noise_floor * undisturbed.factors(cell).floor
     is_burst = reading > undisturbed.threshold(cell, before[cell] * scale)
-      and reading > undisturbed.threshold(cell, undisturbed.pasts[cell].level * scale)
-      and reading > undisturbed.threshold(cell, undisturbed.floor(cell))
+      and reading > undisturbed.threshold(cell, undisturbed.pasts.at(cell).level * scale)
+      and reading > undisturbed.threshold(cell, floor)
     if not is_burst { return none }
 
     spec sample = was.sample_by_rule(cell, reading, report.thresholds[cell])
     proof clutter.burst_is_sudden(
-      detector.pasts[cell],
-      was.pasts[cell],
+      detector.pasts.at(cell),
+      was.pasts.at(cell),
       rule,
       sample,
       before[cell],

@@ -57,42 +57,74 @@ internal spec fn Detector.thresholds_by_rule(self, backgrounds: [F64]) -> [F64] 
     .map(cell => @threshold_by_rule(cell, backgrounds[cell]))
 }
 
-// Only a ranked detector scales its clutter.
-spec fn Detector.scale_by_rule(self, cell: Int) -> F64 {
+// Only a ranked detector scales its clutter and its floor.
+spec fn Detector.factors_by_rule(self, cell: Int) -> Factors {
   require 0 <= cell < @edges.size()
 
-  if @settings.method is :average or @settings.clutter is none { return 1.0 }
-  :power(edges) = @edges else return 1.0
-  @scales[cell].factor(@pasts[cell].level, edges[cell], multiplier.ratio(@multiplier, edges[cell]))
+  unscaled = Factors { clutter: 1.0, floor: 1.0 }
+  if @settings.method is :average { return unscaled }
+  scales = @scales else return unscaled
+  :power(edges) = @edges else return unscaled
+  scales[cell].factors(@pasts.at(cell), @multiplier, edges[cell])
 }
 
-// It scales the floor as it would clutter that never varies.
+// The background that the noise floor gives a cell.
 internal spec fn Detector.floor_by_rule(self, cell: Int) -> F64 {
   require 0 <= cell < @edges.size()
 
-  floor = @settings.noise_floor
-  if @settings.method is :average or floor == 0.0 { return floor }
-  :power(edges) = @edges else return floor
-  floor * @scales[cell].when_steady(edges[cell], multiplier.ratio(@multiplier, edges[cell]))
+  @settings.noise_floor * @factors_by_rule(cell).floor
 }
 
-// A cell's scale takes in just the readings that its level does.
-spec fn Detector.scale_follows(
+// Each cell has learned from its own reading, and from whether that was above its threshold.
+spec fn Detector.has_learned_frame(
   self,
-  was: Detector,
-  cell: Int,
-  reading: F64,
-  is_learned: Bool,
+  before: Detector,
+  frame: [F64],
+  thresholds: [F64],
 ) -> Bool {
-  require 0 <= cell < was.pasts.size
+  rule = before.settings.clutter else return true
+  cells = before.edges.size()
+  @pasts.size() == cells
+    and frame.size == cells
+    and thresholds.size == cells
+    and every cell in 0..cells {
+      frame[cell] >= 0.0
+        and @has_learned_sample(
+          before,
+          cell,
+          rule,
+          before.sample_by_rule(cell, frame[cell], thresholds[cell]),
+        )
+    }
+}
 
-  rule = was.settings.clutter else return true
-  scale = was.scales.get(cell) else return true
-  cell < @scales.size
-    and identical(
-      @scales[cell],
-      if is_learned { scale.after(rule, was.pasts[cell].level, reading) } else { scale },
-    )
+spec fn Detector.has_learned_sample(
+  self,
+  before: Detector,
+  cell: Int,
+  rule: Clutter,
+  sample: Sample,
+) -> Bool {
+  require 0 <= cell < min(@pasts.size(), before.pasts.size())
+
+  (now, was) = (@pasts.at(cell), before.pasts.at(cell))
+  is_learned = clutter.is_learned(now, was, rule, sample)
+  clutter.follows_frame(now, was, rule, sample)
+    and (@scales is none or clutter.variation_follows(now, was, rule, sample.reading, is_learned))
+}
+
+// The report's alarms have been learned, and no other readings.
+spec fn Detector.has_learned_alarms(self, before: Detector, report: Report) -> Bool {
+  rule = before.settings.clutter else return true
+  cells = before.edges.size()
+  @pasts.size() == cells
+    and report.readings.size == cells
+    and every cell, reading in report.readings {
+      (now, was) = (@pasts.at(cell), before.pasts.at(cell))
+      is_alarm = reading > report.thresholds[cell]
+      clutter.follows_confirmation(now, was, rule, reading, is_alarm)
+        and (@scales is none or clutter.variation_follows(now, was, rule, reading, is_alarm))
+    }
 }
 
 // What a cell learns from.
@@ -108,7 +140,7 @@ internal spec fn Detector.sample_by_rule(
     reading,
     is_alarm: reading > threshold,
     curve: @edges.curve(cell, @multiplier),
-    scale: @scale_by_rule(cell),
+    scale: @factors_by_rule(cell).clutter,
     noise_floor: @floor_by_rule(cell),
   }
 }
@@ -141,23 +173,6 @@ proof fn higher_is_stricter(high: Detector, low: Detector) {
     }
   } by {
     curve.multiplier_raises(low.edges, cell, background, low.multiplier, high.multiplier)
-  }
-}
-
-// No cell remembers anything.
-spec fn are_blank(pasts: [Past]) -> Bool {
-  every past in pasts {
-    identical(past.level, 0.0)
-      and past.fill == 0.0
-      and past.streak == 0
-      and past.rise.frames == 0
-      and past.rise.lasting == 0.0
-  }
-}
-
-spec fn have_learned_nothing(scales: [Scale]) -> Bool {
-  every scale in scales {
-    scale.swing == 0.0 and scale.last == 0.0 and scale.highs.are_blank()
   }
 }
 

@@ -16,8 +16,8 @@ pub data Calibration {
   multiplier: Multiplier,
   edges: Edges,
 
-  // This is empty unless the detector ranks, and has clutter or a floor to scale.
-  scales: List<Scale> = [],
+  // Only a detector that ranks has these, and only if it has clutter or a floor to scale.
+  scales: List<Scale>? = none,
 }
 
 pub fn Calibration.new(layout: Layout, chosen: Settings) -> Calibration fails BadSettings {
@@ -27,16 +27,8 @@ pub fn Calibration.new(layout: Layout, chosen: Settings) -> Calibration fails Ba
   }
 
   claim if succeeds { are_edges(result.edges, layout, chosen) }
-  claim if succeeds { equal_edges_scale_alike(result.scales, result.edges) }
+  claim if succeeds { are_scales(result.scales, result.edges, chosen) }
   claim if succeeds and chosen.noise is :counts { result.multiplier == 2.0 }
-  claim if succeeds {
-    is_scaled =
-      chosen.method is :ranked(_) and (chosen.clutter is not none or chosen.noise_floor > 0.0)
-    result.scales.size == (if is_scaled { result.edges.size() } else { 0 })
-      and every scale in result.scales {
-        scale.swing == 0.0 and scale.last == 0.0 and scale.highs.are_blank()
-      }
-  }
 
   counts = training_counts(layout)
   match chosen.noise {
@@ -74,7 +66,7 @@ fn for_power(chosen: Settings, sweep_count: F64, counts: [Size]) -> Calibration 
   in_middle = textbook.multiplier(most) else fail :rate_too_low
   edges = textbook.edges(counts, most, in_middle)
 
-  var scales = List<Scale>()
+  var scales: List<Scale>? = none
   if chosen.method is :ranked(_) and (chosen.clutter is not none or chosen.noise_floor > 0.0) {
     for_mean = max(Textbook { ..textbook, method: :average }.exact(most), multiplier.least)
     scales = edges.map(edge => Scale.new(for_mean, edge, sweep_count))
@@ -156,12 +148,19 @@ pub spec fn are_edges(all: Edges, layout: Layout, chosen: Settings) -> Bool {
   }
 }
 
-// Cells with the same edge scale the floor alike.
-pub spec fn equal_edges_scale_alike(scales: [Scale], all: Edges) -> Bool {
-  :power(edges) = all else return true
-  every a in 0..min(scales.size, edges.size) {
-    every b in 0..min(scales.size, edges.size) {
-      if identical(edges[a], edges[b]) { identical(scales[a].down, scales[b].down) }
+// Every cell has a scale if the detector ranks, and has clutter or a floor. Otherwise none has.
+pub spec fn are_scales(all: List<Scale>?, edges: Edges, chosen: Settings) -> Bool {
+  if chosen.method is :average or (chosen.clutter is none and chosen.noise_floor == 0.0) {
+    return all is none
+  }
+
+  all is some(scales) and edges is :power(by_cell) and equal_edges_scale_alike(scales, by_cell)
+}
+
+spec fn equal_edges_scale_alike(scales: [Scale], edges: [Edge]) -> Bool {
+  scales.size == edges.size and every a in 0..edges.size {
+    every b in 0..edges.size {
+      if identical(edges[a], edges[b]) { identical(scales[a], scales[b]) }
     }
   }
 }

@@ -11,12 +11,29 @@ pub data Clutter { persistence: Size = 8, memory: Size = 32 }
 // This rules out NaN, so that any two readings can be compared.
 pub type Reading = F64 where it >= 0.0
 
-// `streak` counts the latest frames in a row that raised an alarm, up to the persistence.
-// The level starts from 0, and `fill` is the share of it that's made of readings so far.
-pub data Past { level: F64 = 0.0, fill: F64 = 0.0, streak: Size = 0, rise: Rise = Rise {} }
+// Unlike a reading, this isn't known to be a number.
+pub type Amount = F64 where not (it < 0.0)
 
-pub fn Past.learn(self, rule: Clutter, reading: F64) -> Past {
-  Past { ..self, level: blended(@level, rule, reading), fill: blended(@fill, rule, 1.0) }
+pub data Past {
+  // The level starts from 0, and `fill` is the share of it that's made of readings so far.
+  level: F64 = 0.0,
+  fill: F64 = 0.0,
+
+  // The latest frames in a row that raised an alarm, up to the persistence.
+  streak: Size = 0,
+  rise: Rise = Rise {},
+  variation: Variation = Variation {},
+}
+
+pub inline fn Past.learn(self, rule: Clutter, reading: F64) -> Past {
+  require rule.memory > 0
+
+  Past {
+    ..self,
+    level: blended(@level, rule, reading),
+    fill: blended(@fill, rule, 1.0),
+    variation: @variation.after(rule, @level, reading),
+  }
 }
 
 // The mean of the readings that have been learned, which is the level once the memory is full.
@@ -30,6 +47,17 @@ pub fn Past.mean(self) -> F64? {
 // run that was completed, so a burst that's shorter than a run can't raise it.
 pub data Rise { frames: Size = 0, lowest: Reading = 0.0, lasting: Reading = 0.0 }
 
+// How the learned readings vary. `swing` is a moving average of how far each one moved. It's 0 if
+// they're steady, and a little over their standard deviation in textbook noise.
+pub data Variation { swing: Amount = 0.0, last: F64 = 0.0, highs: Highs = Highs {} }
+
+// Learned readings are taken in spans. These are the highest in this span, which has had `count` of
+// them, and in the one before.
+pub data Highs { count: Int = 0, current: F64 = 0.0, previous: F64 = 0.0 }
+
+// A span is this many times the memory, so that it seldom misses a tail that's there.
+const memories_in_span = 16
+
 // What the detector makes of one cell in one frame. `curve` gives its threshold on any
 // background, and `scale` turns a level from its past into a background. The floor is scaled
 // already.
@@ -38,16 +66,23 @@ pub data Sample { reading: Reading, is_alarm: Bool, curve: Curve, scale: F64, no
 // The reading would be an alarm on this background, whatever the cell's neighbors read.
 fn Sample.is_far_above(self, background: F64) -> Bool { @reading > @curve.threshold(background) }
 
-// Returns the cell's new past, and whether it learned the reading.
-pub fn after_frame(past: Past, rule: Clutter, sample: Sample) -> (Past, Bool) {
+pub inline fn after_frame(past: Past, rule: Clutter, sample: Sample) -> Past {
+  require rule.memory > 0
+
   // A passing peak leaves the level alone, and a frame without an alarm starts the count again.
   claim if sample.is_alarm and past.streak + 1 < rule.persistence {
-    identical(result.0.level, past.level)
+    identical(result.level, past.level)
   }
 
-  claim result.0.streak <= if sample.is_alarm { past.streak + 1 } else { 0 }
-  claim follows_frame(result.0, past, rule, sample)
-  claim result.1 == is_learned(result.0, past, rule, sample)
+  claim result.streak <= if sample.is_alarm { past.streak + 1 } else { 0 }
+  claim follows_frame(result, past, rule, sample)
+  claim variation_follows(
+    result,
+    past,
+    rule,
+    sample.reading,
+    is_learned(result, past, rule, sample),
+  )
 
   streak = if sample.is_alarm { min(past.streak + 1, rule.persistence) } else { 0 }
 
@@ -59,7 +94,7 @@ pub fn after_frame(past: Past, rule: Clutter, sample: Sample) -> (Past, Bool) {
 
   is_passing = is_sudden or (sample.is_alarm and streak < rule.persistence)
   noted = Past { ..past, streak, rise }
-  (if is_passing { noted } else { noted.learn(rule, sample.reading) }, not is_passing)
+  if is_passing { noted } else { noted.learn(rule, sample.reading) }
 }
 
 fn Rise.after(self, rule: Clutter, reading: Reading, is_high: Bool) -> Rise {
@@ -71,7 +106,26 @@ fn Rise.after(self, rule: Clutter, reading: Reading, is_high: Bool) -> Rise {
   Rise { frames: @frames + 1, lowest, lasting }
 }
 
-pub fn blended(level: F64, rule: Clutter, reading: F64) -> F64 {
+inline fn Variation.after(self, rule: Clutter, level: F64, reading: F64) -> Variation {
+  require rule.memory > 0
+
+  // A dip under the level shows clutter that fades slowly. A reading above it may just be steady
+  // clutter that's still being learned, so that only counts as far as it is from the last one.
+  moved = max((reading - @last).abs(), level - reading)
+  Variation {
+    swing: blended(@swing, rule, moved),
+    last: reading,
+    highs: @highs.after(rule, reading),
+  }
+}
+
+fn Highs.after(self, rule: Clutter, reading: F64) -> Highs {
+  current = max(@current, reading)
+  if @count >= memories_in_span * rule.memory - 1 { return Highs { previous: current } }
+  Highs { ..self, count: @count + 1, current }
+}
+
+fn blended(level: F64, rule: Clutter, reading: F64) -> F64 {
   claim if rule.memory > 0 and not (level < 0.0 or reading < 0.0) { not (result < 0.0) }
 
   weight = 1.0 / F64(rule.memory)
@@ -117,7 +171,22 @@ pub spec fn follows_confirmation(
 ) -> Bool {
   level = if is_alarm { moving_average(was.level, rule.memory, reading) } else { was.level }
   fill = if is_alarm { moving_average(was.fill, rule.memory, 1.0) } else { was.fill }
-  identical(now, Past { ..was, level, fill })
+  identical(now, Past { ..was, level, fill, variation: now.variation })
+}
+
+// The variation takes in just the readings that the level does.
+pub spec fn variation_follows(
+  now: Past,
+  was: Past,
+  rule: Clutter,
+  reading: F64,
+  is_new: Bool,
+) -> Bool {
+  rule.memory > 0
+    and identical(
+      now.variation,
+      if is_new { was.variation.after(rule, was.level, reading) } else { was.variation },
+    )
 }
 
 spec fn moving_average(level: F64, memory: Size, reading: F64) -> F64 {
