@@ -11,7 +11,7 @@ pub module
 must not panic
 must terminate
 
-part rules
+part detector/thresholds, detector/peaks, detector/learning, detector/correction, rules
 
 import ./inner/calibration { Calibration }
 import ./inner/clutter { Sample }
@@ -282,30 +282,6 @@ pub fn Detector.confirm_empty(edit self, report: Report) fails BadFrame {
   @remember_alarms(report)
 }
 
-// One step toward the chosen rate, for an empty frame.
-inline fn Detector.multiplier_after(self, report: Report) -> Multiplier {
-  require report.readings.size == @edges.size()
-
-  // The alarms are counted again, so that a batch of old reports doesn't correct one error many
-  // times over.
-  var thresholds = @thresholds(report.backgrounds)
-  allowed = @allowed_alarms()
-  had_too_many = F64(report.alarm_count()) > allowed
-  has_too_many = F64(count_above(report.readings, thresholds)) > allowed
-
-  // Early clutter is the memory's to stop, so it's left out of a count that could raise the
-  // multiplier.
-  if has_too_many {
-    for cell in report.early_clutter { thresholds[cell] = F64.infinity() }
-  }
-
-  alarms = curable_alarms(report.readings, thresholds)
-  corrected = multiplier.corrected(@multiplier, alarms, allowed, @settings.false_alarm_rate)
-  is_too_low = @settings.noise is :counts and corrected < poisson.least_multiplier
-  next = if is_too_low { poisson.least_multiplier } else { corrected }
-  if had_too_many or has_too_many { max(next, @multiplier) } else { next }
-}
-
 // How many cells of an empty frame may raise an alarm, on average. Any more are too many.
 pub fn Detector.allowed_alarms(self) -> F64 { @settings.false_alarm_rate * F64(@edges.size()) }
 
@@ -316,163 +292,4 @@ pub fn Detector.forget_clutter(edit self) {
 
   @pasts.forget()
   @frames_to_wait = @settings.clutter?.persistence else 0
-}
-
-inline fn Detector.background(self, cell: Size, estimate: F64, level: F64) -> F64 {
-  require cell < @pasts.size()
-
-  factors = @factors(cell)
-  max(max(estimate, level * factors.clutter), @settings.noise_floor * factors.floor)
-}
-
-// The alarms that a full memory would have stopped, going by what their cells have learned so far.
-// If that's nothing, any alarm may be clutter.
-fn Detector.early_clutter(
-  self,
-  detections: [Detection],
-  estimates: [F64],
-  frame: [F64],
-) -> List<Size> {
-  require estimates.size == @pasts.size(), frame.size == @pasts.size()
-  proved require every detection in detections {
-    every cell in detection.cells { cell < frame.size }
-  }
-
-  claim every cell in result { cell < frame.size }
-
-  var cells = List<Size>()
-  if @settings.clutter is none { return cells }
-  for detection in detections {
-    for cell in detection.cells {
-      stands_out = @pasts.at(cell).mean() is some(mean)
-        and frame[cell] > @threshold(cell, @background(cell, estimates[cell], mean))
-      if not stands_out { cells.push(cell) }
-    }
-  }
-
-  cells
-}
-
-internal inline fn Detector.factors(self, cell: Size) -> Factors {
-  require cell < @edges.size()
-  claim identical(result, @factors_by_rule(cell))
-
-  scales = @scales else return Factors {}
-  :power(edges) = @edges else never
-  scales[cell].factors(@pasts.at(cell), @multiplier, edges[cell])
-}
-
-fn Detector.thresholds(self, backgrounds: [F64]) -> List<F64> {
-  require backgrounds.size == @edges.size()
-  claim identical(result, @thresholds_by_rule(backgrounds))
-  claim if @settings.noise is :counts {
-    every threshold in result { not (threshold < 1.0) }
-  }
-
-  List.filled_by(backgrounds.size, cell => @threshold(cell, backgrounds[cell]))
-}
-
-internal fn Detector.threshold(self, cell: Size, background: F64) -> F64 {
-  require cell < @edges.size()
-  claim identical(result, @threshold_by_rule(cell, background))
-  claim if @settings.noise is :counts { not (result < 1.0) }
-
-  // A floor that's scaled down is multiplied back up, but rounding can leave it short, and so can
-  // a multiplier that has fallen since the background was reported.
-  max(@edges.curve(cell, @multiplier).threshold(background), @settings.noise_floor)
-}
-
-inline fn Detector.remember(edit self, frame: [F64], thresholds: [F64]) {
-  require frame.size == @pasts.size(), thresholds.size == @pasts.size()
-  proved require every reading in frame { reading >= 0.0 }
-  claim if @settings.clutter is none { identical(@pasts, old @pasts) }
-  claim @has_learned_frame(old self, frame, thresholds)
-
-  rule = @settings.clutter else return
-  for cell, reading in frame {
-    // The cells before this one have learned, and the rest are as they were.
-    invariant @pasts.size() == frame.size and (@pasts is :whole(_)) == (@scales is not none)
-    invariant every later in cell..frame.size {
-      identical(@pasts.at(later), (old @pasts).at(later))
-    }
-
-    invariant every done in 0..cell {
-      @has_learned_sample(
-        old self,
-        done,
-        rule,
-        (old self).sample_by_rule(done, frame[done], thresholds[done]),
-      )
-    }
-
-    factors = @factors(cell)
-    sample = Sample {
-      reading,
-      is_alarm: reading > thresholds[cell],
-      curve: @edges.curve(cell, @multiplier),
-      scale: factors.clutter,
-      noise_floor: @settings.noise_floor * factors.floor,
-    }
-
-    @pasts.set(cell, clutter.after_frame(@pasts.at(cell), rule, sample))
-  }
-}
-
-// Without this, clutter that comes and goes would never be learned, and would drive the multiplier
-// up for every cell.
-fn Detector.remember_alarms(edit self, report: Report) {
-  require report.readings.size == @pasts.size()
-  claim @has_learned_alarms(old self, report)
-
-  rule = @settings.clutter else return
-  for cell, reading in report.readings {
-    if reading > report.thresholds[cell] { @pasts.set(cell, @pasts.at(cell).learn(rule, reading)) }
-  }
-}
-
-fn count_above(readings: [F64], thresholds: [F64]) -> Size {
-  require thresholds.size == readings.size
-  claim result == cells_above(readings, thresholds)
-
-  var count = 0
-  for cell, reading in readings { count += Int(reading > thresholds[cell]) }
-  count
-}
-
-// Counts the alarms that a higher multiplier could stop. It can't lift a threshold of 0, and
-// chasing those alarms would blind every other cell. A counter has no such threshold.
-fn curable_alarms(readings: [F64], thresholds: [F64]) -> Size {
-  require thresholds.size == readings.size
-  claim result <= cells_above(readings, thresholds)
-
-  var count = 0
-  for cell, reading in readings { count += Int(reading > thresholds[cell] > 0.0) }
-  count
-}
-
-fn detections_in(shape: layout.Layout, frame: [F64], thresholds: [F64]) -> List<Detection> {
-  require frame.size == shape.cell_count(), thresholds.size == frame.size
-  claim covers_alarms(result, frame, thresholds)
-  claim every detection in result {
-    is_peak_of(detection.peak, detection.cells, frame, thresholds)
-  }
-
-  claim are_whole(result, shape) and are_placed(result, shape.columns.cells)
-
-  alarms = List.filled_by(frame.size, cell => frame[cell] > thresholds[cell])
-  groups.touching(shape, alarms).map(cells => {
-    Detection { cells, peak: peak_of(shape, cells, frame, thresholds) }
-  })
-}
-
-fn peak_of(shape: layout.Layout, cells: [Size], frame: [F64], thresholds: [F64]) -> Peak {
-  require thresholds.size == frame.size
-  proved require cells.size > 0 and cells.is_sorted()
-  proved require every cell in cells { cell < frame.size and frame[cell] > thresholds[cell] }
-  claim is_peak_of(result, cells, frame, thresholds)
-
-  cell = cells.max_by(each => frame[each]) else never
-  row = cell / shape.columns.cells
-  column = cell % shape.columns.cells
-  Peak { cell, row, column, reading: frame[cell], threshold: thresholds[cell] }
 }
