@@ -69,14 +69,13 @@ pub type Report {
   pub readonly backgrounds: List<F64>,
   pub readonly thresholds: List<F64>,
 
-  // The frame came before anything could have lasted, so clutter couldn't be told from noise.
-  is_too_early: Bool,
-
-  // The cells that raised an alarm only because the memory wasn't full yet.
-  early_clutter: List<Size>,
+  // What correction needs to know of the memory as it was, however late this is confirmed.
+  // detector/correction.stet explains both.
+  is_warm_up: Bool,
+  is_unlearned_clutter: List<Bool>,
 }
   claim @thresholds.size == @readings.size and @backgrounds.size == @readings.size
-  claim every cell in @early_clutter { cell < @readings.size }
+  claim @is_unlearned_clutter.size == @readings.size
   claim covers_alarms(@detections, @readings, @thresholds)
   claim every detection in @detections {
     is_peak_of(detection.peak, detection.cells, @readings, @thresholds)
@@ -89,7 +88,7 @@ pub type Report {
 pub Report is Equal
 
 // The number of cells that are above their thresholds.
-pub fn Report.alarm_count(self) -> Int { count_above(@readings, @thresholds) }
+pub fn Report.alarm_count(self) -> Int { count_alarms(@readings, @thresholds, _ => true) }
 
 pub type Detector {
   pub readonly settings: Settings,
@@ -103,7 +102,7 @@ pub type Detector {
   internal readonly pasts: Pasts,
 
   // How many more frames a blank memory needs, before anything can have lasted.
-  internal readonly frames_to_wait: Size,
+  internal readonly warm_up_frames_left: Size,
 }
   claim 0.0 < @settings.false_alarm_rate < 1.0 and @settings.noise_floor >= 0.0
   claim if @settings.clutter is some(rule) { rule.memory > 0 }
@@ -124,7 +123,7 @@ pub type Detector {
       ..old self,
       multiplier: @multiplier,
       pasts: @pasts,
-      frames_to_wait: @frames_to_wait,
+      warm_up_frames_left: @warm_up_frames_left,
     })
   }
 
@@ -151,7 +150,7 @@ pub fn Detector.new(chosen: Settings) -> Detector fails BadSettings {
     edges: textbook.edges,
     pasts: Pasts.new(shape.cell_count(), keeps_variation: textbook.scales is not none),
     scales: textbook.scales,
-    frames_to_wait: chosen.clutter?.persistence else 0,
+    warm_up_frames_left: chosen.clutter?.persistence else 0,
   }
 }
 
@@ -159,7 +158,11 @@ pub fn Detector.new(chosen: Settings) -> Detector fails BadSettings {
 pub fn Detector.detect(edit self, frame: [F64]) -> Report fails BadFrame {
   claim fails == (frame.size != old @edges.size() or not frame.all(x => 0.0 <= x <= 1e290))
   claim if fails { identical(self, old self) }
-  claim identical(self, Detector { ..old self, pasts: @pasts, frames_to_wait: @frames_to_wait })
+  claim identical(self, Detector {
+    ..old self,
+    pasts: @pasts,
+    warm_up_frames_left: @warm_up_frames_left,
+  })
 
   claim if @settings.clutter is none { identical(@pasts, old @pasts) }
   claim if succeeds { identical(result.readings, frame) }
@@ -210,7 +213,7 @@ pub fn Detector.detect(edit self, frame: [F64]) -> Report fails BadFrame {
   )
   thresholds = @thresholds(backgrounds)
   detections = detections_in(@shape, frame, thresholds)
-  early_clutter = @early_clutter(detections, neighborhoods, frame)
+  is_unlearned_clutter = @mark_unlearned_clutter(detections, neighborhoods, frame)
 
   // Each call is compiled by itself, so that power doesn't pay for counts, nor averaging for
   // scales.
@@ -222,8 +225,8 @@ pub fn Detector.detect(edit self, frame: [F64]) -> Report fails BadFrame {
     @remember(frame, thresholds)
   }
 
-  is_too_early = @frames_to_wait > 0
-  if is_too_early { @frames_to_wait -= 1 }
+  is_warm_up = @warm_up_frames_left > 0
+  if is_warm_up { @warm_up_frames_left -= 1 }
 
   Report {
     detections,
@@ -231,8 +234,8 @@ pub fn Detector.detect(edit self, frame: [F64]) -> Report fails BadFrame {
     neighborhoods,
     backgrounds,
     thresholds,
-    is_too_early,
-    early_clutter,
+    is_warm_up,
+    is_unlearned_clutter,
   }
 }
 
@@ -265,7 +268,7 @@ pub fn Detector.confirm_empty(edit self, report: Report) fails BadFrame {
   claim 0.49 * (old @multiplier - 1.0) <= @multiplier - 1.0 <= 2.01 * (old @multiplier - 1.0)
 
   // It stays as it is until there has been time to tell clutter from noise.
-  claim if report.is_too_early { identical(@multiplier, old @multiplier) }
+  claim if report.is_warm_up { identical(@multiplier, old @multiplier) }
 
   // A frame with no power in it says nothing about the noise.
   claim if @settings.noise is :power(_) and report.readings.all(reading => reading == 0.0) {
@@ -277,8 +280,7 @@ pub fn Detector.confirm_empty(edit self, report: Report) fails BadFrame {
 
   if report.readings.size != @edges.size() { fail :wrong_size(@edges.size()) }
 
-  is_dead = @settings.noise is :power(_) and report.readings.all(reading => reading == 0.0)
-  if not report.is_too_early and not is_dead { @multiplier = @multiplier_after(report) }
+  if @shows_noise(report) { @multiplier = @multiplier_after(report) }
   @remember_alarms(report)
 }
 
@@ -291,5 +293,5 @@ pub fn Detector.forget_clutter(edit self) {
   claim @pasts.are_blank()
 
   @pasts.forget()
-  @frames_to_wait = @settings.clutter?.persistence else 0
+  @warm_up_frames_left = @settings.clutter?.persistence else 0
 }
