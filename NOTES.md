@@ -20,27 +20,31 @@ They hold for each kind of noise.
 13. A frame that's refused changes nothing.
 
 ## Other rules
-- Textbook noise is the kind that the settings name: the mean of some number of independent sweeps of exponentially distributed power, or Poisson counts.
-- A reading that equals its threshold isn't an alarm.
-- The multiplier stays from 1.000001 to 1e50. A rate so high that it would need a lower multiplier is undershot, and one so low that it would need a higher one is refused. A counter's stays from 2 to 1e50, and no rate is too low for it.
-- Windows stop at the edges of an axis that doesn't wrap. Settings that leave any cell without a training cell are refused.
-- On an axis that wraps, the distance between two cells is the shorter way around. So a window that's longer than the axis takes each cell once, and a cell that's a guard cell one way around is never a training cell the other way.
-- Settings that are accepted without wrapping are accepted with it.
-- With the default windows, a frame takes at most twice as long with wrapping as without, unless a wrapped axis has under 32 cells.
-- Ranking a grid whose rows, or whose columns, have unequal gains takes at most twice as long as even noise.
-- With power, near an edge, the multiplier's margin above 1 is scaled so that the textbook multiplier gives every cell the chosen rate. That factor can be huge if the textbook multiplier is near 1, so a cell's margin is at most the greatest of its textbook margin, the multiplier's margin, and their product.
-- A counter's starting margin is a base plus a multiple of the background's square root. Both follow from the rate and the cell's own number of training cells, and the base is at least 1. A billionth of the background is added, so that rounding can't make a flat frame raise an alarm.
+### Refusals
+- Settings with several faults are refused for the first of these: the number of cells, the rate, the quantile, the clutter, the floor, the sweeps or what counts don't allow, a cell with no training cells, and a rate that's too low. A frame's size is checked before its readings.
+- The multiplier stays from 1.000001 to 1e50. A rate so high that it would need a lower one is undershot, and one so low that it would need a higher one is refused. A counter's starts at 2 and stays from 2 to 1e50, and no rate is too low for it.
+
+### Neighborhoods and detections
+- Windows stop at the edges of an axis that doesn't wrap. On one that does, the distance between two cells is the shorter way around. So a window that's longer than the axis takes each cell once, and a guard cell one way around is never a training cell the other way.
 - A ranked estimate is one of the readings: the one whose rank is the quantile times their number, rounded up.
-- A ranked detector's clutter is the cell's mean times a scale. The full scale is the textbook multiplier for averaging in the middle of the frame, over the cell's own textbook multiplier.
+- A reading that equals its threshold isn't an alarm.
+- A detection lists its cells in ascending order, even across a seam, and detections are in order of their first cells.
+
+### Thresholds
+- With power, a threshold is `background * (1 + (multiplier - 1) * edge_factor)`. The edge factor is such that the textbook multiplier gives every cell the chosen rate. It can be huge if that multiplier is near 1, so a cell's margin above 1 is at most the greatest of its textbook margin, the multiplier's margin, and their product.
+- With counts, it's `background + (multiplier - 1) * starting_margin`. The starting margin is a base plus a multiple of the background's square root. Both follow from the rate and the cell's own number of training cells, and the base is at least 1. A billionth of the background is added, so that rounding can't make a flat frame raise an alarm.
+- A threshold that would be under the noise floor is raised to it.
+
+### Clutter
+- Clutter starts at 0, and can only raise a background. So with the memory on, the rate in single sweeps of textbook noise starts under the chosen one. For the default line at 0.001, it's about a third of it with averaging, a sixth at the quantile 0.25, and a hundredth at 0.01.
+- A reading is a sudden rise if it would be an alarm on each of three backgrounds: the cell's clutter, the noise floor, and the lowest reading since the cell last began a whole run of `persistence` frames above the first two's thresholds. So without a noise floor, a new detector learns nothing before frame `persistence`. Clutter that only ever comes in shorter bursts is learned only from confirmed frames.
+- A ranked detector multiplies a cell's mean, and that lowest reading, by a scale. The full scale is the textbook multiplier for averaging in the middle of the frame, over the cell's own textbook multiplier.
   - If that's under 1, the scale's reciprocal goes in a straight line from 1 to its full value, as the cell's margin goes from 0 to its textbook margin.
   - If it's over 1, the scale's cube root goes in a straight line from 1 to its full value, as the cell's swing goes from 0 to its mean over the square root of the number of sweeps. The swing is a moving average of how far each learned reading is from the last one, or under the mean if that's more.
-  - That scale never lifts the mean by more than 1.25 times as much as the cell's highest learned reading is above it. Learned readings are taken in spans of 16 times `memory`, and the highest is from the current span and the one before.
-- A ranked detector scales the noise floor as it does clutter that never varies, with the memory on or off. So the floor is scaled down if the full scale is under 1, and otherwise it's left as it is.
-- A reading is a sudden rise if it would be an alarm on each of three backgrounds: the cell's clutter, the noise floor, and the lowest reading since the cell last began a whole run of `persistence` frames above the first two's thresholds. A ranked detector scales that reading as it does the mean, and the floor as above. So without a noise floor, a new detector learns nothing before frame `persistence`. Clutter that only ever comes in shorter bursts is learned only from confirmed frames.
-- Clutter starts at 0, and can only raise a background. So with the memory on, the rate in single sweeps of textbook noise starts under the chosen one, at about a third of it for the default line at 0.001. A low quantile's false alarms come mostly from estimates that are far too low, and the memory stops those. So the rate starts at about a sixth at the quantile 0.25, and a hundredth at 0.01.
-- A signal that never goes away, and varies no more than the noise, becomes clutter, since the readings alone can't tell the two apart. The user sets how long that takes, or turns the memory off.
+  - That scale never lifts the mean by more than 1.25 times as much as the cell's highest learned reading is above it. Learned readings are taken in spans of 16 times `memory`, and the highest is from the current span and the one before. A missed peak is learned too, so a cell with frequent weak peaks is treated like clutter.
+  - The noise floor is scaled as clutter that never varies is, with the memory on or off. So it's scaled down if the full scale is under 1, and otherwise not at all.
+
+### Confirming
 - A report may be confirmed late or out of order. Its alarms are counted again at the current multiplier, on the backgrounds that it reported. One that's confirmed twice counts twice, and one with another number of cells is refused. Nothing else checks that it came from this detector.
-- Whether an alarm is clutter that's still being learned is settled when it's reported, however late it's confirmed. Such an alarm counts toward a frame's having too many, and is learned like any other.
-- With power, an alarm on a background of 0 counts toward a frame's having too many, but doesn't raise the multiplier, since no multiplier would stop it. With counts, it raises the multiplier like any other.
-- A dead sensor's zeros are learned like any other readings, so its clutter fades meanwhile.
-- With power and no noise floor, stray readings among zeros may raise the multiplier, since a cell's clutter fades toward 0 without reaching it. It's for the user to set the floor, which depends on the readings' units.
+- Two kinds of alarm count toward a frame's having too many, and are learned like any other, but don't raise the multiplier. One, with the memory on, is an alarm that a full memory would have stopped, going by the mean of what its cell has learned, or any alarm in a cell that has learned nothing. The other, with power only, is an alarm on a background of 0.
+- Whether a frame is among the first `persistence`, and whether a full memory would have stopped an alarm, are settled when it's reported.
