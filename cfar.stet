@@ -216,7 +216,7 @@ pub fn Detector.detect(edit self, frame: [F64]) -> Report fails BadFrame {
   is_unlearned_clutter = @mark_unlearned_clutter(detections, neighborhoods, frame)
 
   // Each call is compiled by itself, so that power doesn't pay for counts, nor averaging for
-  // scales.
+  // scales. The first two tests always agree, but the optimizer has to be told of both.
   if @scales is not none or @pasts is :whole(_) {
     @remember(frame, thresholds)
   } else if @edges is :counts(_) {

@@ -18,6 +18,7 @@ fn Detector.shows_noise(self, report: Report) -> Bool {
 
 inline fn Detector.multiplier_after(self, report: Report) -> Multiplier {
   require report.readings.size == @edges.size()
+  claim 0.49 * (@multiplier - 1.0) <= result - 1.0 <= 2.01 * (@multiplier - 1.0)
 
   // The alarms are counted again, so that a batch of old reports doesn't correct one error many
   // times over.

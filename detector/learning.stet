@@ -45,6 +45,12 @@ fn Detector.remember_alarms(edit self, report: Report) {
 
   rule = @settings.clutter else return
   for cell, reading in report.readings {
+    // This cell and the later ones are as they were.
+    invariant @pasts.size() == @edges.size() and (@pasts is :whole(_)) == (@scales is not none)
+    invariant every later in cell..@edges.size() {
+      identical(@pasts.at(later), (old @pasts).at(later))
+    }
+
     if reading > report.thresholds[cell] { @pasts.set(cell, @pasts.at(cell).learn(rule, reading)) }
   }
 }

@@ -11,9 +11,6 @@ pub data Clutter { persistence: Size = 8, memory: Size = 32 }
 // This rules out NaN, so that any two readings can be compared.
 pub type Reading = F64 where it >= 0.0
 
-// Unlike a reading, this isn't known to be a number.
-pub type Amount = F64 where not (it < 0.0)
-
 pub data Past {
   // The level starts from 0, and `fill` is the share of it that's made of readings so far.
   level: F64 = 0.0,
@@ -26,7 +23,7 @@ pub data Past {
 }
 
 pub inline fn Past.learn(self, rule: Clutter, reading: F64) -> Past {
-  require rule.memory > 0
+  proved require rule.memory > 0
 
   Past {
     ..self,
@@ -49,7 +46,13 @@ pub data Rise { frames: Size = 0, lowest: Reading = 0.0, lasting: Reading = 0.0 
 
 // How the learned readings vary. `swing` is a moving average of how far each one moved. It's 0 if
 // they're steady, and a little over their standard deviation in textbook noise.
-pub data Variation { swing: Amount = 0.0, last: F64 = 0.0, highs: Highs = Highs {} }
+pub type Variation {
+  pub readonly swing: F64 = 0.0,
+  last: F64 = 0.0,
+  pub readonly highs: Highs = Highs {},
+}
+  // A `where` would be tested as the code runs, even for a variation that's then dropped.
+  claim not (@swing < 0.0)
 
 // Learned readings are taken in spans. These are the highest in this span, which has had `count` of
 // them, and in the one before.
@@ -67,7 +70,7 @@ pub data Sample { reading: Reading, is_alarm: Bool, curve: Curve, scale: F64, no
 fn Sample.is_far_above(self, background: F64) -> Bool { @reading > @curve.threshold(background) }
 
 pub inline fn after_frame(past: Past, rule: Clutter, sample: Sample) -> Past {
-  require rule.memory > 0
+  proved require rule.memory > 0
 
   // A passing peak leaves the level alone, and a frame without an alarm starts the count again.
   claim if sample.is_alarm and past.streak + 1 < rule.persistence {
@@ -107,7 +110,7 @@ fn Rise.after(self, rule: Clutter, reading: Reading, is_high: Bool) -> Rise {
 }
 
 inline fn Variation.after(self, rule: Clutter, level: F64, reading: F64) -> Variation {
-  require rule.memory > 0
+  proved require rule.memory > 0
 
   // A dip under the level shows clutter that fades slowly. A reading above it may just be steady
   // clutter that's still being learned, so that only counts as far as it is from the last one.
@@ -191,4 +194,16 @@ pub spec fn variation_follows(
 
 spec fn moving_average(level: F64, memory: Size, reading: F64) -> F64 {
   level * (1.0 - 1.0 / F64(memory)) + reading * (1.0 / F64(memory))
+}
+
+// A past with nothing in it. It's spelled out, so that a slip in a default doesn't change it too.
+pub spec fn blank() -> Past {
+  highs = Highs { count: 0, current: 0.0, previous: 0.0 }
+  Past {
+    level: 0.0,
+    fill: 0.0,
+    streak: 0,
+    rise: Rise { frames: 0, lowest: 0.0, lasting: 0.0 },
+    variation: Variation { swing: 0.0, last: 0.0, highs },
+  }
 }

@@ -3,7 +3,7 @@
 // Only scaling reads a past's variation, which is nearly half of its size. Keeping it would slow
 // down every other detector, so for those it's dropped, and reads back as blank. Where `at` and
 // `set` are inlined, it isn't even worked out.
-import ./clutter { Highs, Past, Rise, Variation }
+import ./clutter { Past, Rise }
 
 pub type Pasts = whole(List<Past>) | brief(List<BriefPast>)
 
@@ -44,7 +44,7 @@ pub inline fn Pasts.set(edit self, cell: Size, past: Past) {
   claim @size() == old @size() and (self is :whole(_)) == (old self is :whole(_))
   claim identical(
     @at(cell),
-    if self is :whole(_) { past } else { Past { ..past, variation: Variation {} } },
+    if self is :whole(_) { past } else { Past { ..past, variation: clutter.blank().variation } },
   )
   claim every other in 0..@size() { other == cell or identical(@at(other), (old self).at(other)) }
 
@@ -66,17 +66,5 @@ pub fn Pasts.forget(edit self) {
 
 // No cell remembers anything.
 pub spec fn Pasts.are_blank(self) -> Bool {
-  every cell in 0..@size() { identical(@at(cell), blank()) }
-}
-
-// This is spelled out, so that a slip in a field's default doesn't change it too.
-spec fn blank() -> Past {
-  highs = Highs { count: 0, current: 0.0, previous: 0.0 }
-  Past {
-    level: 0.0,
-    fill: 0.0,
-    streak: 0,
-    rise: Rise { frames: 0, lowest: 0.0, lasting: 0.0 },
-    variation: Variation { swing: 0.0, last: 0.0, highs },
-  }
+  every cell in 0..@size() { identical(@at(cell), clutter.blank()) }
 }

@@ -5,10 +5,13 @@
 // about what an averaging detector would give it. In steadier noise every quantile is nearer the
 // mean, so the factor is nearer 1. Bounded noise can swing as much as textbook noise, but has no
 // tail, so a level is never scaled far past what its cell has read.
-import ./clutter { Amount, Past }
+import ./clutter { Past }
 import ./multiplier { Edge, Multiplier }
 
-// This is fixed at setup. Nothing in it is negative, so a higher level is never a lower background.
+// Nothing here is negative, so a higher level is never a lower background.
+type Amount = F64 where not (it < 0.0)
+
+// Each cell's scale is fixed at setup.
 pub data Scale {
   // In textbook noise the factor is (1 + up) ^ 3 or 1 / (1 + down). The other one is 0.
   up: Amount,
