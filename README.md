@@ -76,12 +76,12 @@ These hold for all accepted settings and all frames. None of them says how often
 - `detect` refuses a frame just when it's the wrong size or has a reading that's out of range. A refused frame or report changes nothing.
 - Whatever a cell and its guard cells read, its neighborhood estimate is the same, to the last bit.
 - If a frame is turned along axes that wrap, its estimates turn with it. With the memory off, so do its thresholds.
-- Backgrounds and thresholds follow step 3, where a ranked detector first scales the clutter and the floor to suit its quantile. At the same multiplier, the memory never lowers a threshold.
+- Backgrounds and thresholds follow step 3, where a ranked detector first scales the clutter and the floor. The sizes of those scales and of the adjustments are only tested. At the same multiplier, the memory never lowers a threshold.
 - A reading at or under its background or the noise floor is never an alarm. With counts, nor is a lone count, and no threshold falls under what a new detector with no first multiplier would set on the same background.
 - A detector that carries on from a saved multiplier sets the same thresholds on the same backgrounds.
 - Every alarm is in exactly one detection, and no other cell is in any. Each detection is in one piece, no two touch, and each one's peak is the first of its highest cells.
 - Cells learn just the readings that steps 2 and 5 say. After `forget_clutter()`, or with the memory off, they remember nothing.
-- Fewer than `persistence` alarms in a row leave a cell's next threshold as it would have been without them, if you confirm nothing meanwhile. So does as short a burst that isn't reported, if it would be an alarm on the cell's clutter, on the floor and on the reading just before it.
+- After a frame with no alarm there, fewer than `persistence` alarms in a row leave a cell's next threshold as it would have been without them, if you confirm nothing meanwhile. So does as short a burst that isn't reported, if it would be an alarm on the cell's clutter, on the floor and on the reading just before it.
 - A confirmed frame never lowers the multiplier if it had too many alarms, or would have too many now. It can only raise the multiplier if it would have too many now.
 - One confirmation leaves the multiplier, and its margin above 1, between 0.49 and 2.01 times what they were. No other call moves it, and with power, nor does a frame of zeros.
 
