@@ -216,13 +216,12 @@ pub fn Detector.detect(edit self, frame: [F64]) -> Report fails BadFrame {
   is_unlearned_clutter = @mark_unlearned_clutter(detections, neighborhoods, frame)
 
   // Each call is compiled by itself, so that power doesn't pay for counts, nor averaging for
-  // scales. The first two tests always agree, but the optimizer has to be told of both.
-  if @scales is not none or @pasts is :whole(_) {
-    @remember(frame, thresholds)
-  } else if @edges is :counts(_) {
-    @remember(frame, thresholds)
-  } else {
-    @remember(frame, thresholds)
+  // scales. The optimizer doesn't know that the last two tests agree, so it's given both.
+  match (@edges is :power(_), @scales is not none, @pasts is :whole(_)) {
+    (true, true, true) => @remember(frame, thresholds)
+    (true, false, false) => @remember(frame, thresholds)
+    (false, false, false) => @remember(frame, thresholds)
+    else => never
   }
 
   is_warm_up = @warm_up_frames_left > 0

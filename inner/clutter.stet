@@ -123,7 +123,8 @@ inline fn Variation.after(self, rule: Clutter, level: F64, reading: F64) -> Vari
 }
 
 fn Highs.after(self, rule: Clutter, reading: F64) -> Highs {
-  current = max(@current, reading)
+  // Neither is NaN, and allowing for that makes `max` slower.
+  current = if reading > @current { reading } else { @current }
   if @count >= memories_in_span * rule.memory - 1 { return Highs { previous: current } }
   Highs { ..self, count: @count + 1, current }
 }

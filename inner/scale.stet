@@ -5,7 +5,7 @@
 // about what an averaging detector would give it. In steadier noise every quantile is nearer the
 // mean, so the factor is nearer 1. Bounded noise can swing as much as textbook noise, but has no
 // tail, so a level is never scaled far past what its cell has read.
-import ./clutter { Past }
+import ./clutter { Highs, Past }
 import ./multiplier { Edge, Multiplier }
 
 // Nothing here is negative, so a higher level is never a lower background.
@@ -54,7 +54,7 @@ pub inline fn Scale.factors(self, past: Past, at: Multiplier, edge: Edge) -> Fac
 // the threshold above the level all the way, so steady clutter isn't reported forever.
 fn Scale.lowered(self, at: Multiplier, edge: Edge) -> F64 {
   ratio = multiplier.threshold_ratio(at, edge)
-  share = min((ratio - 1.0) / edge.margin, 1.0)
+  share = if ratio - 1.0 < edge.margin { (ratio - 1.0) / edge.margin } else { 1.0 }
   1.0 / (1.0 + @down * share)
 }
 
@@ -67,7 +67,10 @@ inline fn Scale.raised(self, past: Past) -> F64 {
   share = if swing < level { swing / level } else { 1.0 }
   root = 1.0 + @up * share
   for_tail = root * root * root
-  highest = max(variation.highs.current, variation.highs.previous)
+
+  // Neither is NaN, and allowing for that makes `max` slower.
+  Highs { current, previous, .. } = variation.highs
+  highest = if current > previous { current } else { previous }
   if highest >= level * for_tail { return for_tail }
   min(for_tail, 1.0 + headroom * max(highest / level - 1.0, 0.0))
 }
