@@ -92,9 +92,7 @@ fn Textbook.edges(self, counts: [Size], most: Size, in_middle: Multiplier) -> Li
 
   // Many cells have the same count, and a ranked multiplier is slow to work out.
   var by_count = List<Edge?>.filled(most + 1, none), edges = List<Edge>()
-  for cell, count in counts {
-    invariant edges.size == cell and by_count.size == most + 1
-
+  for count in counts {
     // Each edge so far is right for its cell, and each that's kept is right for its count.
     invariant every at, known in edges { is_edge(known, self, counts[at], most) }
 
